@@ -1,0 +1,47 @@
+import system { FakeDisk }
+
+with Fs, Disk, FileInfo, FileControl = FakeDisk.new()
+
+const placed = "xllcorner 0\nyllcorner 0\ncellsize 1\n"
+const two_by_two = "ncols 2\nnrows 2\n" + placed
+
+fn read_grid(text: Str) -> (Header, List<List<Height>>) {
+  io.save("grid", text)
+  var reader = Reader(io.reader("grid"))
+  header = reader.header
+  rows = List.filled_by(header.rows, _ => reader.read_row())
+  reader.finish()
+  (header, rows)
+}
+
+fn refusal_of(text: Str) -> Text {
+  _ = read_grid(text) catch Refused(refused) { return refused.reason }
+  "accepted"
+}
+
+test "a grid may have capitals, CR LF, blank lines and rows that wrap" {
+  (header, rows) = read_grid(
+    "NROWS 2\r\nNCOLS\t3\r\nXLLCENTER 500000.5\r\nyllcorner -7\r\ncellsize 0.5\r\n"
+      + "NODATA_value nan\r\n\r\n 1 2.5\r\n-3 4 5 6"
+  )
+
+  expect rows == [[1000, 2500, -3000], [4000, 5000, 6000]]
+  expect header.text() == "ncols 3\nnrows 2\nxllcenter 500000.5\nyllcorner -7\ncellsize 0.5\n"
+}
+
+test refusal_of {
+  two_by_two + "1 2\n3 4\n"       => "accepted"
+  two_by_two + "1 2\n3\n"         => "line 7: the grid ends before its last cell"
+  two_by_two + "1 2\n3 4\n5\n"    => "line 8: the grid has more cells than its header says"
+  two_by_two + "1 x\n3 4\n"       => "line 6: expected a height in meters, from -1000000 to 1000000"
+  two_by_two + "1 2\n3 1e7\n"     => "line 7: expected a height in meters, from -1000000 to 1000000"
+  two_by_two + "nodata_value -9999\n1 -9999.0\n" => "line 7: a cell is NODATA, but every cell needs a height"
+  two_by_two + "ncols 2\n"        => "line 6: ncols is given twice"
+  two_by_two + "xllcenter 2\n"    => "the grid's header has both xllcorner and xllcenter"
+  "ncols 2.5\nnrows 1\n" + placed => "ncols has to be a whole number from 1 to 16777216"
+  "ncols 1\nnrows 0\n" + placed   => "nrows has to be a whole number from 1 to 16777216"
+  "ncols many\n"                  => "line 1: ncols needs a number"
+  "cellsize 0\n"                  => "cellsize has to be above 0"
+  "cellsize nan\n"                => "cellsize has to be finite"
+  ""                              => "the grid's header has no cellsize"
+}

@@ -1,0 +1,8 @@
+// The ways that a command fails, apart from a failing disk.
+
+// The request or its input is wrong. Nothing was changed.
+pub data Refused { reason: Text }
+
+pub fn at_line(number: Int, reason: Str) -> Refused {
+  Refused { reason: "line {number}: {reason}" }
+}

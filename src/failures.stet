@@ -6,3 +6,6 @@ pub data Refused { reason: Text }
 pub fn at_line(number: Int, reason: Str) -> Refused {
   Refused { reason: "line {number}: {reason}" }
 }
+
+// The store's files aren't as the engine left them.
+pub data Damaged { reason: Text }

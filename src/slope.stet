@@ -68,6 +68,20 @@ pub fn downhill(height: Height, neighbors: Neighbors) -> Direction {
   best
 }
 
+// Returns the direction of `row[column]`. A row beyond the grid's edge is empty.
+pub fn downhill_in_row(above: [Height], row: [Height], below: [Height], column: Size) -> Direction {
+  downhill(row[column], [
+    above.get(column),
+    above.get(column + 1),
+    row.get(column + 1),
+    below.get(column + 1),
+    below.get(column),
+    below.get(column - 1),
+    row.get(column - 1),
+    above.get(column - 1),
+  ])
+}
+
 spec fn steepness_toward(height: Height, neighbors: Neighbors, way: Direction) -> Int {
   if way == :sink { 0 } else { steepness(height, neighbors[Int(way)], Int(way) % 2 == 1) }
 }

@@ -1,2 +1,85 @@
-// drainage: a tiled terrain store. Its commands come once the engine below them is there.
-fn main() {}
+// The command that drives the engine. It reads the arguments, prints the answers and chooses the
+// exit code.
+import cli
+import io
+import system
+import ./ascii_grid { Header }
+import ./catalog { Catalog }
+import ./failures { Damaged, Refused }
+import ./layout { Layout, TileSide }
+import ./meters
+import ./store
+import ./survey
+import ./tile { Ground }
+
+// Keeps a terrain's downhill directions and upstream areas current as its ground changes.
+type Command =
+  | create(store: cli.File, grid: cli.File?, Create)  // make a store from an Esri ASCII grid
+  // print heights, directions or areas as an Esri ASCII grid
+  | export(store: cli.File, layer: Layer)
+
+data Create {
+  tile: TileSide = 64,  // make each tile N cells wide and high
+}
+
+type Layer = heights | directions | areas
+
+Command is cli.Cli
+
+fn create(path: Path, grid: Path?, tile_side: TileSide) {
+  var reader = ascii_grid.Reader(io.reader_or_stdin(grid))
+  Header { columns, rows, placement } = reader.header
+  layout = Layout { columns, rows, tile_side }
+  store.create(path, Catalog { layout, placement }, pages => {
+    survey.build(pages, () => reader.read_row())
+    reader.finish()
+  })
+}
+
+fn export(path: Path, layer: Layer) {
+  terrain = store.open(path)
+  Catalog { layout, placement, .. } = terrain.catalog
+  io.with_stdout(print => {
+    print(Header { columns: layout.columns, rows: layout.rows, placement }.text())
+    terrain.each_row(cells => print(cells.map(ground => layer.text_of(ground)).join(" ") + "\n"))
+  })
+}
+
+fn Layer.text_of(self, ground: Ground) -> Text {
+  match self {
+    :heights => meters.text(ground.height)
+    :directions => "{ground.direction.code}"
+    :areas => "{ground.area}"
+  }
+}
+
+fn run(command: Command) {
+  match command {
+    :create(folder, grid, options) => create(folder.path(), grid?.path(), options.tile)
+    :export(folder, layer) => export(folder.path(), layer)
+  }
+}
+
+// Exit code 2 is for a wrong command line.
+table Outcome | code: u8 {
+  refused     | 1
+  damaged     | 3
+  file_error  | 4
+}
+
+fn report(outcome: Outcome, message: Str) -> u8 {
+  io.report(outcome.code, "drainage: {system.unquoted_line(message)}")
+}
+
+fn main() -> u8 {
+  command = cli.read<Command>("drainage") catch e { return cli.report(e) }
+  run(command) catch failure {
+    return match failure {
+      Refused(refused) => report(:refused, refused.reason)
+      Damaged(damaged) => report(:damaged, "the store is damaged: {damaged.reason}")
+      io.Error(error) => report(:file_error, error.unquoted())
+    }
+  }
+
+  0
+}

@@ -1,0 +1,18 @@
+// All that a store knows apart from its cells.
+import bytes { Bytes }
+import ./ascii_grid { Placement }
+import ./checksum
+import ./layout { Layout }
+
+pub data Catalog { layout: Layout, placement: Placement }
+
+pub Catalog is Bytes { is_saved = true }
+
+const label = "catalog"
+
+pub fn encode(catalog: Catalog) -> List<u8> { checksum.seal(label, bytes.encode(catalog)) }
+
+// Returns none if it's damaged.
+pub fn decode(saved: [u8]) -> Catalog? {
+  bytes.try_decode<Catalog>(try checksum.unseal(label, saved))
+}

@@ -12,8 +12,14 @@ pub type TileId = Size
 // Columns count from 0 in the west, and rows from 0 in the north.
 pub data Cell { column: Int, row: Int }
 
-pub Cell is Shown {
-  fn text(self) -> LogLine { "{@column},{@row}" }
+// A cell is written as COLUMN,ROW.
+pub Cell is Shown, FromText {
+  fn text(self) -> Text { "{@column},{@row}" }
+
+  fn read(text: Str) -> Cell? {
+    (column, some(row)) = text.cut(',') else return none
+    Cell { column: try column.to_int(), row: try row.to_int() }
+  }
 }
 
 // Returns the neighbor in that direction, which may be off the grid. A sink stays where it is.
@@ -51,6 +57,12 @@ pub data Layout { columns: Side, rows: Side, tile_side: TileSide }
 
 pub fn Layout.has(self, cell: Cell) -> Bool {
   0 <= cell.column < @columns and 0 <= cell.row < @rows
+}
+
+// Returns why the cell can't be used, or none if it's on the grid.
+pub fn Layout.refusal(self, cell: Cell) -> Text? {
+  if @has(cell) { return none }
+  "{cell} is off the grid, which runs from 0,0 to {@columns - 1},{@rows - 1}"
 }
 
 pub fn Layout.cell_count(self) -> Size { @columns * @rows }

@@ -4,10 +4,12 @@ import cli
 import io
 import system
 import ./ascii_grid { Header }
+import ./audit
 import ./catalog { Catalog }
 import ./failures { Damaged, Refused }
-import ./layout { Layout, TileSide }
+import ./layout { Cell, Layout, TileSide }
 import ./meters
+import ./report
 import ./store
 import ./survey
 import ./tile { Ground }
@@ -16,7 +18,9 @@ import ./tile { Ground }
 type Command =
   | create(store: cli.File, grid: cli.File?, Create)  // make a store from an Esri ASCII grid
   // print heights, directions or areas as an Esri ASCII grid
+  | cell(store: cli.File, cell: Cell)                 // show the cell at COLUMN,ROW
   | export(store: cli.File, layer: Layer)
+  | check(store: cli.File)  // check every checksum, direction and total
 
 data Create {
   tile: TileSide = 64,  // make each tile N cells wide and high
@@ -34,6 +38,17 @@ fn create(path: Path, grid: Path?, tile_side: TileSide) {
     survey.build(pages, () => reader.read_row())
     reader.finish()
   })
+}
+
+fn show_cell(path: Path, cell: Cell) {
+  terrain = store.open(path)
+  if terrain.catalog.layout.refusal(cell) is some(reason) { fail Refused { reason } }
+  io.write_stdout(report.cell(cell, terrain.ground(cell), terrain.catalog.placement))
+}
+
+fn check(path: Path) {
+  terrain = store.open(path)
+  io.write_stdout(report.checked(audit.check(terrain), terrain.catalog.placement))
 }
 
 fn export(path: Path, layer: Layer) {
@@ -56,7 +71,9 @@ fn Layer.text_of(self, ground: Ground) -> Text {
 fn run(command: Command) {
   match command {
     :create(folder, grid, options) => create(folder.path(), grid?.path(), options.tile)
+    :cell(folder, cell) => show_cell(folder.path(), cell)
     :export(folder, layer) => export(folder.path(), layer)
+    :check(folder) => check(folder.path())
   }
 }
 
@@ -67,7 +84,7 @@ table Outcome | code: u8 {
   file_error  | 4
 }
 
-fn report(outcome: Outcome, message: Str) -> u8 {
+fn stop(outcome: Outcome, message: Str) -> u8 {
   io.report(outcome.code, "drainage: {system.unquoted_line(message)}")
 }
 
@@ -75,9 +92,9 @@ fn main() -> u8 {
   command = cli.read<Command>("drainage") catch e { return cli.report(e) }
   run(command) catch failure {
     return match failure {
-      Refused(refused) => report(:refused, refused.reason)
-      Damaged(damaged) => report(:damaged, "the store is damaged: {damaged.reason}")
-      io.Error(error) => report(:file_error, error.unquoted())
+      Refused(refused) => stop(:refused, refused.reason)
+      Damaged(damaged) => stop(:damaged, "the store is damaged: {damaged.reason}")
+      io.Error(error) => stop(:file_error, error.unquoted())
     }
   }
 

@@ -1,5 +1,10 @@
 // These tests run the real main on a simulated machine.
-import server/scenarios { CommandResult, check_all_or_nothing, read_file, run_command, write_file }
+import server/scenarios {
+  CommandResult, check_all_or_nothing, read_file, read_file_bytes, remove_file, run_command,
+  write_file,
+}
+import ./page
+import ./tile { Tile }
 
 const header = "ncols 5\nnrows 4\nxllcorner 100\nyllcorner 200\ncellsize 10\n"
 
@@ -79,4 +84,60 @@ test "a wrong command line and a missing file have their own exit codes" with sc
 
 test "whatever fails, create leaves a whole store or none" with scenarios {
   with_tool(() => check_all_or_nothing("create s valleys.asc --tile 3", reads: ["export s areas"]))
+}
+
+test "cell shows a height, a direction and an area" with scenarios {
+  with_store(() => {
+    expect output_of("cell s 4,0") == "4,0: 19.000 m, runs southwest, drains 1 cell (0.0100 ha)\n"
+    expect output_of("cell s 1,3") == "1,3: 10.000 m, is a sink, drains 12 cells (0.1200 ha)\n"
+    expect run_command("cell s 5,0")
+      == failure(1, "5,0 is off the grid, which runs from 0,0 to 4,3")
+    expect run_command("cell s 5").exit_code == 2
+  })
+}
+
+fn saved(name: Str) -> List<u8> {
+  read_file_bytes("s/{name}") else panic("the store has no {name}")
+}
+
+fn flip_bit(name: Str, at: Int) {
+  var contents = saved(name)
+  contents[at] ^= 1
+  write_file("s/{name}", contents)
+}
+
+fn damaged(reason: Str) -> CommandResult { failure(3, "the store is damaged: {reason}") }
+
+test "damaged files are reported, and good tiles can still be read" with scenarios {
+  with_store(() => {
+    expect output_of("check s") == "ok: 20 cells (0.2000 ha) in 2 sinks\n"
+    write_file("s/tiles", saved("tiles")[..saved("tiles").size - 1])
+    expect run_command("check s") == damaged("tile 5 is cut short")
+    flip_bit("tiles", 5)
+    expect run_command("cell s 0,0") == damaged("tile 0 fails its checksum")
+    expect output_of("cell s 1,3").contains("12 cells")
+    flip_bit("catalog", 9)
+    expect run_command("cell s 1,3") == damaged("the catalog fails its checksum")
+    remove_file("s/catalog")
+    expect run_command("cell s 1,3") == damaged("the catalog is missing")
+  })
+}
+
+// Changes the first tile as a bug might, and gives it a good checksum.
+fn forge(change: fn(edit Tile)) {
+  layout = Layout { columns: 5, rows: 4, tile_side: 2 }
+  pages = saved("tiles")
+  size = page.size(layout, 0)
+  var tile = page.decode(layout, 0, pages[..size]) else panic("the page is damaged")
+  change(edit tile)
+  write_file("s/tiles", page.encode(0, tile) + pages[size..])
+}
+
+test "check finds a wrong total or direction behind a good checksum" with scenarios {
+  with_store(() => {
+    forge((edit tile) => tile.cells[3].area += 1)
+    expect run_command("check s") == damaged("cell 1,1 has a total of 5, but 4 reach it")
+    forge((edit tile) => tile.cells[0].direction = :south)
+    expect run_command("check s") == damaged("cell 0,0 has the wrong direction")
+  })
 }

@@ -3,7 +3,7 @@ import file_trees
 import io
 import ./catalog { Catalog }
 import ./failures { Damaged, Refused }
-import ./layout { TileId }
+import ./layout { Cell, TileId }
 import ./page_file { PageFile }
 import ./tile { Ground, Tile }
 
@@ -72,6 +72,8 @@ fn read_catalog(folder: io.Folder) -> Catalog {
 }
 
 pub fn Store.tile(self, id: TileId) -> Tile { @pages.read(id) }
+
+pub fn Store.ground(self, cell: Cell) -> Ground { @tile(@catalog.layout.tile_of(cell)).at(cell) }
 
 // Passes on each row of cells, from the north. It holds one row of tiles at a time.
 pub fn Store.each_row<E>(self, handle: fn([Ground]) fails E) {

@@ -4,7 +4,8 @@ import ./ascii_grid { Placement }
 import ./checksum
 import ./layout { Layout }
 
-pub data Catalog { layout: Layout, placement: Placement }
+// `edits` is how many have been committed.
+pub data Catalog { layout: Layout, placement: Placement, edits: Size = 0 }
 
 pub Catalog is Bytes { is_saved = true }
 

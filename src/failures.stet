@@ -1,4 +1,5 @@
-// The ways that a command fails, apart from a failing disk.
+// The ways that a command fails, apart from a plain `io.Error`.
+import io
 
 // The request or its input is wrong. Nothing was changed.
 pub data Refused { reason: Text }
@@ -9,3 +10,6 @@ pub fn at_line(number: Int, reason: Str) -> Refused {
 
 // The store's files aren't as the engine left them.
 pub data Damaged { reason: Text }
+
+// The disk failed while an edit's log was being saved, so the edit may or may not be committed.
+pub data InDoubt { cause: io.Error }

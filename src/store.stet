@@ -1,14 +1,21 @@
-// A store is a folder with a file of pages and a catalog.
+// A store is a folder with a file of pages, a catalog and, during an edit, a redo log.
+//
+// An edit is committed when its log is saved. A checkpoint then copies the log into the other two
+// files, and removes it. If a crash leaves the log behind, readers look there first, and the next
+// editor makes the checkpoint again.
 import file_trees
 import io
 import ./catalog { Catalog }
-import ./failures { Damaged, Refused }
+import ./failures { Damaged, InDoubt, Refused }
 import ./layout { Cell, TileId }
+import ./page
 import ./page_file { PageFile }
+import ./redo
 import ./tile { Ground, Tile }
 
 const tiles_name = "tiles"
 const catalog_name = "catalog"
+const log_name = "log"
 
 // An import writes its pages under this name. The store exists once they're renamed.
 const unfinished_name = "tiles.unfinished"
@@ -45,16 +52,27 @@ fn discard_unfinished(folder: io.Folder) {
   folder.remove(unfinished_name)
 }
 
-pub type Store { pub readonly catalog: Catalog, pages: PageFile }
+// The terrain as of its last committed edit. Nobody can edit it while this is open. `logged` has
+// the pages of an edit that's committed, but may not have reached `pages`.
+pub type Store {
+  pub readonly catalog: Catalog,
+  pages: PageFile,
+  logged: Map<TileId, List<u8>>,
+  lock: io.Lock,
+}
 
+// This writes nothing, even after a crash, so it works on a full disk or a read-only copy.
 pub fn open(path: Path) -> Store {
   refuse_unless_store(path)
   folder = io.Folder.open_to_read(path)
-  contents = read_catalog(folder)
-  Store {
-    catalog: contents,
-    pages: PageFile { file: folder.open(tiles_name), layout: contents.layout },
-  }
+  lock = folder.lock(shared: true)
+  saved = read_catalog(folder)
+  pages = PageFile { file: folder.open(tiles_name), layout: saved.layout }
+  record = read_log(folder, saved) else return Store { catalog: saved, pages, logged: Map(), lock }
+
+  // The log's writer may have been killed before it made the log's name durable.
+  folder.sync()
+  Store { catalog: record.catalog, pages, logged: record.pages, lock }
 }
 
 fn refuse_unless_store(path: Path) {
@@ -71,7 +89,25 @@ fn read_catalog(folder: io.Folder) -> Catalog {
   catalog.decode(saved) else fail Damaged { reason: "the catalog fails its checksum" }
 }
 
-pub fn Store.tile(self, id: TileId) -> Tile { @pages.read(id) }
+fn read_log(folder: io.Folder, saved: Catalog) -> redo.Record? {
+  log = folder.read(log_name) catch io.Error { reason: :missing, .. } { return none }
+
+  // A log appears whole or not at all, so a bad one is damage, and never an edit to forget.
+  record = redo.decode(log) else fail Damaged { reason: "the log fails its checksum" }
+  if not record.belongs_with(saved) {
+    fail Damaged { reason: "the log is out of step with the catalog" }
+  }
+
+  record
+}
+
+pub fn Store.tile(self, id: TileId) -> Tile {
+  if @logged.get(id) is some(saved) {
+    page_file.decode(@catalog.layout, id, saved)
+  } else {
+    @pages.read(id)
+  }
+}
 
 pub fn Store.ground(self, cell: Cell) -> Ground { @tile(@catalog.layout.tile_of(cell)).at(cell) }
 
@@ -90,4 +126,55 @@ pub fn Store.each_row<E>(self, handle: fn([Ground]) fails E) {
       handle(cells)
     }
   }
+}
+
+// The right to commit one edit. Everyone else waits until it's dropped.
+pub type Editor { pub readonly terrain: Store, folder: io.Folder }
+
+// Finishes any edit that a crash left in the log.
+pub fn open_to_edit(path: Path) -> Editor {
+  claim before io.File.write_at(_, _, _) { io.Folder.save(path: log_name) returned _ }
+
+  refuse_unless_store(path)
+  folder = io.Folder.open_to_edit(path)
+  lock = folder.lock()
+  var current = read_catalog(folder)
+  pages = PageFile { file: folder.open_to_write(tiles_name, create: false), layout: current.layout }
+  if read_log(folder, current) is some(record) {
+    // If this log's own sync failed, only a new copy is sure to be on the disk.
+    folder.save(log_name, redo.encode(record))
+    checkpoint(folder, pages, record)
+    current = record.catalog
+  }
+
+  Editor { terrain: Store { catalog: current, pages, logged: Map(), lock }, folder }
+}
+
+// Commits the next catalog along with the tiles that changed. A failed checkpoint doesn't undo
+// that, so its error is returned, and isn't a failure.
+pub fn Editor.commit(take self, take next: Catalog, tiles: Map<TileId, Tile>) -> io.Error? {
+  require next.edits == @terrain.catalog.edits + 1
+
+  // No page is overwritten, and no success is reported, until the log is on the disk.
+  claim before io.File.write_at(_, _, _) { io.Folder.save(path: log_name) returned _ }
+  claim if succeeds { io.Folder.save(path: log_name) returned _ }
+
+  var record = redo.Record { catalog: next, pages: Map() }
+  for id, tile in tiles { record.pages[id] = page.encode(id, tile) }
+  @folder.save(log_name, redo.encode(record)) catch cause { fail InDoubt { cause } }
+  checkpoint(@folder, @terrain.pages, record) catch error { return error }
+  none
+}
+
+fn checkpoint(folder: io.Folder, pages: PageFile, record: redo.Record) {
+  // The log stays until the pages that were written are synced, and the catalog is saved.
+  claim before io.File.write_at(_, _, _) { io.File.sync never called }
+  claim before io.Folder.remove(_, _, _) {
+    io.File.sync returned _ and io.Folder.save(path: catalog_name) returned _
+  }
+
+  for id, encoded in record.pages { pages.write(id, encoded) }
+  pages.file.sync()
+  folder.save(catalog_name, catalog.encode(record.catalog))
+  folder.remove(log_name)
 }

@@ -2,6 +2,7 @@
 // the parcels that are waiting to cross between tiles.
 import ./flow { Parcel }
 import ./layout { Cell, Layout, TileId }
+import ./page
 import ./page_file { PageFile }
 import ./router { Router }
 import ./slope { Direction, Height }
@@ -26,7 +27,7 @@ pub fn build<E>(pages: PageFile, next_row: fn() -> List<Height> fails E) {
       for id in first..first + layout.tiles_across() {
         var tile = cut_tile(layout, id, band)
         for parcel in flow.carry(edit tile, rain(tile)) { router.send(parcel) }
-        pages.write(id, tile)
+        pages.write(id, page.encode(id, tile))
       }
 
       band.clear()
@@ -38,7 +39,7 @@ pub fn build<E>(pages: PageFile, next_row: fn() -> List<Height> fails E) {
   router.deliver((id, parcels) => {
     var tile = pages.read(id)
     leaving = flow.carry(edit tile, parcels)
-    pages.write(id, tile)
+    pages.write(id, page.encode(id, tile))
     leaving
   })
 }

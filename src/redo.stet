@@ -1,0 +1,28 @@
+// The redo log's record of one edit.
+//
+// It holds the pages and the catalog as the edit leaves them, and never an amount to add or
+// subtract. So replaying it gives the same store whether none, some or all of it was applied
+// before, and it mends a page that a power cut tore.
+import bytes { Bytes }
+import ./catalog { Catalog }
+import ./checksum
+import ./layout { TileId }
+
+pub data Record { catalog: Catalog, pages: Map<TileId, List<u8>> }
+
+pub Record is Bytes { is_saved = true }
+
+const label = "log"
+
+pub fn encode(record: Record) -> List<u8> { checksum.seal(label, bytes.encode(record)) }
+
+// Returns none if it's damaged.
+pub fn decode(saved: [u8]) -> Record? {
+  bytes.try_decode<Record>(try checksum.unseal(label, saved))
+}
+
+// Whether this is the edit after `saved`, or the one that made it. Replaying any other would mix up
+// two versions of the terrain.
+pub fn Record.belongs_with(self, saved: Catalog) -> Bool {
+  @catalog.layout == saved.layout and 0 <= @catalog.edits - saved.edits <= 1
+}

@@ -1,0 +1,125 @@
+import system { FakeDisk }
+import ./ascii_grid { Origin, Placement }
+import ./layout { Layout }
+
+with Fs, Disk, FileInfo, FileControl = FakeDisk.new()
+
+// A page this large takes several disk blocks, so a power cut can tear it.
+const three_tiles = Layout { columns: 90, rows: 30, tile_side: 30 }
+
+const cut_points = 20
+
+fn filled_tile(id: TileId, area: Int) -> Tile {
+  Tile {
+    extent: three_tiles.extent_of(id),
+    cells: List.filled(900, Ground { height: 0, direction: :sink, area }),
+  }
+}
+
+fn create_store() {
+  origin = Origin { value: 0.0, is_center: false }
+  placement = Placement { x: origin, y: origin, cell_size: 1.0 }
+  create("s", Catalog { layout: three_tiles, placement }, pages => {
+    for id in 0..3 { pages.write(id, page.encode(id, filled_tile(id, 100))) }
+  })
+}
+
+// Moves 7 from each total of the first tile to the last, which would show if it were done twice.
+fn divert() -> io.Error? {
+  editor = open_to_edit("s")
+  var tiles = Map<TileId, Tile>()
+  for (id, amount) in [(0, -7), (2, 7)] {
+    tiles[id] = filled_tile(id, editor.terrain.tile(id).cells[0].area + amount)
+  }
+
+  next = Catalog { ..editor.terrain.catalog, edits: editor.terrain.catalog.edits + 1 }
+  editor.commit(next, tiles)
+}
+
+// Returns how many edits the store has, and expects its tiles to show just that many.
+fn edits_applied() -> Int {
+  terrain = open("s")
+  edits = terrain.catalog.edits
+  for id, area in [100 - 7 * edits, 100, 100 + 7 * edits] {
+    expect terrain.tile(id) == filled_tile(id, area)
+  }
+
+  edits
+}
+
+// Leaves a store whose first edit is committed, but is only in the log.
+fn divert_without_checkpoint() {
+  create_store()
+  next = Catalog { ..open("s").catalog, edits: 1 }
+  pages = Map.of(
+    [(0, 93), (2, 107)],
+    ((id, area)) => (TileId(id), page.encode(id, filled_tile(id, area))),
+  )
+  io.save("s/log", redo.encode(redo.Record { catalog: next, pages }))
+}
+
+test "a committed edit survives a power cut, and leaves no log" {
+  create_store()
+  expect divert() is none
+  Disk.restart(each(0..4))
+  expect edits_applied() == 1 and io.list_names("s") == ["catalog", "tiles"]
+}
+
+test "power cuts in an edit and again in its recovery never apply it twice or in part" {
+  create_store()
+  Disk.garbles_torn_writes = true
+  Disk.power_loss_after = each(0..cut_points)
+  is_acknowledged = {
+    _ = divert()
+    true
+  } catch _ {
+    false
+  }
+
+  Disk.restart(each(0..3))
+  edits = edits_applied()
+  expect edits == 1 or (edits == 0 and not is_acknowledged)
+
+  Disk.power_loss_after = each(0..cut_points)
+  _ = open_to_edit("s") catch _ {}
+  Disk.restart(Disk.changes_tried)
+  expect edits_applied() == edits
+
+  expect divert() is none
+  expect edits_applied() == edits + 1
+}
+
+test "a reader finds a logged edit without writing" {
+  divert_without_checkpoint()
+  before = copy Fs.files
+  expect edits_applied() == 1 and Fs.files == before
+}
+
+test "a log that comes back after its checkpoint changes nothing" {
+  divert_without_checkpoint()
+  log = io.read("s/log")
+  for _ in 0..3 {
+    _ = open_to_edit("s")
+    expect edits_applied() == 1 and not io.exists("s/log")
+    io.save("s/log", log)
+  }
+}
+
+test "an older log and a damaged one are refused, and kept" {
+  divert_without_checkpoint()
+  log = io.read("s/log")
+  expect divert() is none
+  io.save("s/log", log)
+  expect open_to_edit("s") fails Damaged { reason: "the log is out of step with the catalog" }
+  io.save("s/log", log[..log.size - 1])
+  expect open_to_edit("s") fails Damaged { reason: "the log fails its checksum" }
+  expect open("s") fails Damaged { reason: "the log fails its checksum" }
+  expect io.exists("s/log")
+}
+
+test "the power cuts that are tried reach past the end of an edit" {
+  create_store()
+  before = Disk.changes_tried
+  expect divert() is none
+  expect Disk.changes_tried - before < cut_points
+}

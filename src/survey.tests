@@ -1,34 +1,12 @@
-import io
 import system { FakeDisk }
+import ./fixtures
 import ./model { Model }
 
 with Fs, Disk, FileInfo, FileControl = FakeDisk.new()
 
-fn expect_agreement(terrain: Model, tile_side: Int) {
-  layout = Layout { columns: terrain.columns, rows: terrain.rows, tile_side }
-  pages = PageFile { file: io.open_to_write("tiles"), layout }
-  var rows_read = 0
-  build(pages, () => {
-    rows_read += 1
-    terrain.heights[(rows_read - 1) * layout.columns..rows_read * layout.columns].map(
-      it => Height(it)
-    )
-  })
-
-  (codes, areas) = (terrain.codes(), terrain.areas())
-  var at_sinks = 0
-  for id in 0..layout.tile_count() {
-    tile = pages.read(id)
-    for slot, ground in tile.cells {
-      cell = tile.extent.cell_at(slot)
-      at = cell.row * layout.columns + cell.column
-      expect ground.height == terrain.heights[at]
-      expect ground.direction.code == codes[at] and ground.area == areas[at]
-      if ground.direction == :sink { at_sinks += ground.area }
-    }
-  }
-
-  expect at_sinks == terrain.heights.size
+fn expect_built_right(terrain: Model, tile_side: Int) {
+  fixtures.create_store("s", terrain, tile_side)
+  fixtures.expect_agreement("s", terrain)
 }
 
 type UpTo12 = Int where 1 <= it <= 12
@@ -42,7 +20,7 @@ test "a new terrain agrees with the model" (
   tilt: Tilt,
   seed: u64,
 ) {
-  expect_agreement(model.rough(columns, rows, levels, tilt, seed), tile_side)
+  expect_built_right(model.rough(columns, rows, levels, tilt, seed), tile_side)
 }
 
 test "a river may leave a tile and come back to it many times" {
@@ -54,5 +32,5 @@ test "a river may leave a tile and come back to it many times" {
     10, 9, 8, 7,
   ]
 
-  expect_agreement(Model { columns: 4, rows: 5, heights }, each(1..6))
+  expect_built_right(Model { columns: 4, rows: 5, heights }, each(1..6))
 }

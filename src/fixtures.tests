@@ -1,0 +1,30 @@
+// Puts a model's terrain in a store, and compares the two.
+import ./ascii_grid { Origin, Placement }
+import ./catalog { Catalog }
+import ./layout { Layout }
+import ./model { Model }
+import ./slope { Height }
+import ./store
+import ./survey
+import ./tile { Ground }
+
+pub fn create_store(path: Path, terrain: Model, tile_side: Int) {
+  origin = Origin { value: 0.0, is_center: false }
+  placement = Placement { x: origin, y: origin, cell_size: 1.0 }
+  layout = Layout { columns: terrain.columns, rows: terrain.rows, tile_side }
+  var rest = terrain.heights[..]
+  store.create(path, Catalog { layout, placement }, pages => survey.build(pages, () => {
+    row = rest[..layout.columns].map(height => Height(height))
+    rest = rest[layout.columns..]
+    row
+  }))
+}
+
+pub fn expect_agreement(path: Path, terrain: Model) {
+  var cells = List<Ground>()
+  store.open(path).each_row(row => cells.extend(row))
+  expect cells.map(ground => Int(ground.height)) == terrain.heights
+  expect cells.map(ground => Int(ground.direction.code)) == terrain.codes()
+  expect cells.map(ground => ground.area) == terrain.areas()
+  expect cells.filter(ground => ground.direction == :sink).sum(ground => ground.area) == cells.size
+}

@@ -4,8 +4,17 @@ import ./ascii_grid { Placement }
 import ./checksum
 import ./layout { Layout }
 
-// `edits` is how many have been committed.
-pub data Catalog { layout: Layout, placement: Placement, edits: Size = 0 }
+// What an edit did: how many cells have a new height, and how many a new direction.
+pub data Summary { reshaped: Size = 0, diverted: Size = 0 }
+
+// `edits` is how many have been committed. The last one's summary is kept for a caller who never
+// saw it.
+pub data Catalog {
+  layout: Layout,
+  placement: Placement,
+  edits: Size = 0,
+  last: Summary = Summary {},
+}
 
 pub Catalog is Bytes { is_saved = true }
 

@@ -13,3 +13,6 @@ pub data Damaged { reason: Text }
 
 // The disk failed while an edit's log was being saved, so the edit may or may not be committed.
 pub data InDoubt { cause: io.Error }
+
+// The edit is committed, but its report couldn't be printed.
+pub data ReportLost { cause: io.Error }

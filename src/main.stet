@@ -6,10 +6,12 @@ import system
 import ./ascii_grid { Header }
 import ./audit
 import ./catalog { Catalog }
-import ./failures { Damaged, Refused }
+import ./editing
+import ./failures { Damaged, InDoubt, Refused, ReportLost }
 import ./layout { Cell, Layout, TileSide }
 import ./meters
 import ./report
+import ./script
 import ./store
 import ./survey
 import ./tile { Ground }
@@ -18,6 +20,8 @@ import ./tile { Ground }
 type Command =
   | create(store: cli.File, grid: cli.File?, Create)  // make a store from an Esri ASCII grid
   // print heights, directions or areas as an Esri ASCII grid
+  | apply(store: cli.File, steps: cli.File?)          // commit an edit, and report what it did
+  | last(store: cli.File)                             // print the last edit's report again
   | cell(store: cli.File, cell: Cell)                 // show the cell at COLUMN,ROW
   | export(store: cli.File, layer: Layer)
   | check(store: cli.File)  // check every checksum, direction and total
@@ -38,6 +42,21 @@ fn create(path: Path, grid: Path?, tile_side: TileSide) {
     survey.build(pages, () => reader.read_row())
     reader.finish()
   })
+}
+
+fn apply(path: Path, steps: Path?) {
+  // The input is read before the store is locked, since it may be piped from a reader of the store.
+  lines = script.parse(io.reader_or_stdin(steps).read_all())
+  match editing.apply(path, lines) {
+    :unchanged(contents) => io.write_stdout(report.unchanged(contents))
+    :committed(contents, checkpoint_error) => {
+      if checkpoint_error is some(error) {
+        warn("the edit is committed, but stays in the log until the next one: {error.unquoted()}")
+      }
+
+      io.write_stdout(report.last_edit(contents)) catch cause { fail ReportLost { cause } }
+    }
+  }
 }
 
 fn show_cell(path: Path, cell: Cell) {
@@ -71,6 +90,8 @@ fn Layer.text_of(self, ground: Ground) -> Text {
 fn run(command: Command) {
   match command {
     :create(folder, grid, options) => create(folder.path(), grid?.path(), options.tile)
+    :apply(folder, steps) => apply(folder.path(), steps?.path())
+    :last(folder) => io.write_stdout(report.last_edit(store.open(folder.path()).catalog))
     :cell(folder, cell) => show_cell(folder.path(), cell)
     :export(folder, layer) => export(folder.path(), layer)
     :check(folder) => check(folder.path())
@@ -78,14 +99,18 @@ fn run(command: Command) {
 }
 
 // Exit code 2 is for a wrong command line.
-table Outcome | code: u8 {
-  refused     | 1
-  damaged     | 3
-  file_error  | 4
+table Exit   | code: u8 {
+  refused    | 1
+  damaged    | 3
+  file_error | 4
+  unreported | 5
 }
 
-fn stop(outcome: Outcome, message: Str) -> u8 {
-  io.report(outcome.code, "drainage: {system.unquoted_line(message)}")
+fn warn(message: Str) { Log.line("drainage: {system.unquoted_line(message)}") }
+
+fn stop(exit: Exit, message: Str) -> u8 {
+  warn(message)
+  exit.code
 }
 
 fn main() -> u8 {
@@ -95,6 +120,10 @@ fn main() -> u8 {
       Refused(refused) => stop(:refused, refused.reason)
       Damaged(damaged) => stop(:damaged, "the store is damaged: {damaged.reason}")
       io.Error(error) => stop(:file_error, error.unquoted())
+      InDoubt(doubt) =>
+        stop(:unreported, "the edit may or may not be committed: {doubt.cause.unquoted()}")
+      ReportLost(lost) =>
+        stop(:unreported, "the edit is committed, but its report was lost: {lost.cause.unquoted()}")
     }
   }
 

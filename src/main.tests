@@ -1,7 +1,7 @@
 // These tests run the real main on a simulated machine.
 import server/scenarios {
-  CommandResult, check_all_or_nothing, read_file, read_file_bytes, remove_file, run_command,
-  write_file,
+  CommandResult, check_all_or_nothing, check_concurrent, start_command, read_file, read_file_bytes,
+  remove_file, run_command, write_file,
 }
 import ./page
 import ./tile { Tile }
@@ -139,5 +139,67 @@ test "check finds a wrong total or direction behind a good checksum" with scenar
     expect run_command("check s") == damaged("cell 1,1 has a total of 5, but 4 reach it")
     forge((edit tile) => tile.cells[0].direction = :south)
     expect run_command("check s") == damaged("cell 0,0 has the wrong direction")
+  })
+}
+
+// Cuts through the ridge, so that the top of the eastern valley drains into the western one.
+const breach = "set 2,2 12.5\nset 3,2 14.5\n"
+
+test "an edit reroutes the totals, and last repeats its report" with scenarios {
+  with_store(() => {
+    expect output_of("last s") == "no edits yet\n"
+    summary = "edit 1: 2 heights changed, 3 cells diverted\n"
+    expect output_of("apply s", input: breach) == summary
+    expect output_of("last s") == summary
+    expect output_of("cell s 1,3").contains("15 cells")
+    expect output_of("check s") == "ok: 20 cells (0.2000 ha) in 2 sinks\n"
+  })
+}
+
+test "an edit that's sent twice is committed once" with scenarios {
+  with_store(() => {
+    _ = output_of("apply s", input: breach)
+    expect output_of("apply s", input: breach)
+      == "nothing to change, so the store stays at edit 1\n"
+  })
+}
+
+test "one bad step refuses the whole edit" with scenarios {
+  with_store(() => {
+    before = saved("tiles")
+    expect run_command("apply s", input: breach + "set 0,-1 5\n")
+      == failure(1, "line 3: 0,-1 is off the grid, which runs from 0,0 to 4,3")
+    expect saved("tiles") == before and output_of("last s") == "no edits yet\n"
+    expect run_command("apply nowhere", input: breach) == failure(1, "nowhere holds no store")
+  })
+}
+
+test "an edit whose report can't be printed says that it's committed" with scenarios {
+  with_store(() => {
+    write_file("breach", breach)
+    process = start_command("apply s breach")
+    process.close_output()
+    expect process.wait_for_exit(1m) == 5
+    expect process.stderr().starts_with("drainage: the edit is committed, but its report was lost")
+    expect output_of("last s").starts_with("edit 1:")
+  })
+}
+
+const whole_state: List<Text> = ["export s heights", "export s areas", "check s", "last s"]
+
+test "whatever fails, in an edit or its recovery, it happens once or not at all" with scenarios {
+  with_store(() => check_all_or_nothing("apply s", input: breach, reads: whole_state))
+}
+
+test "a command that overlaps an edit runs as if before it or after it" with scenarios {
+  with_store(() => {
+    write_file("breach", breach)
+    write_file("dam", "set 1,2 30\nset 2,2 31\n")
+    (first, second) = each(
+      ("apply s breach", "apply s dam"),
+      ("apply s breach", "export s areas"),
+      ("export s areas", "apply s breach"),
+    )
+    check_concurrent(first, second, reads: whole_state)
   })
 }

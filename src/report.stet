@@ -1,6 +1,7 @@
 // What the commands print.
 import ./ascii_grid { Placement }
 import ./audit { Sinks }
+import ./catalog { Catalog }
 import ./layout { Cell }
 import ./meters
 import ./tile { Ground }
@@ -20,4 +21,15 @@ pub fn cell(place: Cell, ground: Ground, placement: Placement) -> Text {
 
 pub fn checked(sinks: Sinks, placement: Placement) -> Text {
   "ok: {land(sinks.area, placement)} in {sinks.count.with_noun("sink", "sinks")}\n"
+}
+
+pub fn last_edit(contents: Catalog) -> Text {
+  if contents.edits == 0 { return "no edits yet\n" }
+  reshaped = contents.last.reshaped.with_noun("height", "heights")
+  diverted = contents.last.diverted.with_noun("cell", "cells")
+  "edit {contents.edits}: {reshaped} changed, {diverted} diverted\n"
+}
+
+pub fn unchanged(contents: Catalog) -> Text {
+  "nothing to change, so the store stays at edit {contents.edits}\n"
 }

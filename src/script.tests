@@ -1,0 +1,20 @@
+fn refusal_of(text: Str) -> Text {
+  _ = parse(text) catch e { return e.reason }
+  "accepted"
+}
+
+test "comments, blank lines and a byte-order mark are skipped" {
+  point = Point { cell: Cell { column: 3, row: 4 }, height: -1500 }
+  expect parse("\u{feff}# spur road\r\n\r\n  set\t3,4 -1.5 # sump\r\n")
+    == [Line { number: 3, step: :set(point) }]
+}
+
+test refusal_of {
+  ""             => "accepted"
+  "\nset 1,2"    => "line 2: expected set CELL HEIGHT"
+  "set 1 2"      => "line 1: expected a cell as COLUMN,ROW, but got 1"
+  "set 1,2 high" => "line 1: expected a height in meters, from -1000000 to 1000000, but got high"
+  "dig 1,2 3"    => "line 1: a step begins with set"
+}
+
+expect parse([0xff]) fails Refused { reason: "the edit isn't UTF-8 text" }

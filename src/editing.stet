@@ -2,6 +2,7 @@
 import io
 import ./catalog { Catalog, Summary }
 import ./draft { Draft }
+import ./earthwork { Point }
 import ./failures { Refused }
 import ./layout { Cell, Layout }
 import ./script { Line, Step }
@@ -17,7 +18,7 @@ pub fn apply(path: Path, lines: [Line]) -> Outcome {
   before = editor.terrain.catalog
   var work = Draft(editor.terrain), plan = Plan { layout: before.layout }
   for line in lines {
-    plan.add(line.step) catch Refused(refused) {
+    plan.add(line.step, edit work) catch Refused(refused) {
       fail failures.at_line(line.number, refused.reason)
     }
   }
@@ -34,11 +35,26 @@ pub fn apply(path: Path, lines: [Line]) -> Outcome {
 // What the steps so far come to. The water is rerouted once, for all of them together.
 type Plan { layout: Layout, heights: Map<Cell, Height> = Map() }
 
-fn Plan.add(edit self, step: Step) {
+fn Plan.add(edit self, step: Step, edit work: Draft) {
   match step {
     :set(point) => {
       @refuse_off_grid(point.cell)
       @heights[point.cell] = point.height
+    }
+    :build(kind, route) => @build(kind, route, edit work)
+  }
+}
+
+fn Plan.build(edit self, kind: earthwork.Kind, route: [Point], edit work: Draft) {
+  for point in route { @refuse_off_grid(point.cell) }
+  for leg in 1..route.size {
+    if route[leg - 1].cell == route[leg].cell {
+      fail Refused { reason: "two points in a row are both at {route[leg].cell}" }
+    }
+
+    for point in earthwork.course(route[leg - 1], route[leg]) {
+      ground = @heights.get(point.cell) else work.ground(point.cell).height
+      @heights[point.cell] = kind.shape(ground, point.height)
     }
   }
 }

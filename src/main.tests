@@ -203,3 +203,25 @@ test "a command that overlaps an edit runs as if before it or after it" with sce
     check_concurrent(first, second, reads: whole_state)
   })
 }
+
+fn exported_heights() -> Text {
+  output_of("export s heights").trim_prefix(header).replace(".000", "")
+}
+
+test "a ditch only digs, a bank only fills, and each step builds on the last" with scenarios {
+  with_store(() => {
+    steps = "bank 0,1 16 4,1 16\nditch 3,0 18 3,2 12 1,2 10\n"
+    expect output_of("apply s", input: steps).starts_with("edit 1: 4 heights changed")
+    expect exported_heights() == "19 16 19 17 19\n17 16 17 15 17\n15 10 11 12 15\n13 10 13 11 13\n"
+    expect output_of("apply s", input: steps).starts_with("nothing to change")
+  })
+}
+
+test "a route has to stay on the grid, and keep moving" with scenarios {
+  with_store(() => {
+    expect run_command("apply s", input: "bank 0,0 1 9223372036854775807,0 1")
+      == failure(1, "line 1: 9223372036854775807,0 is off the grid, which runs from 0,0 to 4,3")
+    expect run_command("apply s", input: "ditch 0,0 2 0,0 1")
+      == failure(1, "line 1: two points in a row are both at 0,0")
+  })
+}

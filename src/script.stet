@@ -1,12 +1,10 @@
 // Reads the text of an edit, which has one step on each line.
+import ./earthwork { Point }
 import ./failures { Refused }
 import ./layout { Cell }
 import ./meters
-import ./slope { Height }
 
-pub data Point { cell: Cell, height: Height }
-
-pub type Step = set(Point)
+pub type Step = set(Point) | build(earthwork.Kind, route: List<Point>)
 
 pub data Line { number: Int, step: Step }
 
@@ -28,8 +26,18 @@ fn parse_step(words: [Str]) -> Step {
   match words {
     ["set", cell, height] => :set(parse_point(cell, height))
     ["set", ..] => fail Refused { reason: "expected set CELL HEIGHT" }
-    else => fail Refused { reason: "a step begins with set" }
+    ["ditch", ..] => :build(:ditch, parse_route(words[1..]))
+    ["bank", ..] => :build(:bank, parse_route(words[1..]))
+    else => fail Refused { reason: "a step begins with set, ditch or bank" }
   }
+}
+
+fn parse_route(words: [Str]) -> List<Point> {
+  if words.size < 4 or words.size % 2 != 0 {
+    fail Refused { reason: "expected two or more points, each as CELL HEIGHT" }
+  }
+
+  List.filled_by(words.size / 2, index => parse_point(words[2 * index], words[2 * index + 1]))
 }
 
 fn parse_cell(word: Str) -> Cell {

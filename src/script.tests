@@ -10,11 +10,13 @@ test "comments, blank lines and a byte-order mark are skipped" {
 }
 
 test refusal_of {
-  ""             => "accepted"
-  "\nset 1,2"    => "line 2: expected set CELL HEIGHT"
-  "set 1 2"      => "line 1: expected a cell as COLUMN,ROW, but got 1"
-  "set 1,2 high" => "line 1: expected a height in meters, from -1000000 to 1000000, but got high"
-  "dig 1,2 3"    => "line 1: a step begins with set"
+  ""                     => "accepted"
+  "\nset 1,2"            => "line 2: expected set CELL HEIGHT"
+  "set 1 2"              => "line 1: expected a cell as COLUMN,ROW, but got 1"
+  "set 1,2 high"         => "line 1: expected a height in meters, from -1000000 to 1000000, but got high"
+  "dig 1,2 3"            => "line 1: a step begins with set, ditch or bank"
+  "ditch 1,2 3"          => "line 1: expected two or more points, each as CELL HEIGHT"
+  "bank 1,2 3 4,5 6 7,8" => "line 1: expected two or more points, each as CELL HEIGHT"
 }
 
 expect parse([0xff]) fails Refused { reason: "the edit isn't UTF-8 text" }

@@ -28,7 +28,21 @@ pub fn check(terrain: Store) -> Sinks {
     fail Damaged { reason: "the totals at the sinks don't add up to the number of cells" }
   }
 
+  check_culverts(terrain)
   sinks
+}
+
+fn check_culverts(terrain: Store) {
+  layout = terrain.catalog.layout
+  for id, entries in terrain.catalog.culverts.entry_list()
+      .group_by(entry => layout.tile_of(entry.value.cell)) {
+    tile = terrain.tile(id)
+    for entry in entries {
+      if entry.value.area != tile.at(entry.value.cell).area {
+        fail Damaged { reason: "culvert {entry.key} doesn't have its cell's total" }
+      }
+    }
+  }
 }
 
 fn check_row(row: Int, above: [Ground], cells: [Ground], below: [Ground], edit sinks: Sinks) {

@@ -2,16 +2,19 @@
 import bytes { Bytes }
 import ./ascii_grid { Placement }
 import ./checksum
+import ./culverts { Culverts, Effect }
 import ./layout { Layout }
 
-// What an edit did: how many cells have a new height, and how many a new direction.
-pub data Summary { reshaped: Size = 0, diverted: Size = 0 }
+// What an edit did: how many cells have a new height, how many a new direction, and which
+// culverts it affected.
+pub data Summary { reshaped: Size = 0, diverted: Size = 0, effects: List<Effect> = [] }
 
 // `edits` is how many have been committed. The last one's summary is kept for a caller who never
 // saw it.
 pub data Catalog {
   layout: Layout,
   placement: Placement,
+  culverts: Culverts = Map(),
   edits: Size = 0,
   last: Summary = Summary {},
 }

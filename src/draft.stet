@@ -26,6 +26,11 @@ pub fn Draft.ground(edit self, cell: Cell) -> Ground {
   @tile(@terrain.catalog.layout.tile_of(cell)).at(cell)
 }
 
+// If this is false, the cell is as it was in the store.
+pub fn Draft.may_have_changed(self, cell: Cell) -> Bool {
+  @changed.has(@terrain.catalog.layout.tile_of(cell))
+}
+
 fn Draft.ground_to_change(edit self, cell: Cell) -> edit Ground fails Damaged | io.Error {
   @tile_to_change(@terrain.catalog.layout.tile_of(cell)).at(cell)
 }

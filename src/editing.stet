@@ -1,6 +1,7 @@
 // Carries out an edit, from its steps to its commit.
 import io
 import ./catalog { Catalog, Summary }
+import ./culverts { Culvert, Culverts }
 import ./draft { Draft }
 import ./earthwork { Point }
 import ./failures { Refused }
@@ -12,11 +13,11 @@ import ./store
 pub type Outcome = unchanged(Catalog) | committed(Catalog, checkpoint_error: io.Error?)
 
 // Every step says how things are to end up, and not what to add. So an edit that's sent again, by
-// someone who didn't hear how it ended, finds nothing to change.
+// someone who didn't hear how it ended, changes nothing more.
 pub fn apply(path: Path, lines: [Line]) -> Outcome {
   editor = store.open_to_edit(path)
   before = editor.terrain.catalog
-  var work = Draft(editor.terrain), plan = Plan { layout: before.layout }
+  var work = Draft(editor.terrain), plan = Plan { layout: before.layout, culverts: before.culverts }
   for line in lines {
     plan.add(line.step, edit work) catch Refused(refused) {
       fail failures.at_line(line.number, refused.reason)
@@ -24,16 +25,22 @@ pub fn apply(path: Path, lines: [Line]) -> Outcome {
   }
 
   plan.heights.retain((cell, height) => height != work.ground(cell).height)
-  if plan.heights.is_empty() { return :unchanged(before) }
+  diverted = work.reshape(plan.heights)
+  for _, edit culvert in plan.culverts {
+    if work.may_have_changed(culvert.cell) { culvert.area = work.ground(culvert.cell).area }
+  }
 
-  last = Summary { reshaped: plan.heights.size, diverted: work.reshape(plan.heights) }
-  after = Catalog { ..before, edits: before.edits + 1, last }
+  effects = culverts.affected(before.culverts, plan.culverts)
+  if plan.heights.is_empty() and effects.is_empty() { return :unchanged(before) }
+
+  last = Summary { reshaped: plan.heights.size, diverted, effects }
+  after = Catalog { ..before, culverts: plan.culverts, edits: before.edits + 1, last }
   tiles = work.into_changed_tiles()
   :committed(after, editor.commit(after, tiles))
 }
 
 // What the steps so far come to. The water is rerouted once, for all of them together.
-type Plan { layout: Layout, heights: Map<Cell, Height> = Map() }
+type Plan { layout: Layout, culverts: Culverts, heights: Map<Cell, Height> = Map() }
 
 fn Plan.add(edit self, step: Step, edit work: Draft) {
   match step {
@@ -42,6 +49,13 @@ fn Plan.add(edit self, step: Step, edit work: Draft) {
       @heights[point.cell] = point.height
     }
     :build(kind, route) => @build(kind, route, edit work)
+    :place(name, cell) => {
+      @refuse_off_grid(cell)
+      @culverts[name] = Culvert { cell, area: work.ground(cell).area }
+    }
+    :remove(name) => if @culverts.swap_remove(name) is none {
+      fail Refused { reason: "there's no culvert named {name}" }
+    }
   }
 }
 

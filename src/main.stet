@@ -20,9 +20,10 @@ import ./tile { Ground }
 type Command =
   | create(store: cli.File, grid: cli.File?, Create)  // make a store from an Esri ASCII grid
   // print heights, directions or areas as an Esri ASCII grid
-  | apply(store: cli.File, steps: cli.File?)          // commit an edit, and report what it did
-  | last(store: cli.File)                             // print the last edit's report again
-  | cell(store: cli.File, cell: Cell)                 // show the cell at COLUMN,ROW
+  | apply(store: cli.File, steps: cli.File?)  // commit an edit, and report what it did
+  | last(store: cli.File)  // print the last edit's report again
+  | culverts(store: cli.File)  // list the culverts, and the land that each drains
+  | cell(store: cli.File, cell: Cell)  // show the cell at COLUMN,ROW
   | export(store: cli.File, layer: Layer)
   | check(store: cli.File)  // check every checksum, direction and total
 
@@ -59,6 +60,12 @@ fn apply(path: Path, steps: Path?) {
   }
 }
 
+// The store is closed before anything is printed, so that a slow reader doesn't hold up an edit.
+fn show(path: Path, describe: fn(Catalog) -> Text) {
+  text = describe(store.open(path).catalog)
+  io.write_stdout(text)
+}
+
 fn show_cell(path: Path, cell: Cell) {
   terrain = store.open(path)
   if terrain.catalog.layout.refusal(cell) is some(reason) { fail Refused { reason } }
@@ -91,7 +98,8 @@ fn run(command: Command) {
   match command {
     :create(folder, grid, options) => create(folder.path(), grid?.path(), options.tile)
     :apply(folder, steps) => apply(folder.path(), steps?.path())
-    :last(folder) => io.write_stdout(report.last_edit(store.open(folder.path()).catalog))
+    :last(folder) => show(folder.path(), report.last_edit)
+    :culverts(folder) => show(folder.path(), report.all_culverts)
     :cell(folder, cell) => show_cell(folder.path(), cell)
     :export(folder, layer) => export(folder.path(), layer)
     :check(folder) => check(folder.path())

@@ -3,6 +3,7 @@ import server/scenarios {
   CommandResult, check_all_or_nothing, check_concurrent, start_command, read_file, read_file_bytes,
   remove_file, run_command, write_file,
 }
+import ./catalog
 import ./page
 import ./tile { Tile }
 
@@ -148,7 +149,7 @@ const breach = "set 2,2 12.5\nset 3,2 14.5\n"
 test "an edit reroutes the totals, and last repeats its report" with scenarios {
   with_store(() => {
     expect output_of("last s") == "no edits yet\n"
-    summary = "edit 1: 2 heights changed, 3 cells diverted\n"
+    summary = "edit 1: 2 heights changed, 3 cells diverted, 0 culverts affected\n"
     expect output_of("apply s", input: breach) == summary
     expect output_of("last s") == summary
     expect output_of("cell s 1,3").contains("15 cells")
@@ -185,10 +186,15 @@ test "an edit whose report can't be printed says that it's committed" with scena
   })
 }
 
-const whole_state: List<Text> = ["export s heights", "export s areas", "check s", "last s"]
+const whole_state: List<Text> = [
+  "export s heights", "export s areas", "check s", "last s", "culverts s",
+]
 
 test "whatever fails, in an edit or its recovery, it happens once or not at all" with scenarios {
-  with_store(() => check_all_or_nothing("apply s", input: breach, reads: whole_state))
+  with_store(() => {
+    _ = output_of("apply s", input: three_culverts)
+    check_all_or_nothing("apply s", input: breach + "culvert new 1,2\n", reads: whole_state)
+  })
 }
 
 test "a command that overlaps an edit runs as if before it or after it" with scenarios {
@@ -223,5 +229,56 @@ test "a route has to stay on the grid, and keep moving" with scenarios {
       == failure(1, "line 1: 9223372036854775807,0 is off the grid, which runs from 0,0 to 4,3")
     expect run_command("apply s", input: "ditch 0,0 2 0,0 1")
       == failure(1, "line 1: two points in a row are both at 0,0")
+  })
+}
+
+const three_culverts = "culvert west 1,3\nculvert east 3,3\nculvert head 1,1\n"
+
+test "an edit lists the culverts that gained or lost land, and no others" with scenarios {
+  with_store(() => {
+    _ = output_of("apply s", input: three_culverts)
+    expect output_of("apply s", input: breach) == """
+      edit 2: 2 heights changed, 3 cells diverted, 2 culverts affected
+      east at 3,3 drains 5 cells (0.0500 ha), was 8
+      west at 1,3 drains 15 cells (0.1500 ha), was 12
+
+      """
+
+    expect output_of("culverts s") == """
+      east at 3,3 drains 5 cells (0.0500 ha)
+      head at 1,1 drains 4 cells (0.0400 ha)
+      west at 1,3 drains 15 cells (0.1500 ha)
+
+      """
+  })
+}
+
+test "an edit lists the culverts that it placed, moved or removed" with scenarios {
+  with_store(() => {
+    _ = output_of("apply s", input: three_culverts)
+    expect output_of(
+      "apply s",
+      input: "remove east\nculvert head 1,2\nculvert bäck 0,0\nculvert west 1,3",
+    ) == """
+      edit 2: 0 heights changed, 0 cells diverted, 3 culverts affected
+      bäck at 0,0 drains 1 cell (0.0100 ha), new
+      east is removed
+      head at 1,2 drains 7 cells (0.0700 ha), was 4 at 1,1
+
+      """
+
+    expect run_command("apply s", input: "remove east")
+      == failure(1, "line 1: there's no culvert named east")
+    expect run_command("apply s", input: "culvert far 0,4").exit_code == 1
+  })
+}
+
+test "check finds a culvert whose total is out of date" with scenarios {
+  with_store(() => {
+    _ = output_of("apply s", input: three_culverts)
+    var contents = catalog.decode(saved("catalog")) else panic("the catalog is damaged")
+    for _, edit culvert in contents.culverts { culvert.area = 12 }
+    write_file("s/catalog", catalog.encode(contents))
+    expect run_command("check s") == damaged("culvert east doesn't have its cell's total")
   })
 }

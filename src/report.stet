@@ -2,6 +2,7 @@
 import ./ascii_grid { Placement }
 import ./audit { Sinks }
 import ./catalog { Catalog }
+import ./culverts { Culvert, Effect }
 import ./layout { Cell }
 import ./meters
 import ./tile { Ground }
@@ -27,7 +28,29 @@ pub fn last_edit(contents: Catalog) -> Text {
   if contents.edits == 0 { return "no edits yet\n" }
   reshaped = contents.last.reshaped.with_noun("height", "heights")
   diverted = contents.last.diverted.with_noun("cell", "cells")
-  "edit {contents.edits}: {reshaped} changed, {diverted} diverted\n"
+  affected = contents.last.effects.size.with_noun("culvert", "culverts")
+  "edit {contents.edits}: {reshaped} changed, {diverted} diverted, {affected} affected\n"
+    + contents.last.effects.map(each => effect(each, contents.placement)).join("")
+}
+
+fn effect(change: Effect, placement: Placement) -> Text {
+  after = change.after else return "{change.name} is removed\n"
+  history = match change.before {
+    none => "new"
+    some(before) if before.cell == after.cell => "was {before.area}"
+    some(before) => "was {before.area} at {before.cell}"
+  }
+
+  "{culvert(change.name, after, placement)}, {history}\n"
+}
+
+fn culvert(name: Str, site: Culvert, placement: Placement) -> Text {
+  "{name} at {site.cell} drains {land(site.area, placement)}"
+}
+
+pub fn all_culverts(contents: Catalog) -> Text {
+  entries = contents.culverts.entry_list().sorted_by(entry => entry.key[..])
+  entries.map(entry => "{culvert(entry.key, entry.value, contents.placement)}\n").join("")
 }
 
 pub fn unchanged(contents: Catalog) -> Text {

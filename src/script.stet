@@ -4,7 +4,11 @@ import ./failures { Refused }
 import ./layout { Cell }
 import ./meters
 
-pub type Step = set(Point) | build(earthwork.Kind, route: List<Point>)
+pub type Step =
+  | set(Point)
+  | build(earthwork.Kind, route: List<Point>)
+  | place(name: Text, Cell)
+  | remove(name: Text)
 
 pub data Line { number: Int, step: Step }
 
@@ -28,8 +32,20 @@ fn parse_step(words: [Str]) -> Step {
     ["set", ..] => fail Refused { reason: "expected set CELL HEIGHT" }
     ["ditch", ..] => :build(:ditch, parse_route(words[1..]))
     ["bank", ..] => :build(:bank, parse_route(words[1..]))
-    else => fail Refused { reason: "a step begins with set, ditch or bank" }
+    ["culvert", name, cell] => :place(parse_name(name), parse_cell(cell))
+    ["culvert", ..] => fail Refused { reason: "expected culvert NAME CELL" }
+    ["remove", name] => :remove(parse_name(name))
+    ["remove", ..] => fail Refused { reason: "expected remove NAME" }
+    else => fail Refused { reason: "a step begins with set, ditch, bank, culvert or remove" }
   }
+}
+
+fn parse_name(word: Str) -> Text {
+  if word.chars.any(char => char.is_unsafe_to_print()) {
+    fail Refused { reason: "a culvert's name can't have control characters" }
+  }
+
+  word
 }
 
 fn parse_route(words: [Str]) -> List<Point> {

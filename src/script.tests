@@ -10,13 +10,16 @@ test "comments, blank lines and a byte-order mark are skipped" {
 }
 
 test refusal_of {
-  ""                     => "accepted"
-  "\nset 1,2"            => "line 2: expected set CELL HEIGHT"
-  "set 1 2"              => "line 1: expected a cell as COLUMN,ROW, but got 1"
-  "set 1,2 high"         => "line 1: expected a height in meters, from -1000000 to 1000000, but got high"
-  "dig 1,2 3"            => "line 1: a step begins with set, ditch or bank"
-  "ditch 1,2 3"          => "line 1: expected two or more points, each as CELL HEIGHT"
-  "bank 1,2 3 4,5 6 7,8" => "line 1: expected two or more points, each as CELL HEIGHT"
+  ""                      => "accepted"
+  "\nset 1,2"             => "line 2: expected set CELL HEIGHT"
+  "set 1 2"               => "line 1: expected a cell as COLUMN,ROW, but got 1"
+  "set 1,2 high"          => "line 1: expected a height in meters, from -1000000 to 1000000, but got high"
+  "dig 1,2 3"             => "line 1: a step begins with set, ditch, bank, culvert or remove"
+  "culvert 1,2"           => "line 1: expected culvert NAME CELL"
+  "culvert \u{1b}[2J 1,2" => "line 1: a culvert's name can't have control characters"
+  "remove a b"            => "line 1: expected remove NAME"
+  "ditch 1,2 3"           => "line 1: expected two or more points, each as CELL HEIGHT"
+  "bank 1,2 3 4,5 6 7,8"  => "line 1: expected two or more points, each as CELL HEIGHT"
 }
 
 expect parse([0xff]) fails Refused { reason: "the edit isn't UTF-8 text" }

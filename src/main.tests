@@ -5,6 +5,7 @@ import server/scenarios {
 }
 import ./catalog
 import ./page
+import ./page_file { stamp_size }
 import ./tile { Tile }
 
 const header = "ncols 5\nnrows 4\nxllcorner 100\nyllcorner 200\ncellsize 10\n"
@@ -114,9 +115,11 @@ test "damaged files are reported, and good tiles can still be read" with scenari
     expect output_of("check s") == "ok: 20 cells (0.2000 ha) in 2 sinks\n"
     write_file("s/tiles", saved("tiles")[..saved("tiles").size - 1])
     expect run_command("check s") == damaged("tile 5 is cut short")
-    flip_bit("tiles", 5)
+    flip_bit("tiles", stamp_size + 5)
     expect run_command("cell s 0,0") == damaged("tile 0 fails its checksum")
     expect output_of("cell s 1,3").contains("12 cells")
+    flip_bit("tiles", 0)
+    expect run_command("cell s 1,3") == damaged("the tiles' stamp fails its checksum")
     flip_bit("catalog", 9)
     expect run_command("cell s 1,3") == damaged("the catalog fails its checksum")
     remove_file("s/catalog")
@@ -128,10 +131,10 @@ test "damaged files are reported, and good tiles can still be read" with scenari
 fn forge(change: fn(edit Tile)) {
   layout = Layout { columns: 5, rows: 4, tile_side: 2 }
   pages = saved("tiles")
-  size = page.size(layout, 0)
-  var tile = page.decode(layout, 0, pages[..size]) else panic("the page is damaged")
+  end = stamp_size + page.size(layout, 0)
+  var tile = page.decode(layout, 0, pages[stamp_size..end]) else panic("the page is damaged")
   change(edit tile)
-  write_file("s/tiles", page.encode(0, tile) + pages[size..])
+  write_file("s/tiles", concat([pages[..stamp_size], page.encode(0, tile), pages[end..]]))
 }
 
 test "check finds a wrong total or direction behind a good checksum" with scenarios {

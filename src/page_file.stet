@@ -1,14 +1,19 @@
-// The file that holds every tile's page.
+// The file that holds every tile's page. It begins with a stamp, which is the number of the last
+// edit that was written to it. That shows when it has been paired with an older or newer catalog.
 import io
+import ./checksum
 import ./failures { Damaged }
 import ./layout { Layout, TileId }
 import ./page
 import ./tile { Tile }
 
+const stamp_label = "stamp"
+pub const stamp_size = 8 + checksum.size
+
 pub data PageFile { file: io.File, layout: Layout }
 
 pub fn PageFile.read(self, id: TileId) -> Tile {
-  saved = @file.read_exact(page.offset(@layout, id), page.size(@layout, id))
+  saved = @file.read_exact(stamp_size + page.offset(@layout, id), page.size(@layout, id))
     else fail Damaged { reason: "tile {id} is cut short" }
   decode(@layout, id, saved)
 }
@@ -21,5 +26,15 @@ pub fn decode(layout: Layout, id: TileId, saved: [u8]) -> Tile {
 pub fn PageFile.write(self, id: TileId, encoded: [u8]) {
   require encoded.size == page.size(@layout, id)
 
-  @file.write_at(page.offset(@layout, id), encoded)
+  @file.write_at(stamp_size + page.offset(@layout, id), encoded)
+}
+
+// Returns none if the stamp is torn or damaged.
+pub fn PageFile.stamp(self) -> Int? {
+  saved = try @file.read_exact(0, stamp_size)
+  (try checksum.unseal(stamp_label, saved)).le_i64(0)
+}
+
+pub fn PageFile.write_stamp(self, edits: Size) {
+  @file.write_at(0, checksum.seal(stamp_label, copy u64(edits).le_bytes()[..]))
 }

@@ -41,6 +41,7 @@ pub fn create<E>(path: Path, contents: Catalog, fill: fn(PageFile) fails E) {
     fail e
   }
 
+  pages.write_stamp(contents.edits)
   pages.file.sync()
   folder.save(catalog_name, catalog.encode(contents))
   folder.rename(unfinished_name, tiles_name)
@@ -68,7 +69,8 @@ pub fn open(path: Path) -> Store {
   lock = folder.lock(shared: true)
   saved = read_catalog(folder)
   pages = PageFile { file: folder.open(tiles_name), layout: saved.layout }
-  record = read_log(folder, saved) else return Store { catalog: saved, pages, logged: Map(), lock }
+  record = unfinished_edit(folder, saved, pages)
+    else return Store { catalog: saved, pages, logged: Map(), lock }
 
   // The log's writer may have been killed before it made the log's name durable.
   folder.sync()
@@ -87,6 +89,24 @@ fn read_catalog(folder: io.Folder) -> Catalog {
   }
 
   catalog.decode(saved) else fail Damaged { reason: "the catalog fails its checksum" }
+}
+
+// Returns the edit that's in the log, if there is one, once the three files are seen to belong
+// together.
+fn unfinished_edit(folder: io.Folder, saved: Catalog, pages: PageFile) -> redo.Record? {
+  record = read_log(folder, saved)
+  is_in_step = match (pages.stamp(), record?.catalog.edits) {
+    (some(stamp), none) => stamp == saved.edits
+    (some(stamp), some(logged)) => saved.edits <= stamp <= logged
+    (none, some(_)) => true  // The checkpoint may have torn it, and will write it again.
+    (none, none) => fail Damaged { reason: "the tiles' stamp fails its checksum" }
+  }
+
+  if not is_in_step {
+    fail Damaged { reason: "the tiles are out of step with the catalog" }
+  }
+
+  record
 }
 
 fn read_log(folder: io.Folder, saved: Catalog) -> redo.Record? {
@@ -140,7 +160,7 @@ pub fn open_to_edit(path: Path) -> Editor {
   lock = folder.lock()
   var current = read_catalog(folder)
   pages = PageFile { file: folder.open_to_write(tiles_name, create: false), layout: current.layout }
-  if read_log(folder, current) is some(record) {
+  if unfinished_edit(folder, current, pages) is some(record) {
     // If this log's own sync failed, only a new copy is sure to be on the disk.
     folder.save(log_name, redo.encode(record))
     checkpoint(folder, pages, record)
@@ -173,6 +193,7 @@ fn checkpoint(folder: io.Folder, pages: PageFile, record: redo.Record) {
     io.File.sync returned _ and io.Folder.save(path: catalog_name) returned _
   }
 
+  pages.write_stamp(record.catalog.edits)
   for id, encoded in record.pages { pages.write(id, encoded) }
   pages.file.sync()
   folder.save(catalog_name, catalog.encode(record.catalog))

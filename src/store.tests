@@ -123,3 +123,23 @@ test "the power cuts that are tried reach past the end of an edit" {
   expect divert() is none
   expect Disk.changes_tried - before < cut_points
 }
+
+test "a file that's restored by itself from a backup is refused" {
+  create_store()
+  name = each(tiles_name, catalog_name)
+  backup = io.read("s/{name}")
+  expect divert() is none
+  io.save("s/{name}", backup)
+  expect open("s") fails Damaged { reason: "the tiles are out of step with the catalog" }
+  expect open_to_edit("s") fails Damaged { reason: "the tiles are out of step with the catalog" }
+}
+
+test "a log isn't replayed onto tiles that missed the edit before it" {
+  create_store()
+  backup = io.read("s/tiles")
+  expect divert() is none
+  next = Catalog { ..open("s").catalog, edits: 2 }
+  io.save("s/log", redo.encode(redo.Record { catalog: next, pages: Map() }))
+  io.save("s/tiles", backup)
+  expect open_to_edit("s") fails Damaged { reason: "the tiles are out of step with the catalog" }
+}

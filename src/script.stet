@@ -12,12 +12,14 @@ pub type Step =
 
 pub data Line { number: Int, step: Step }
 
-// Blank lines are skipped, and so is everything from a # to the end of its line.
+// Blank lines are skipped, and so is a comment, from a word that begins with # to the end of its
+// line.
 pub fn parse(input: [u8]) -> List<Line> {
   text = input.utf8() else fail Refused { reason: "the edit isn't UTF-8 text" }
   var lines = List<Line>()
   for index, line in text.trim_prefix("\u{feff}").lines() {
-    words = line.cut('#').0.words().list()
+    var words = line.words().list()
+    if words.find_where(word => word.starts_with("#")) is some(comment) { words.truncate(comment) }
     if words.is_empty() { continue }
     step = parse_step(words) catch e { fail failures.at_line(index + 1, e.reason) }
     lines.push(Line { number: index + 1, step })

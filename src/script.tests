@@ -9,6 +9,10 @@ test "comments, blank lines and a byte-order mark are skipped" {
     == [Line { number: 3, step: :set(point) }]
 }
 
+test "a # inside a name doesn't begin a comment" {
+  expect parse("remove spur#3") == [Line { number: 1, step: :remove("spur#3") }]
+}
+
 test refusal_of {
   ""                      => "accepted"
   "\nset 1,2"             => "line 2: expected set CELL HEIGHT"

@@ -19,12 +19,11 @@ import ./tile { Ground }
 // Keeps a terrain's downhill directions and upstream areas current as its ground changes.
 type Command =
   | create(store: cli.File, grid: cli.File?, Create)  // make a store from an Esri ASCII grid
-  // print heights, directions or areas as an Esri ASCII grid
   | apply(store: cli.File, steps: cli.File?)  // commit an edit, and report what it did
   | last(store: cli.File)  // print the last edit's report again
   | culverts(store: cli.File)  // list the culverts, and the land that each drains
   | cell(store: cli.File, cell: Cell)  // show the cell at COLUMN,ROW
-  | export(store: cli.File, layer: Layer)
+  | export(store: cli.File, layer: Layer)  // print heights, directions or areas as a grid
   | check(store: cli.File)  // check every checksum, direction and total
 
 data Create {

@@ -285,3 +285,9 @@ test "check finds a culvert whose total is out of date" with scenarios {
     expect run_command("check s") == damaged("culvert east doesn't have its cell's total")
   })
 }
+
+test "the help says what export can print" with scenarios {
+  with_tool(() => {
+    expect output_of("--help").contains("heights, directions or areas")
+  })
+}

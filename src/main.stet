@@ -51,7 +51,7 @@ fn apply(path: Path, steps: Path?) {
     :unchanged(contents) => io.write_stdout(report.unchanged(contents))
     :committed(contents, checkpoint_error) => {
       if checkpoint_error is some(error) {
-        warn("the edit is committed, but stays in the log until the next one: {error.unquoted()}")
+        warn("the edit is committed, but its checkpoint failed: {error.unquoted()}")
       }
 
       io.write_stdout(report.last_edit(contents)) catch cause { fail ReportLost { cause } }

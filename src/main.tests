@@ -1,7 +1,7 @@
 // These tests run the real main on a simulated machine.
 import server/scenarios {
   CommandResult, check_all_or_nothing, check_concurrent, start_command, read_file, read_file_bytes,
-  remove_file, run_command, write_file,
+  remove_file, run_command, set_disk_fault, power_loss, write_file,
 }
 import ./catalog
 import ./page
@@ -289,5 +289,36 @@ test "check finds a culvert whose total is out of date" with scenarios {
 test "the help says what export can print" with scenarios {
   with_tool(() => {
     expect output_of("--help").contains("heights, directions or areas")
+  })
+}
+
+test "an edit whose log can't be saved says that it's in doubt, and can be sent again"
+    with scenarios {
+  with_store(() => {
+    set_disk_fault(:error_after(each(0, 1)))
+    result = run_command("apply s", input: breach)
+    expect result.exit_code == 5 and result.stdout == ""
+    expect result.stderr.contains("the edit may or may not be committed")
+
+    set_disk_fault(:ok)
+    _ = output_of("apply s", input: breach)
+    power_loss()
+    expect output_of("last s").starts_with("edit 1:")
+      and output_of("cell s 1,3").contains("15 cells")
+  })
+}
+
+test "an edit whose checkpoint fails is still committed, and the next one builds on it"
+    with scenarios {
+  with_store(() => {
+    set_disk_fault(:error_after(each(2..6)))
+    result = run_command("apply s", input: breach)
+    expect result.exit_code == 0 and result.stdout.starts_with("edit 1:")
+    expect result.stderr.contains("the edit is committed, but")
+
+    set_disk_fault(:ok)
+    expect output_of("apply s", input: "culvert west 1,3").contains("west at 1,3 drains 15 cells")
+    power_loss()
+    expect output_of("check s").starts_with("ok") and read_file_bytes("s/log") is none
   })
 }

@@ -19,4 +19,21 @@
 4. An edit happens whole or not at all, and once I'm told that it's committed, it stays.
 5. Recovery never adds or subtracts a diverted flow twice, however often it's interrupted.
 6. An edit lists every culvert that it affected, and no other.
-7. A damaged store is reported. It's never passed off as an answer.
+7. A damaged page, catalog or log is reported. It's never passed off as an answer.
+
+## Other rules that a user would notice
+- Heights are rounded to the nearest millimeter, and lie within 1,000 km of the datum. A grid has at
+  most 16,777,216 columns and as many rows. Both limits keep the arithmetic exact in 64 bits.
+- Flats and pits aren't filled or drained, so a level ditch is a row of sinks.
+- Hectares take the grid's `cellsize` to be in meters.
+- A ditch or a bank is one cell wide, and each of its cells shares a side with the next. Two points in
+  a row can't be in the same cell.
+- Steps apply in order, each to the ground that the earlier ones left. One bad step refuses them all.
+- An edit that changes no height and no culvert isn't committed, and takes no number.
+- Removing a culvert that isn't there is refused, even in an edit that's being sent again.
+- A culvert's name is one word, with no control characters, and case matters. Several culverts may
+  share a cell. Lists are in the byte order of the names.
+- An edit whose checkpoint fails is still committed. It exits with 0, and warns on standard error.
+- `create` needs a folder that's missing, empty, or left by a `create` that didn't finish.
+- Readers share a store, and an edit has it alone. Each waits its turn, with no time limit.
+- Only `apply` finishes an edit that a crash left in the log. Other commands read through the log.

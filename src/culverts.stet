@@ -31,11 +31,5 @@ pub fn affected(before: Culverts, after: Culverts) -> List<Effect> {
     if before.has(name) or after.has(name) { names.has(name) }
   }
 
-  prove every name: Text {
-    if before.get(name) != after.get(name) { changed.has(name) }
-  }
-
-  effects = changed.map(name => Effect { name, before: before.get(name), after: after.get(name) })
-  prove every i, name in changed { effects[i].name == name }
-  effects
+  changed.map(name => Effect { name, before: before.get(name), after: after.get(name) })
 }

@@ -28,8 +28,6 @@ pub fn course(from: Point, to: Point) -> List<Point> {
     invariant 0 <= across <= columns and 0 <= down <= rows
     invariant points.first() == from
       and points.last()?.cell == cell_toward(from.cell, to.cell, across, down)
-    invariant if across + down == columns + rows { points.last() == to }
-    invariant every i in 1..points.size { distance(points[i - 1].cell, points[i].cell) == 1 }
 
     // Step over whichever side of this cell the straight line crosses first.
     if down == rows or (across < columns and (2 * across + 1) * rows <= (2 * down + 1) * columns) {

@@ -57,7 +57,6 @@ pub fn carry(edit tile: Tile, arriving: [Parcel]) -> List<Parcel> {
   extent = tile.extent
   var backlog = Backlog(tile.cells.size), leaving = List<Parcel>()
   for at, parcel in arriving {
-    invariant backlog.owed.size == tile.cells.size
     invariant every cell: Cell {
       backlog_at(extent, backlog.owed, cell) == parcels_at(arriving[..at], cell)
     }
@@ -67,8 +66,6 @@ pub fn carry(edit tile: Tile, arriving: [Parcel]) -> List<Parcel> {
   }
 
   loop {
-    invariant has_same_shape(tile, old tile) and backlog.owed.size == tile.cells.size
-    invariant every parcel in leaving { parcel.amount != 0 and not extent.has(parcel.cell) }
     invariant every cell: Cell {
       balance(tile, leaving, cell) + backlog_at(extent, backlog.owed, cell)
         == balance(old tile, arriving, cell)

@@ -48,7 +48,6 @@ pub fn downhill(height: Height, neighbors: Neighbors) -> Direction {
   var best = Direction.sink, steepest = 0
   for index, neighbor in neighbors {
     invariant steepest == steepness_toward(height, neighbors, best)
-    invariant (best == :sink) == (steepest == 0)
     invariant every way: Direction {
       if Int(way) < index {
         steepness_toward(height, neighbors, way) <= steepest

@@ -13,7 +13,7 @@ it along the new one, a tile at a time, and commits through a redo log.
     printf 'culvert west 1,3\nculvert east 3,3\n' | drainage apply tmp/site
     echo 'ditch 3,2 11 2,2 10.5' | drainage apply tmp/site
 
-The ditch turns most of the eastern valley into the western one:
+The ditch leads the eastern valley into the western one:
 
     edit 2: 2 heights changed, 5 cells diverted, 2 culverts affected
     east at 3,3 drains 2 cells (0.0200 ha), was 8

@@ -45,10 +45,10 @@ if a file couldn't be read or written. After any of those, `apply` has committed
 crash it may have, and `last` tells. Sending the same edit again is safe.
 
 ## The files
-A store is a folder. `tiles` has a page for each tile, and `catalog` has the grid's shape and the
-culverts. An edit saves its new pages and catalog in `log`, which commits it, and then copies them
-into place and removes the log. Since the log holds results and not amounts, replaying it twice is
-harmless. To back up a store, copy the whole folder while no edit is running.
+A store is a folder. `tiles` has a page for each tile, and `catalog` has the grid's shape, the
+culverts and each page's checksum. An edit saves its new pages and catalog in `log`, which commits
+it, and then copies them into place and removes the log. Since the log holds results and not amounts,
+replaying it twice is harmless. To back up a store, copy the whole folder while no edit is running.
 
 A store takes 13 bytes a cell. On 100 million cells, `create` took 11 s and 114 MB of memory, a ditch
 of 700 cells took 0.01 s, and a million new heights took 1.4 s. An edit holds the tiles that it
@@ -74,5 +74,5 @@ touches in memory, at up to about 55 bytes a cell.
 - That an edit happens once or not at all is tested with simulated kills, power cuts and disk faults,
   during the edit and again during its recovery, and with real kills. So are commands that overlap.
   The disk is assumed to honor a sync, and not to harm the bytes beside a write that's cut short.
-- Checksums are checked on every read, and so is that the three files belong together. If a disk
-  silently goes back to an older copy of one page, only `check` can notice.
+- Checksums are checked on every read, and so is that the three files belong together, and that a
+  page has the checksum that the catalog lists for it, which an older copy doesn't.

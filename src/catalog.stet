@@ -11,12 +11,16 @@ pub data Summary { reshaped: Size = 0, diverted: Size = 0, effects: List<Effect>
 
 // `edits` is how many have been committed. The last one's summary is kept for a caller who never
 // saw it.
+//
+// `page_checksums` has the checksum of each tile's latest page, since an older copy passes its own.
+// It's empty in a store that hasn't been edited since before the list was added.
 pub data Catalog {
   layout: Layout,
   placement: Placement,
   culverts: Culverts = Map(),
   edits: Size = 0,
   last: Summary = Summary {},
+  page_checksums: List<u32> = [],
 }
 
 pub Catalog is Bytes { is_saved = true }

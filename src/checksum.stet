@@ -17,3 +17,6 @@ pub fn unseal(label: Str, sealed: [u8]) -> [u8]? {
   body = try sealed.slice(0, sealed.size - size)
   if sealed.le32(body.size) == of(label, body) { body } else { none }
 }
+
+// Returns the checksum that `sealed` ends in, without testing it.
+pub fn stored_in(sealed: [u8]) -> u32 { sealed.load_le32(sealed.size - size) }

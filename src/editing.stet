@@ -1,5 +1,6 @@
 // Carries out an edit, from its steps to its commit.
 import io
+import ./audit
 import ./catalog { Catalog, Summary }
 import ./culverts { Culvert, Culverts }
 import ./draft { Draft }
@@ -8,7 +9,7 @@ import ./failures { Refused }
 import ./layout { Cell, Layout }
 import ./script { Line, Step }
 import ./slope { Height }
-import ./store
+import ./store { Store }
 
 pub type Outcome = unchanged(Catalog) | committed(Catalog, checkpoint_error: io.Error?)
 
@@ -17,6 +18,7 @@ pub type Outcome = unchanged(Catalog) | committed(Catalog, checkpoint_error: io.
 pub fn apply(path: Path, lines: [Line]) -> Outcome {
   editor = store.open_to_edit(path)
   before = editor.terrain.catalog
+  page_checksums = page_checksums_of(editor.terrain)
   var work = Draft(editor.terrain), plan = Plan { layout: before.layout, culverts: before.culverts }
   for line in lines {
     plan.add(line.step, edit work) catch Refused(refused) {
@@ -34,9 +36,24 @@ pub fn apply(path: Path, lines: [Line]) -> Outcome {
   if plan.heights.is_empty() and effects.is_empty() { return :unchanged(before) }
 
   last = Summary { reshaped: plan.heights.size, diverted, effects }
-  after = Catalog { ..before, culverts: plan.culverts, edits: before.edits + 1, last }
+  after = Catalog {
+    ..before,
+    culverts: plan.culverts,
+    edits: before.edits + 1,
+    last,
+    page_checksums,
+  }
+
   tiles = work.into_changed_tiles()
   :committed(after, editor.commit(after, tiles))
+}
+
+// An older store's catalog lists none. A page of such a store may be out of date already, so
+// they're all checked before the list vouches for them.
+fn page_checksums_of(terrain: Store) -> List<u32> {
+  if not terrain.catalog.page_checksums.is_empty() { return terrain.catalog.page_checksums }
+  _ = audit.check(terrain)
+  terrain.read_page_checksums()
 }
 
 // What the steps so far come to. The water is rerouted once, for all of them together.

@@ -13,7 +13,7 @@ pub fn create_store(path: Path, terrain: Model, tile_side: Int) {
   placement = Placement { x: origin, y: origin, cell_size: 1.0 }
   layout = Layout { columns: terrain.columns, rows: terrain.rows, tile_side }
   var rest = terrain.heights[..]
-  store.create(path, Catalog { layout, placement }, pages => survey.build(pages, () => {
+  store.create(path, Catalog { layout, placement }, (edit pages) => survey.build(edit pages, () => {
     row = rest[..layout.columns].map(height => Height(height))
     rest = rest[layout.columns..]
     row

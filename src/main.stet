@@ -38,8 +38,8 @@ fn create(path: Path, grid: Path?, tile_side: TileSide) {
   var reader = ascii_grid.Reader(io.reader_or_stdin(grid))
   Header { columns, rows, placement } = reader.header
   layout = Layout { columns, rows, tile_side }
-  store.create(path, Catalog { layout, placement }, pages => {
-    survey.build(pages, () => reader.read_row())
+  store.create(path, Catalog { layout, placement }, (edit pages) => {
+    survey.build(edit pages, () => reader.read_row())
     reader.finish()
   })
 }

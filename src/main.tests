@@ -1,9 +1,11 @@
 // These tests run the real main on a simulated machine.
+import codec
 import server/scenarios {
   CommandResult, check_all_or_nothing, check_concurrent, start_command, read_file, read_file_bytes,
   remove_file, run_command, set_disk_fault, power_loss, write_file,
 }
 import ./catalog
+import ./checksum
 import ./page
 import ./page_file { stamp_size }
 import ./tile { Tile }
@@ -127,14 +129,19 @@ test "damaged files are reported, and good tiles can still be read" with scenari
   })
 }
 
-// Changes the first tile as a bug might, and gives it a good checksum.
+// Changes the first tile as a bug might, and gives it a good checksum, which the catalog lists.
 fn forge(change: fn(edit Tile)) {
   layout = Layout { columns: 5, rows: 4, tile_side: 2 }
   pages = saved("tiles")
   end = stamp_size + page.size(layout, 0)
   var tile = page.decode(layout, 0, pages[stamp_size..end]) else panic("the page is damaged")
   change(edit tile)
-  write_file("s/tiles", concat([pages[..stamp_size], page.encode(0, tile), pages[end..]]))
+  forged = page.encode(0, tile)
+  write_file("s/tiles", concat([pages[..stamp_size], forged, pages[end..]]))
+
+  var contents = catalog.decode(saved("catalog")) else panic("the catalog is damaged")
+  contents.page_checksums[0] = checksum.stored_in(forged)
+  write_file("s/catalog", catalog.encode(contents))
 }
 
 test "check finds a wrong total or direction behind a good checksum" with scenarios {
@@ -320,5 +327,85 @@ test "an edit whose checkpoint fails is still committed, and the next one builds
     expect output_of("apply s", input: "culvert west 1,3").contains("west at 1,3 drains 15 cells")
     power_loss()
     expect output_of("check s").starts_with("ok") and read_file_bytes("s/log") is none
+  })
+}
+
+const river = "ncols 6\nnrows 1\nxllcorner 0\nyllcorner 0\ncellsize 1\n6 5 4 3 2 1\n"
+const river_page_size = 30
+
+fn last_page() -> List<u8> { copy saved("tiles").last_items(river_page_size) }
+
+fn replace_last_page(with_page: [u8]) {
+  pages = saved("tiles")
+  write_file("s/tiles", concat([pages[..pages.size - river_page_size], with_page]))
+}
+
+// Cuts the river and joins it up again, and then puts back its last page as the cut left it.
+fn revert_last_page() {
+  _ = output_of("apply s", input: "set 1,0 0")
+  older = last_page()
+  _ = output_of("apply s", input: "set 1,0 5")
+  expect output_of("cell s 5,0").contains("drains 6 cells")
+  replace_last_page(older)
+}
+
+const stale = "tile 2 isn't the copy that was last written"
+
+test "a page that goes back to an older copy is reported, and no edit builds on it" with scenarios {
+  with_tool(() => {
+    _ = output_of("create s --tile 2", input: river)
+    revert_last_page()
+    before = (saved("tiles"), saved("catalog"))
+    expect run_command("cell s 5,0") == damaged(stale)
+    expect run_command("check s") == damaged(stale)
+    expect run_command("export s areas").exit_code == 3
+    expect run_command("apply s", input: "set 3,0 0") == damaged(stale)
+    expect run_command("apply s", input: "culvert mouth 5,0") == damaged(stale)
+    expect (saved("tiles"), saved("catalog")) == before
+    expect output_of("cell s 3,0").contains("drains 4 cells")
+  })
+}
+
+test "a page that no edit has touched can't be swapped for another store's" with scenarios {
+  with_tool(() => {
+    _ = output_of("create s --tile 2", input: river)
+    _ = output_of("create other --tile 2", input: river.replace("6 5 4", "6 0 4"))
+    replace_last_page((read_file_bytes("other/tiles") else []).last_items(river_page_size))
+    expect run_command("cell s 5,0") == damaged(stale)
+  })
+}
+
+fn from_hex(digits: Str) -> List<u8> { codec.from_hex(digits) else panic("that isn't hex") }
+
+// The river, cut and joined up again by the program as it was before catalogs listed checksums.
+fn write_older_store() {
+  tiles = "0200000000000000a814636070170000010100000000000000881300000102000000000000000af0"
+    + "d2c8a00f0000010300000000000000b80b0000010400000000000000206b1b3fd007000001050000"
+    + "0000000000e803000000060000000000000013c70b5c"
+  contents = "85333dbd4a3eb6f8bb15e702838badf8b27bfe82a36b949100e2000000000000000082a36b949100"
+    + "e20000000000000000e2000000000000f03f833d848f90af9902060183d469f6b26dcb010260606f"
+    + "d71e02"
+  write_file("s/tiles", from_hex(tiles))
+  write_file("s/catalog", from_hex(contents))
+}
+
+test "an older store can be read, and its next edit lists its pages' checksums" with scenarios {
+  with_tool(() => {
+    write_older_store()
+    expect output_of("check s") == "ok: 6 cells (0.0006 ha) in 1 sink\n"
+    expect output_of("apply s", input: "culvert head 0,0").starts_with("edit 3:")
+    replace_last_page(from_hex(cut_river_page))
+    expect run_command("cell s 5,0") == damaged(stale)
+  })
+}
+
+const cut_river_page = "d0070000010200000000000000e8030000000300000000000000da491d17"
+
+test "an older store whose page is already out of date can't be edited" with scenarios {
+  with_tool(() => {
+    write_older_store()
+    replace_last_page(from_hex(cut_river_page))
+    expect run_command("apply s", input: "set 3,0 0")
+      == damaged("cell 4,0 has a total of 2, but 5 reach it")
   })
 }

@@ -12,14 +12,19 @@ pub const stamp_size = 8 + checksum.size
 
 pub data PageFile { file: io.File, layout: Layout }
 
-pub fn PageFile.read(self, id: TileId) -> Tile {
-  saved = @file.read_exact(stamp_size + page.offset(@layout, id), page.size(@layout, id))
+pub fn PageFile.read(self, id: TileId) -> List<u8> {
+  @file.read_exact(stamp_size + page.offset(@layout, id), page.size(@layout, id))
     else fail Damaged { reason: "tile {id} is cut short" }
-  decode(@layout, id, saved)
 }
 
-pub fn decode(layout: Layout, id: TileId, saved: [u8]) -> Tile {
-  page.decode(layout, id, saved) else fail Damaged { reason: "tile {id} fails its checksum" }
+// `latest` is the checksum that the page had when it was last written, if that's known.
+pub fn decode(layout: Layout, id: TileId, saved: [u8], latest: u32?) -> Tile {
+  tile = page.decode(layout, id, saved) else fail Damaged { reason: "tile {id} fails its checksum" }
+  if latest is not none and latest != checksum.stored_in(saved) {
+    fail Damaged { reason: "tile {id} isn't the copy that was last written" }
+  }
+
+  tile
 }
 
 // The page isn't durable until the file is synced.
@@ -28,6 +33,8 @@ pub fn PageFile.write(self, id: TileId, encoded: [u8]) {
 
   @file.write_at(stamp_size + page.offset(@layout, id), encoded)
 }
+
+pub fn PageFile.sync(self) { @file.sync() }
 
 // Returns none if the stamp is torn or damaged.
 pub fn PageFile.stamp(self) -> Int? {

@@ -7,10 +7,25 @@ import bytes { Bytes }
 import ./catalog { Catalog }
 import ./checksum
 import ./layout { TileId }
+import ./page
+import ./tile { Tile }
 
 pub data Record { catalog: Catalog, pages: Map<TileId, List<u8>> }
 
 pub Record is Bytes { is_saved = true }
+
+// Returns the record of an edit that changes `tiles`, and leaves the catalog as `next`, apart from
+// the checksums of their pages.
+pub fn Record.new(take next: Catalog, tiles: Map<TileId, Tile>) -> Record {
+  var pages = Map<TileId, List<u8>>()
+  for id, tile in tiles {
+    encoded = page.encode(id, tile)
+    next.page_checksums[id] = checksum.stored_in(encoded)
+    pages[id] = encoded
+  }
+
+  Record { catalog: next, pages }
+}
 
 const label = "log"
 

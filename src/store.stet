@@ -6,9 +6,10 @@
 import file_trees
 import io
 import ./catalog { Catalog }
+import ./checksum
 import ./failures { Damaged, InDoubt, Refused }
 import ./layout { Cell, TileId }
-import ./page
+import ./new_pages { NewPages }
 import ./page_file { PageFile }
 import ./redo
 import ./tile { Ground, Tile }
@@ -21,7 +22,7 @@ const log_name = "log"
 const unfinished_name = "tiles.unfinished"
 
 // Makes a store, whose pages `fill` writes. A crash leaves a whole store or none.
-pub fn create<E>(path: Path, contents: Catalog, fill: fn(PageFile) fails E) {
+pub fn create<E>(path: Path, contents: Catalog, fill: fn(edit NewPages) fails E) {
   folder = io.Folder.open_or_create(path)
   _lock = folder.lock()
   names = folder.list_names()
@@ -35,15 +36,16 @@ pub fn create<E>(path: Path, contents: Catalog, fill: fn(PageFile) fails E) {
     fail Refused { reason: "{folder.name} isn't empty" }
   }
 
-  pages = PageFile { file: folder.open_to_write(unfinished_name), layout: contents.layout }
-  fill(pages) catch e {
+  var pages =
+    NewPages(PageFile { file: folder.open_to_write(unfinished_name), layout: contents.layout })
+  fill(edit pages) catch e {
     discard_unfinished(folder)
     fail e
   }
 
-  pages.write_stamp(contents.edits)
+  pages.file.write_stamp(contents.edits)
   pages.file.sync()
-  folder.save(catalog_name, catalog.encode(contents))
+  folder.save(catalog_name, catalog.encode(Catalog { ..contents, page_checksums: pages.checksums }))
   folder.rename(unfinished_name, tiles_name)
 }
 
@@ -122,11 +124,15 @@ fn read_log(folder: io.Folder, saved: Catalog) -> redo.Record? {
 }
 
 pub fn Store.tile(self, id: TileId) -> Tile {
-  if @logged.get(id) is some(saved) {
-    page_file.decode(@catalog.layout, id, saved)
-  } else {
-    @pages.read(id)
-  }
+  latest: u32? = if @catalog.page_checksums.is_empty() { none } else { @catalog.page_checksums[id] }
+  page_file.decode(@catalog.layout, id, @page(id), latest)
+}
+
+fn Store.page(self, id: TileId) -> List<u8> { @logged.get(id) else @pages.read(id) }
+
+// Takes each page's word for its checksum.
+pub fn Store.read_page_checksums(self) -> List<u32> {
+  List.filled_by(@catalog.layout.tile_count(), id => checksum.stored_in(@page(id)))
 }
 
 pub fn Store.ground(self, cell: Cell) -> Ground { @tile(@catalog.layout.tile_of(cell)).at(cell) }
@@ -179,8 +185,7 @@ pub fn Editor.commit(take self, take next: Catalog, tiles: Map<TileId, Tile>) ->
   claim before io.File.write_at(_, _, _) { io.Folder.save(path: log_name) returned _ }
   claim if succeeds { io.Folder.save(path: log_name) returned _ }
 
-  var record = redo.Record { catalog: next, pages: Map() }
-  for id, tile in tiles { record.pages[id] = page.encode(id, tile) }
+  record = redo.Record(next, tiles)
   @folder.save(log_name, redo.encode(record)) catch cause { fail InDoubt { cause } }
   checkpoint(@folder, @terrain.pages, record) catch error { return error }
   none
@@ -195,7 +200,7 @@ fn checkpoint(folder: io.Folder, pages: PageFile, record: redo.Record) {
 
   pages.write_stamp(record.catalog.edits)
   for id, encoded in record.pages { pages.write(id, encoded) }
-  pages.file.sync()
+  pages.sync()
   folder.save(catalog_name, catalog.encode(record.catalog))
   folder.remove(log_name)
 }

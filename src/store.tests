@@ -19,8 +19,8 @@ fn filled_tile(id: TileId, area: Int) -> Tile {
 fn create_store() {
   origin = Origin { value: 0.0, is_center: false }
   placement = Placement { x: origin, y: origin, cell_size: 1.0 }
-  create("s", Catalog { layout: three_tiles, placement }, pages => {
-    for id in 0..3 { pages.write(id, page.encode(id, filled_tile(id, 100))) }
+  create("s", Catalog { layout: three_tiles, placement }, (edit pages) => {
+    for id in 0..3 { pages.write(id, filled_tile(id, 100)) }
   })
 }
 
@@ -51,11 +51,8 @@ fn edits_applied() -> Int {
 fn divert_without_checkpoint() {
   create_store()
   next = Catalog { ..open("s").catalog, edits: 1 }
-  pages = Map.of(
-    [(0, 93), (2, 107)],
-    ((id, area)) => (TileId(id), page.encode(id, filled_tile(id, area))),
-  )
-  io.save("s/log", redo.encode(redo.Record { catalog: next, pages }))
+  tiles = Map.of([(0, 93), (2, 107)], ((id, area)) => (TileId(id), filled_tile(id, area)))
+  io.save("s/log", redo.encode(redo.Record(next, tiles)))
 }
 
 test "a committed edit survives a power cut, and leaves no log" {

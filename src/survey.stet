@@ -2,15 +2,14 @@
 // the parcels that are waiting to cross between tiles.
 import ./flow { Parcel }
 import ./layout { Cell, Layout, TileId }
-import ./page
-import ./page_file { PageFile }
+import ./new_pages { NewPages }
 import ./router { Router }
 import ./slope { Direction, Height }
 import ./tile { Ground, Tile }
 
 // Fills `pages`, calling `next_row` once for each row of heights, from the north.
-pub fn build<E>(pages: PageFile, next_row: fn() -> List<Height> fails E) {
-  layout = pages.layout
+pub fn build<E>(edit pages: NewPages, next_row: fn() -> List<Height> fails E) {
+  layout = pages.layout()
   var router = Router(layout), band = List<List<Ground>>()
   var above = List<Height>(), heights = next_row()
   for row in 0..layout.rows {
@@ -27,7 +26,7 @@ pub fn build<E>(pages: PageFile, next_row: fn() -> List<Height> fails E) {
       for id in first..first + layout.tiles_across() {
         var tile = cut_tile(layout, id, band)
         for parcel in flow.carry(edit tile, rain(tile)) { router.send(parcel) }
-        pages.write(id, page.encode(id, tile))
+        pages.write(id, tile)
       }
 
       band.clear()
@@ -39,7 +38,7 @@ pub fn build<E>(pages: PageFile, next_row: fn() -> List<Height> fails E) {
   router.deliver((id, parcels) => {
     var tile = pages.read(id)
     leaving = flow.carry(edit tile, parcels)
-    pages.write(id, page.encode(id, tile))
+    pages.write(id, tile)
     leaving
   })
 }

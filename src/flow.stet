@@ -103,20 +103,20 @@ pub fn carry(edit tile: Tile, arriving: [Parcel]) -> List<Parcel> {
 
 // A cell's total is right when it's 1 more than all that flows into it. This is one tile's part in
 // that difference, counting what parcels still owe the cell as if they had arrived.
-spec fn balance(tile: Tile, parcels: [Parcel], cell: Cell) -> Int {
+pub spec fn balance(tile: Tile, parcels: [Parcel], cell: Cell) -> Int {
   total = if tile.extent.has(cell) { tile.cells[tile.extent.slot_of(cell)].area } else { 0 }
   total + parcels_at(parcels, cell) - inflow(tile, cell)
 }
 
-spec fn parcels_at(parcels: [Parcel], cell: Cell) -> Int {
+pub spec fn parcels_at(parcels: [Parcel], cell: Cell) -> Int {
   parcels.sum(parcel => if parcel.cell == cell { parcel.amount } else { 0 })
 }
 
-spec fn inflow(tile: Tile, cell: Cell) -> Int {
+pub spec fn inflow(tile: Tile, cell: Cell) -> Int {
   range_list(0, tile.cells.size).sum(from => sent(tile, from, cell))
 }
 
-spec fn sent(tile: Tile, from: Int, to: Cell) -> Int {
+pub spec fn sent(tile: Tile, from: Int, to: Cell) -> Int {
   if drains_into(tile, from, to) { tile.cells[from].area } else { 0 }
 }
 
@@ -129,7 +129,7 @@ spec fn drains_into(tile: Tile, from: Int, to: Cell) -> Bool {
     and to.row == source.row + way.south_step
 }
 
-spec fn has_same_shape(a: Tile, b: Tile) -> Bool {
+pub spec fn has_same_shape(a: Tile, b: Tile) -> Bool {
   a.extent == b.extent and a.cells.size == b.cells.size and every slot, ground in a.cells {
     ground.height == b.cells[slot].height and ground.direction == b.cells[slot].direction
   }

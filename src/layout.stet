@@ -1,5 +1,7 @@
 // How the grid is cut into tiles. Tiles are numbered row by row, and those on the east and south
 // edges are cut short where the grid ends.
+part proofs/grids
+
 import ./slope { Direction }
 
 // This many columns and rows keep every count of cells, and every place in a file, within 64 bits.
@@ -49,6 +51,7 @@ pub fn Extent.slot_of(self, cell: Cell) -> Size {
 pub fn Extent.cell_at(self, slot: Size) -> Cell {
   require slot < @cell_count()
   claim @has(result)
+  claim (result.row - @top) * @columns + result.column - @left == slot
 
   Cell { column: @left + slot % @columns, row: @top + slot / @columns }
 }
@@ -95,4 +98,20 @@ pub fn Layout.extent_of(self, id: TileId) -> Extent {
 pub fn Layout.cells_before(self, id: TileId) -> Size {
   extent = @extent_of(id)
   extent.top * @columns + extent.left * extent.rows
+}
+
+pub spec fn Layout.whole(self) -> Extent {
+  Extent { left: 0, top: 0, columns: @columns, rows: @rows }
+}
+
+pub spec fn Layout.cells(self) -> [Cell] { @whole().cells() }
+
+// Lists each of its cells once.
+pub spec fn Extent.cells(self) -> [Cell] {
+  opaque
+
+  claim result.size == @cell_count()
+  claim every slot, cell in result { cell == @cell_at(slot) and @has(cell) }
+
+  range_list(0, @cell_count()).map(slot => @cell_at(slot))
 }

@@ -70,7 +70,10 @@ pub fn Draft.reshape(edit self, heights: Map<Cell, Height>) -> Size {
     }
   }
 
-  router.deliver((id, parcels) => flow.carry(edit @tile_to_change(id), parcels))
+  while router.take_batch() is some((id, parcels)) {
+    router.send_all(flow.carry(edit @tile_to_change(id), parcels))
+  }
+
   diverted
 }
 

@@ -1,19 +1,46 @@
 // Batches parcels by tile, so that one visit to a tile carries all that's waiting for it.
 import ./flow { Parcel }
-import ./layout { Layout, TileId }
+import ./layout { Cell, Layout, TileId }
 import ./slope { Height }
 
 data Batch { parcels: List<Parcel> = [], highest: Height }
 
-// Every batch has an entry in `queue` with its `highest`. Entries that match no batch are out of
-// date.
-pub type Router { layout: Layout, batches: Map<TileId, Batch>, queue: Heap<(Height, TileId)> }
+// Entries in `queue` that match no batch are out of date.
+pub type Router {
+  pub readonly layout: Layout,
+  batches: Map<TileId, Batch>,
+  queue: Heap<(Height, TileId)>,
+}
+  // No batch is forgotten.
+  claim every id, batch in @batches { @queue.items().has((batch.highest, id)) }
 
-pub fn Router.new(layout: Layout) -> Router { Router { layout, batches: Map(), queue: Heap() } }
+  // Each parcel waits for its own tile.
+  claim every id, batch in @batches {
+    id < @layout.tile_count() and are_in_tile(@layout, id, batch.parcels)
+  }
+
+spec fn are_in_tile(grid: Layout, id: TileId, parcels: [Parcel]) -> Bool {
+  every parcel in parcels { grid.has(parcel.cell) and grid.tile_of(parcel.cell) == id }
+}
+
+// What the waiting parcels add up to at a cell.
+pub spec fn Router.owed(self, cell: Cell) -> Int {
+  @batches.values().sum(batch => flow.parcels_at(batch.parcels, cell))
+}
+
+pub fn Router.new(layout: Layout) -> Router {
+  claim result.layout == layout and every cell: Cell { result.owed(cell) == 0 }
+
+  Router { layout, batches: Map(), queue: Heap() }
+}
 
 fn is_higher(a: (Height, TileId), b: (Height, TileId)) -> Bool { a.0 > b.0 }
 
 pub fn Router.send(edit self, parcel: Parcel) {
+  claim every cell: Cell {
+    @owed(cell) == (old self).owed(cell) + if cell == parcel.cell { parcel.amount } else { 0 }
+  }
+
   id = @layout.tile_of(parcel.cell)
   edit batch = @batches.get_or_insert(id, Batch { highest: parcel.height })
   if batch.parcels.is_empty() or parcel.height > batch.highest {
@@ -24,15 +51,41 @@ pub fn Router.send(edit self, parcel: Parcel) {
   batch.parcels.push(parcel)
 }
 
-// Hands each batch to `carry`, and sends on the parcels that it returns, until none is left. That
-// comes about because every step of a course is downhill.
+pub fn Router.send_all(edit self, parcels: [Parcel]) {
+  claim every cell: Cell {
+    @owed(cell) == (old self).owed(cell) + flow.parcels_at(parcels, cell)
+  }
+
+  for at, parcel in parcels {
+    invariant every cell: Cell {
+      @owed(cell) == (old self).owed(cell) + flow.parcels_at(parcels[..at], cell)
+    }
+
+    @send(parcel)
+  }
+}
+
+// Removes a tile's parcels, for the caller to carry through it, and to send on those that leave.
+// That comes to an end because every step of a course is downhill.
 //
 // Any order would give the same totals. Taking the highest batch first makes a parcel wait below a
 // confluence for the others that are coming, so that they go on as one, or cancel out.
-pub fn Router.deliver<E>(edit self, carry: fn(TileId, [Parcel]) -> List<Parcel> fails E) {
+pub fn Router.take_batch(edit self) -> (TileId, List<Parcel>)? {
+  // Each parcel is handed over once, with its own tile, and none is left at the end.
+  claim match result {
+    some((id, parcels)) => id < @layout.tile_count()
+      and are_in_tile(@layout, id, parcels)
+      and every cell: Cell {
+        @owed(cell) == (old self).owed(cell) - flow.parcels_at(parcels, cell)
+      }
+    none => every cell: Cell { @owed(cell) == 0 and (old self).owed(cell) == 0 }
+  }
+
   while @queue.pop(is_higher) is some((height, id)) {
     if @batches.get(id)?.highest != height { continue }
     batch = @batches.swap_remove(id) else panic("the batch was just found")
-    for parcel in carry(id, batch.parcels) { @send(parcel) }
+    return (id, batch.parcels)
   }
+
+  none
 }

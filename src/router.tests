@@ -6,6 +6,10 @@ fn parcel(column: Int, amount: Int, height: Height) -> Parcel {
   Parcel { cell: Cell { column, row: 0 }, amount, height }
 }
 
+fn Router.deliver(edit self, carry: fn(TileId, [Parcel]) -> List<Parcel>) {
+  while @take_batch() is some((id, parcels)) { @send_all(carry(id, parcels)) }
+}
+
 test "a low tile is visited once, after the tiles that feed it" {
   var router = Router(three_tiles), visits = List<(TileId, List<Int>)>()
   router.send(parcel(2, 1, height: 3))

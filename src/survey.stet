@@ -25,7 +25,7 @@ pub fn build<E>(edit pages: NewPages, next_row: fn() -> List<Height> fails E) {
       first = layout.tile_of(Cell { column: 0, row })
       for id in first..first + layout.tiles_across() {
         var tile = cut_tile(layout, id, band)
-        for parcel in flow.carry(edit tile, rain(tile)) { router.send(parcel) }
+        router.send_all(flow.carry(edit tile, rain(tile)))
         pages.write(id, tile)
       }
 
@@ -35,12 +35,11 @@ pub fn build<E>(edit pages: NewPages, next_row: fn() -> List<Height> fails E) {
     above = replace(edit heights, below)
   }
 
-  router.deliver((id, parcels) => {
+  while router.take_batch() is some((id, parcels)) {
     var tile = pages.read(id)
-    leaving = flow.carry(edit tile, parcels)
+    router.send_all(flow.carry(edit tile, parcels))
     pages.write(id, tile)
-    leaving
-  })
+  }
 }
 
 fn cut_tile(layout: Layout, id: TileId, band: [List<Ground>]) -> Tile {

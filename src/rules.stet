@@ -1,9 +1,9 @@
 // Rules 1 to 3 of NOTES.md, stated for a whole terrain. The engine never holds one, so nothing here
 // runs. It's what the claims about creating and editing a store are written in.
-part proofs/counting
+part proofs/counting, proofs/changing
 
 import ./flow
-import ./layout { Cell, Layout }
+import ./layout { Cell, Layout, TileId }
 import ./slope { Direction, Height }
 import ./tile { Ground, Tile }
 
@@ -123,6 +123,23 @@ pub proof fn balanced_totals_are_true(terrain: Terrain) {
     prove every cell: Cell { terrain.balance(cell) == Int(terrain.layout.has(cell)) } by {
       true_total_balances(terrain, cell)
     }
+  }
+}
+
+// Replaces a tile, or adds the next one.
+pub spec fn Terrain.with_tile(self, id: Int, tile: Tile) -> Terrain {
+  require 0 <= id <= @tiles.size
+
+  Terrain {
+    layout: @layout,
+    tiles: if id < @tiles.size { @tiles.with_item_at(id, tile) } else { @tiles + [tile] },
+  }
+}
+
+// Whether only totals differ.
+pub spec fn Terrain.has_shape_of(self, other: Terrain) -> Bool {
+  @layout == other.layout and every cell: Cell {
+    @height(cell) == other.height(cell) and @direction(cell) == other.direction(cell)
   }
 }
 

@@ -126,7 +126,7 @@ proof fn shares_add_up(terrain: Terrain, extent: layout.Extent, to: Cell) {
 }
 
 // A tile has the terrain's cells.
-pub proof fn tile_has_its_cells(terrain: Terrain, id: layout.TileId, cell: Cell) {
+pub proof fn tile_has_its_cells(terrain: Terrain, id: TileId, cell: Cell) {
   require terrain.is_well_cut(), id < terrain.tiles.size
   claim terrain.tiles[id].extent.has(cell)
     == (terrain.layout.has(cell) and terrain.layout.tile_of(cell) == id)
@@ -136,7 +136,7 @@ pub proof fn tile_has_its_cells(terrain: Terrain, id: layout.TileId, cell: Cell)
   unfold terrain.at(cell)
 }
 
-proof fn tile_balance_is_shares(terrain: Terrain, id: layout.TileId, to: Cell) {
+proof fn tile_balance_is_shares(terrain: Terrain, id: TileId, to: Cell) {
   require terrain.is_whole(), id < terrain.tiles.size
 
   spec tile = terrain.tiles[id]
@@ -175,7 +175,7 @@ proof fn balance_is_total_less_inflow(terrain: Terrain, to: Cell) {
   shares_add_up(terrain, terrain.layout.whole(), to)
 }
 
-spec fn Terrain.tile_balance(self, id: Int, to: Cell) -> Int {
+pub spec fn Terrain.tile_balance(self, id: Int, to: Cell) -> Int {
   if 0 <= id < @tiles.size { flow.balance(@tiles[id], [], to) } else { 0 }
 }
 

@@ -95,3 +95,17 @@ proof fn sum_over_tile(grid: Layout, id: TileId, f: fn(Cell) -> Int) {
     cell => if grid.is_in_tile(cell, id) { f(cell) } else { 0 },
   )
 }
+
+// Where the tile at `index` in a row of tiles lies.
+pub proof fn Layout.tile_in_band(self, band: Size, index: Size) {
+  require band * @tile_side < @rows, index < @tiles_across()
+
+  spec id = band * @tiles_across() + index
+  claim id < @tile_count() and index * @tile_side < @columns
+  claim @extent_of(id) == Extent {
+    left: index * @tile_side,
+    top: band * @tile_side,
+    columns: min(@tile_side, @columns - index * @tile_side),
+    rows: min(@tile_side, @rows - band * @tile_side),
+  }
+}

@@ -138,3 +138,30 @@ pub spec fn has_same_shape(a: Tile, b: Tile) -> Bool {
 spec fn backlog_at(extent: Extent, owed: [Int], cell: Cell) -> Int {
   if extent.has(cell) { owed.get(extent.slot_of(cell)) else 0 } else { 0 }
 }
+
+// What a cell with this ground adds to the balance of `to`.
+pub spec fn share(from: Cell, ground: Ground, to: Cell) -> Int {
+  way = ground.direction
+  is_receiver = way != :sink
+    and to.column == from.column + way.east_step
+    and to.row == from.row + way.south_step
+  (if from == to { ground.area } else { 0 }) - if is_receiver { ground.area } else { 0 }
+}
+
+pub proof fn changing_one_cell(before: Tile, after: Tile, cell: Cell, ground: Ground, to: Cell) {
+  require before.extent.has(cell) and after.extent == before.extent
+
+  spec slot = before.extent.slot_of(cell)
+
+  require after.cells == before.cells.with_item_at(slot, ground)
+
+  claim balance(after, [], to)
+    == balance(before, [], to) + share(cell, ground, to) - share(cell, before.cells[slot], to)
+
+  sum_differs_at(
+    range_list(0, after.cells.size),
+    slot,
+    from => sent(after, from, to),
+    from => sent(before, from, to),
+  )
+}

@@ -136,6 +136,26 @@ pub spec fn Terrain.with_tile(self, id: Int, tile: Tile) -> Terrain {
   }
 }
 
+// Replaces each tile that `newer` has.
+pub spec fn Terrain.with_tiles(self, newer: Map<TileId, Tile>) -> Terrain {
+  opaque
+
+  claim result.layout == @layout and result.tiles.size == @tiles.size
+  claim every id, tile in result.tiles { tile == (newer.get(id) else @tiles[id]) }
+
+  Terrain {
+    layout: @layout,
+    tiles: range_list(0, @tiles.size).map(id => newer.get(id) else @tiles[id]),
+  }
+}
+
+// Whether it has these heights, and those of `before` everywhere else.
+pub spec fn Terrain.has_heights(self, before: Terrain, heights: Map<Cell, Height>) -> Bool {
+  every cell: Cell {
+    @height(cell) == (heights.get(cell) else before.height(cell))
+  }
+}
+
 // Whether only totals differ.
 pub spec fn Terrain.has_shape_of(self, other: Terrain) -> Bool {
   @layout == other.layout and every cell: Cell {

@@ -12,6 +12,7 @@ import ./layout { Cell, TileId }
 import ./new_pages { NewPages }
 import ./page_file { PageFile }
 import ./redo
+import ./rules { Terrain }
 import ./tile { Ground, Tile }
 
 const tiles_name = "tiles"
@@ -121,6 +122,12 @@ fn read_log(folder: io.Folder, saved: Catalog) -> redo.Record? {
   }
 
   record
+}
+
+// Whether every tile that has been read so far is the one in `stored`. A proof can't see the files,
+// so this is the condition of each claim about what a store holds.
+pub spec fn reads_match(stored: Terrain) -> Bool {
+  every Store.tile(_, id) returned tile { stored.tiles.get(id) == tile }
 }
 
 pub fn Store.tile(self, id: TileId) -> Tile {

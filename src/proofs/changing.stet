@@ -56,7 +56,58 @@ pub proof fn carrying_keeps_balance(
 pub proof fn same_shape_runs_downhill(before: Terrain, after: Terrain) {
   require before.runs_downhill(), after.has_shape_of(before)
   claim every cell: Cell { after.runs_downhill_at(cell) } by {
-    prove before.runs_downhill_at(cell)
-    if after.layout.has(cell) { prove after.neighbors(cell) == before.neighbors(cell) }
+    direction_stays_right(before, after, cell)
   }
+}
+
+// Whether `after` is `before` with other ground at one cell.
+pub spec fn Terrain.differs_at(self, before: Terrain, cell: Cell, ground: Ground) -> Bool {
+  @layout == before.layout
+    and before.at(cell) is some(was)
+    and (every other: Cell {
+      @at(other) == if other == cell { ground } else { before.at(other) }
+    })
+    and every to: Cell {
+      @balance(to) == before.balance(to) + flow.share(cell, ground, to) - flow.share(cell, was, to)
+    }
+}
+
+pub proof fn with_one_cell_changed(before: Terrain, cell: Cell, ground: Ground, tile: Tile) {
+  require before.is_whole(), before.layout.has(cell)
+
+  spec id = before.layout.tile_of(cell)
+
+  require tile.extent == before.tiles[id].extent
+  require tile.cells == before.tiles[id].cells.with_item_at(tile.extent.slot_of(cell), ground)
+
+  claim before.with_tile(id, tile).differs_at(before, cell, ground)
+
+  with_tile_changes_its_cells(before, id, tile)
+  was = before.tiles[id].cells[tile.extent.slot_of(cell)]
+  prove before.at(cell) == was
+  prove every to: Cell {
+    flow.balance(tile, [], to)
+      == flow.balance(before.tiles[id], [], to)
+        + flow.share(cell, ground, to)
+        - flow.share(cell, was, to)
+  } by {
+    flow.changing_one_cell(before.tiles[id], tile, cell, ground, to)
+  }
+}
+
+// A cell's direction stays right if it and the heights around it stay as they were.
+pub proof fn direction_stays_right(before: Terrain, after: Terrain, cell: Cell) {
+  require after.layout == before.layout, before.runs_downhill_at(cell)
+  require after.direction(cell) == before.direction(cell)
+  require every other: Cell {
+    if is_near(cell, other) { after.height(other) == before.height(other) }
+  }
+
+  claim after.runs_downhill_at(cell)
+
+  if after.layout.has(cell) { prove after.neighbors(cell) == before.neighbors(cell) }
+}
+
+pub spec fn is_near(a: Cell, b: Cell) -> Bool {
+  -1 <= a.column - b.column <= 1 and -1 <= a.row - b.row <= 1
 }

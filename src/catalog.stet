@@ -4,6 +4,7 @@ import ./ascii_grid { Placement }
 import ./checksum
 import ./culverts { Culverts, Effect }
 import ./layout { Layout }
+import ./rules { Terrain }
 
 // What an edit did: how many cells have a new height, how many a new direction, and which
 // culverts it affected.
@@ -24,6 +25,11 @@ pub data Catalog {
 }
 
 pub Catalog is Bytes { is_saved = true }
+
+// Whether a store with this catalog and terrain keeps rules 1 to 3, and knows its culverts' totals.
+pub spec fn Catalog.is_right_with(self, terrain: Terrain) -> Bool {
+  terrain.layout == @layout and terrain.is_right() and culverts.are_current(@culverts, terrain)
+}
 
 const label = "catalog"
 

@@ -6,37 +6,72 @@ import ./culverts { Culvert, Culverts }
 import ./draft { Draft }
 import ./earthwork { Point }
 import ./failures { Refused }
-import ./layout { Cell, Layout }
+import ./layout { Cell, Layout, TileId }
+import ./rules { Terrain }
 import ./script { Line, Step }
 import ./slope { Height }
 import ./store { Store }
+import ./tile { Tile }
 
 pub type Outcome = unchanged(Catalog) | committed(Catalog, checkpoint_error: io.Error?)
 
 // Every step says how things are to end up, and not what to add. So an edit that's sent again, by
 // someone who didn't hear how it ended, changes nothing more.
 pub fn apply(path: Path, lines: [Line]) -> Outcome {
-  editor = store.open_to_edit(path)
-  before = editor.terrain.catalog
-  page_checksums = page_checksums_of(editor.terrain)
-  var work = Draft(editor.terrain), plan = Plan { layout: before.layout, culverts: before.culverts }
-  for line in lines {
-    plan.add(line.step, edit work) catch Refused(refused) {
-      fail failures.at_line(line.number, refused.reason)
+  // If the store was right, then so is all that's committed.
+  claim before store.Editor.commit(editor, next, tiles) {
+    every stored: Terrain {
+      if store.reads_match(stored) and editor.terrain.catalog.is_right_with(stored) {
+        next.is_right_with(stored.with_tiles(tiles))
+      }
     }
   }
 
-  plan.heights.retain((cell, height) => height != work.ground(cell).height)
-  diverted = work.reshape(plan.heights)
-  for _, edit culvert in plan.culverts {
-    if work.may_have_changed(culvert.cell) { culvert.area = work.ground(culvert.cell).area }
+  // The edit lists the culverts that differ, and reports the catalog that it committed, once.
+  claim before store.Editor.commit(editor, next, _) {
+    next.last.effects == culverts.affected(editor.terrain.catalog.culverts, next.culverts)
   }
 
+  claim store.Editor.commit.calls.size <= 1
+  claim if succeeds and result is :committed(reported, _) {
+    any store.Editor.commit(_, next, _) returned _ { identical(next, reported) }
+  }
+
+  editor = store.open_to_edit(path)
+  Change { next, tiles } =
+    prepare(editor.terrain, lines) else return :unchanged(editor.terrain.catalog)
+  :committed(next, editor.commit(next, tiles))
+}
+
+// The catalog after an edit, and the tiles that it changed.
+data Change { next: Catalog, tiles: Map<TileId, Tile> }
+
+// Returns none if the steps change no height and no culvert.
+fn prepare(terrain: Store, lines: [Line]) -> Change? {
+  claim every stored: Terrain {
+    if succeeds
+        and result is some(change)
+        and store.reads_match(stored)
+        and terrain.catalog.is_right_with(stored) {
+      change.next.is_right_with(stored.with_tiles(change.tiles))
+    }
+  }
+
+  claim if succeeds and result is some(change) {
+    change.next.last.effects == culverts.affected(terrain.catalog.culverts, change.next.culverts)
+  }
+
+  before = terrain.catalog
+  page_checksums = page_checksums_of(terrain)
+  var work = Draft(terrain)
+  var plan = plan_steps(before, lines, edit work)
+  diverted = work.reshape(plan.heights)
+  update_totals(edit plan.culverts, edit work)
   effects = culverts.affected(before.culverts, plan.culverts)
-  if plan.heights.is_empty() and effects.is_empty() { return :unchanged(before) }
+  if plan.heights.is_empty() and effects.is_empty() { return none }
 
   last = Summary { reshaped: plan.heights.size, diverted, effects }
-  after = Catalog {
+  next = Catalog {
     ..before,
     culverts: plan.culverts,
     edits: before.edits + 1,
@@ -44,8 +79,33 @@ pub fn apply(path: Path, lines: [Line]) -> Outcome {
     page_checksums,
   }
 
-  tiles = work.into_changed_tiles()
-  :committed(after, editor.commit(after, tiles))
+  Change { next, tiles: work.into_changed_tiles() }
+}
+
+fn update_totals(edit sites: Culverts, edit work: Draft) {
+  claim every stored: Terrain {
+    if succeeds and (old work).has_followed(stored) and culverts.are_current(old sites, stored) {
+      work.has_only_read(old work, stored) and culverts.are_current(sites, work.view(stored))
+    }
+  }
+
+  for _, edit culvert in sites {
+    invariant every stored: Terrain {
+      if (old work).has_followed(stored) and culverts.are_current(old sites, stored) {
+        work.has_only_read(old work, stored) and every other, site in sites {
+          stored.layout.has(site.cell)
+            and site.area
+              == if _rest.has(other) {
+                stored.area(site.cell)
+              } else {
+                work.view(stored).area(site.cell)
+              }
+        }
+      }
+    }
+
+    if work.may_have_changed(culvert.cell) { culvert.area = work.ground(culvert.cell).area }
+  }
 }
 
 // An older store's catalog lists none. A page of such a store may be out of date already, so
@@ -59,7 +119,62 @@ fn page_checksums_of(terrain: Store) -> List<u32> {
 // What the steps so far come to. The water is rerouted once, for all of them together.
 type Plan { layout: Layout, culverts: Culverts, heights: Map<Cell, Height> = Map() }
 
+// The plan has only the heights that differ, and its culverts have their totals from before it.
+fn plan_steps(before: Catalog, lines: [Line], edit work: Draft) -> Plan {
+  claim every stored: Terrain {
+    if succeeds
+        and (old work).has_followed(stored)
+        and culverts.are_current(before.culverts, (old work).view(stored)) {
+      work.has_only_read(old work, stored)
+        and culverts.are_current(result.culverts, work.view(stored))
+    }
+  }
+
+  var plan = Plan { layout: before.layout, culverts: before.culverts }
+  for line in lines {
+    invariant every stored: Terrain {
+      if (old work).has_followed(stored)
+          and culverts.are_current(before.culverts, (old work).view(stored)) {
+        work.has_only_read(old work, stored)
+          and culverts.are_current(plan.culverts, work.view(stored))
+      }
+    }
+
+    plan.add(line.step, edit work) catch Refused(refused) {
+      fail failures.at_line(line.number, refused.reason)
+    }
+  }
+
+  drop_unchanged(edit plan.heights, edit work)
+  plan
+}
+
+fn drop_unchanged(edit heights: Map<Cell, Height>, edit work: Draft) {
+  claim every stored: Terrain {
+    if succeeds and (old work).has_followed(stored) { work.has_only_read(old work, stored) }
+  }
+
+  var unchanged = List<Cell>()
+  for cell, height in heights {
+    invariant every stored: Terrain {
+      if (old work).has_followed(stored) { work.has_only_read(old work, stored) }
+    }
+
+    if height == work.ground(cell).height { unchanged.push(cell) }
+  }
+
+  for cell in unchanged { _ = heights.swap_remove(cell) }
+}
+
 fn Plan.add(edit self, step: Step, edit work: Draft) {
+  claim every stored: Terrain {
+    if succeeds
+        and (old work).has_followed(stored)
+        and culverts.are_current(old @culverts, (old work).view(stored)) {
+      work.has_only_read(old work, stored) and culverts.are_current(@culverts, work.view(stored))
+    }
+  }
+
   match step {
     :set(point) => {
       @refuse_off_grid(point.cell)
@@ -77,13 +192,25 @@ fn Plan.add(edit self, step: Step, edit work: Draft) {
 }
 
 fn Plan.build(edit self, kind: earthwork.Kind, route: [Point], edit work: Draft) {
+  claim every stored: Terrain {
+    if succeeds and (old work).has_followed(stored) { work.has_only_read(old work, stored) }
+  }
+
   for point in route { @refuse_off_grid(point.cell) }
   for leg in 1..route.size {
+    invariant every stored: Terrain {
+      if (old work).has_followed(stored) { work.has_only_read(old work, stored) }
+    }
+
     if route[leg - 1].cell == route[leg].cell {
       fail Refused { reason: "two points in a row are both at {route[leg].cell}" }
     }
 
     for point in earthwork.course(route[leg - 1], route[leg]) {
+      invariant every stored: Terrain {
+        if (old work).has_followed(stored) { work.has_only_read(old work, stored) }
+      }
+
       ground = @heights.get(point.cell) else work.ground(point.cell).height
       @heights[point.cell] = kind.shape(ground, point.height)
     }

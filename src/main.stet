@@ -34,7 +34,18 @@ type Layer = heights | directions | areas
 
 Command is cli.Cli
 
+// Only these two change a store, and each claims that it leaves it right.
+claim never uses store.create except [create]
+claim never uses store.Editor.commit except [editing.apply]
+
 fn create(path: Path, grid: Path?, tile_side: TileSide) {
+  // A new store is right.
+  claim before store.publish(_, contents, pages) {
+    if pages.reads_agree { contents.is_right_with(pages.written) }
+  }
+
+  claim if succeeds { store.publish returned _ }
+
   var reader = ascii_grid.Reader(io.reader_or_stdin(grid))
   Header { columns, rows, placement } = reader.header
   layout = Layout { columns, rows, tile_side }

@@ -44,6 +44,10 @@ pub fn create<E>(path: Path, contents: Catalog, fill: fn(edit NewPages) fails E)
     fail e
   }
 
+  publish(folder, contents, pages)
+}
+
+fn publish(folder: io.Folder, contents: Catalog, pages: NewPages) {
   pages.file.write_stamp(contents.edits)
   pages.file.sync()
   folder.save(catalog_name, catalog.encode(Catalog { ..contents, page_checksums: pages.checksums }))

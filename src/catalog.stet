@@ -33,9 +33,23 @@ pub spec fn Catalog.is_right_with(self, terrain: Terrain) -> Bool {
 
 const label = "catalog"
 
-pub fn encode(catalog: Catalog) -> List<u8> { checksum.seal(label, bytes.encode(catalog)) }
+// Whether `saved` is what's saved for this catalog.
+pub spec fn spells(saved: [u8], catalog: Catalog) -> Bool {
+  checksum.is_sealed(label, saved) and bytes.spells(checksum.body_of(saved), catalog)
+}
+
+pub fn encode(catalog: Catalog) -> List<u8> {
+  claim spells(result, catalog)
+
+  checksum.seal(label, bytes.encode(catalog))
+}
 
 // Returns none if it's damaged.
 pub fn decode(saved: [u8]) -> Catalog? {
+  claim if result is not none { checksum.is_sealed(label, saved) }
+  claim every catalog: Catalog {
+    if spells(saved, catalog) { bytes.is_copy(result, catalog) }
+  }
+
   bytes.try_decode<Catalog>(try checksum.unseal(label, saved))
 }

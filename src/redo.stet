@@ -29,10 +29,24 @@ pub fn Record.new(take next: Catalog, tiles: Map<TileId, Tile>) -> Record {
 
 const label = "log"
 
-pub fn encode(record: Record) -> List<u8> { checksum.seal(label, bytes.encode(record)) }
+// Whether `saved` is the log of this record.
+pub spec fn spells(saved: [u8], record: Record) -> Bool {
+  checksum.is_sealed(label, saved) and bytes.spells(checksum.body_of(saved), record)
+}
+
+pub fn encode(record: Record) -> List<u8> {
+  claim spells(result, record)
+
+  checksum.seal(label, bytes.encode(record))
+}
 
 // Returns none if it's damaged.
 pub fn decode(saved: [u8]) -> Record? {
+  claim if result is not none { checksum.is_sealed(label, saved) }
+  claim every record: Record {
+    if spells(saved, record) { bytes.is_copy(result, record) }
+  }
+
   bytes.try_decode<Record>(try checksum.unseal(label, saved))
 }
 

@@ -12,13 +12,28 @@ pub const stamp_size = 8 + checksum.size
 
 pub data PageFile { file: io.File, layout: Layout }
 
+pub fn start_of(layout: Layout, id: TileId) -> Size { stamp_size + page.offset(layout, id) }
+
 pub fn PageFile.read(self, id: TileId) -> List<u8> {
-  @file.read_exact(stamp_size + page.offset(@layout, id), page.size(@layout, id))
+  claim if succeeds {
+    any io.File.read_exact(_, at, size) returned got {
+      at == start_of(@layout, id) and size == page.size(@layout, id) and got == result
+    }
+  }
+
+  @file.read_exact(start_of(@layout, id), page.size(@layout, id))
     else fail Damaged { reason: "tile {id} is cut short" }
 }
 
 // `latest` is the checksum that the page had when it was last written, if that's known.
 pub fn decode(layout: Layout, id: TileId, saved: [u8], latest: u32?) -> Tile {
+  // A page is passed on only if it has a good checksum, which is the latest one.
+  claim if succeeds {
+    result.extent == layout.extent_of(id)
+      and page.spells(saved, id, result)
+      and (latest is none or latest == checksum.stored_in(saved))
+  }
+
   tile = page.decode(layout, id, saved) else fail Damaged { reason: "tile {id} fails its checksum" }
   if latest is not none and latest != checksum.stored_in(saved) {
     fail Damaged { reason: "tile {id} isn't the copy that was last written" }
@@ -31,7 +46,7 @@ pub fn decode(layout: Layout, id: TileId, saved: [u8], latest: u32?) -> Tile {
 pub fn PageFile.write(self, id: TileId, encoded: [u8]) {
   require encoded.size == page.size(@layout, id)
 
-  @file.write_at(stamp_size + page.offset(@layout, id), encoded)
+  @file.write_at(start_of(@layout, id), encoded)
 }
 
 pub fn PageFile.sync(self) { @file.sync() }
@@ -42,6 +57,10 @@ pub fn PageFile.stamp(self) -> Int? {
   (try checksum.unseal(stamp_label, saved)).le_i64(0)
 }
 
-pub fn PageFile.write_stamp(self, edits: Size) {
-  @file.write_at(0, checksum.seal(stamp_label, copy u64(edits).le_bytes()[..]))
+pub fn PageFile.write_stamp(self, edits: Size) { @file.write_at(0, stamp_of(edits)) }
+
+pub fn stamp_of(edits: Size) -> List<u8> {
+  claim result.size == stamp_size
+
+  checksum.seal(stamp_label, copy u64(edits).le_bytes()[..])
 }

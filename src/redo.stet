@@ -8,6 +8,7 @@ import ./catalog { Catalog }
 import ./checksum
 import ./layout { TileId }
 import ./page
+import ./page_file
 import ./tile { Tile }
 
 pub data Record { catalog: Catalog, pages: Map<TileId, List<u8>> }
@@ -17,14 +18,52 @@ pub Record is Bytes { is_saved = true }
 // Returns the record of an edit that changes `tiles`, and leaves the catalog as `next`, apart from
 // the checksums of their pages.
 pub fn Record.new(take next: Catalog, tiles: Map<TileId, Tile>) -> Record {
+  claim result.holds(next, tiles)
+
   var pages = Map<TileId, List<u8>>()
   for id, tile in tiles {
+    invariant every other: TileId {
+      pages.has(other) == (tiles.has(other) and not _rest.has(other))
+    }
+
+    invariant every other, saved in pages { page.spells(saved, other, tiles[other]) }
+    invariant lists_checksums(next.page_checksums, old next.page_checksums, pages)
+
     encoded = page.encode(id, tile)
     next.page_checksums[id] = checksum.stored_in(encoded)
     pages[id] = encoded
   }
 
   Record { catalog: next, pages }
+}
+
+// Whether it has a page for each of `tiles` and no other, and the catalog `next`, brought up to
+// date with those pages' checksums.
+pub spec fn Record.holds(self, next: Catalog, tiles: Map<TileId, Tile>) -> Bool {
+  (every id: TileId { @pages.has(id) == tiles.has(id) })
+    and (every id, saved in @pages { page.spells(saved, id, tiles[id]) })
+    and identical(@catalog, Catalog { ..next, page_checksums: @catalog.page_checksums })
+    and lists_checksums(@catalog.page_checksums, next.page_checksums, @pages)
+}
+
+spec fn lists_checksums(after: [u32], before: [u32], pages: Map<TileId, List<u8>>) -> Bool {
+  after.size == before.size and every id, listed in after {
+    if pages.get(id) is some(saved) {
+      saved.size >= checksum.size and listed == checksum.stored_in(saved)
+    } else {
+      listed == before[id]
+    }
+  }
+}
+
+// Whether this write to the file of pages is one that the record calls for.
+pub spec fn Record.has_write(self, at: Int, data: [u8]) -> Bool {
+  (at == 0 and data == page_file.stamp_of(@catalog.edits)) or any id, saved in @pages {
+    id < @catalog.layout.tile_count()
+      and at == page_file.start_of(@catalog.layout, id)
+      and data == saved
+      and data.size == page.size(@catalog.layout, id)
+  }
 }
 
 const label = "log"

@@ -10,6 +10,7 @@ import ./checksum
 import ./failures { Damaged, InDoubt, Refused }
 import ./layout { Cell, TileId }
 import ./new_pages { NewPages }
+import ./page
 import ./page_file { PageFile }
 import ./redo
 import ./rules { Terrain }
@@ -68,9 +69,23 @@ pub type Store {
   logged: Map<TileId, List<u8>>,
   lock: io.Lock,
 }
+  claim @pages.layout == @catalog.layout
 
 // This writes nothing, even after a crash, so it works on a full disk or a read-only copy.
 pub fn open(path: Path) -> Store {
+  claim never uses files except [files.read, io.Folder.lock, io.Folder.sync]
+
+  // If there's a log, a reader sees the whole of its edit.
+  claim if succeeds {
+    any read_log returned found {
+      match found {
+        some(record) =>
+          identical(result.catalog, record.catalog) and identical(result.logged, record.pages)
+        none => found_catalog(result.catalog) and result.logged.is_empty()
+      }
+    }
+  }
+
   refuse_unless_store(path)
   folder = io.Folder.open_to_read(path)
   lock = folder.lock(shared: true)
@@ -82,6 +97,14 @@ pub fn open(path: Path) -> Store {
   // The log's writer may have been killed before it made the log's name durable.
   folder.sync()
   Store { catalog: record.catalog, pages, logged: record.pages, lock }
+}
+
+spec fn found_catalog(contents: Catalog) -> Bool {
+  any read_catalog returned found { identical(found, contents) }
+}
+
+spec fn found_log(record: redo.Record) -> Bool {
+  any read_log returned some(found) { identical(found, record) }
 }
 
 fn refuse_unless_store(path: Path) {
@@ -135,11 +158,31 @@ pub spec fn reads_match(stored: Terrain) -> Bool {
 }
 
 pub fn Store.tile(self, id: TileId) -> Tile {
+  // The tile comes from a page with a good checksum, which is the one that the catalog lists.
+  claim if succeeds {
+    any Store.page(_, asked) returned saved {
+      asked == id
+        and page.spells(saved, id, result)
+        and saved.size >= checksum.size
+        and (@catalog.page_checksums.is_empty()
+          or @catalog.page_checksums.get(id) == checksum.stored_in(saved))
+    }
+  }
+
   latest: u32? = if @catalog.page_checksums.is_empty() { none } else { @catalog.page_checksums[id] }
   page_file.decode(@catalog.layout, id, @page(id), latest)
 }
 
-fn Store.page(self, id: TileId) -> List<u8> { @logged.get(id) else @pages.read(id) }
+fn Store.page(self, id: TileId) -> List<u8> {
+  claim if succeeds {
+    match @logged.get(id) {
+      some(saved) => result == saved
+      none => any PageFile.read(_, asked) returned saved { asked == id and saved == result }
+    }
+  }
+
+  @logged.get(id) else @pages.read(id)
+}
 
 // Takes each page's word for its checksum.
 pub fn Store.read_page_checksums(self) -> List<u32> {
@@ -172,6 +215,25 @@ pub type Editor { pub readonly terrain: Store, folder: io.Folder }
 pub fn open_to_edit(path: Path) -> Editor {
   claim before io.File.write_at(_, _, _) { io.Folder.save(path: log_name) returned _ }
 
+  // Recovery is a checkpoint of the record that it found, and no edit begins until that's done.
+  claim before checkpoint(_, _, record) { is_logged(record) and found_log(record) }
+  claim never uses files except [
+    files.read,
+    io.Folder.open_to_edit,
+    io.Folder.open_to_write,
+    io.Folder.lock,
+    save_log,
+    checkpoint,
+  ]
+  claim if succeeds {
+    any read_log returned found {
+      match found {
+        some(record) => checkpoint returned _ and identical(result.terrain.catalog, record.catalog)
+        none => found_catalog(result.terrain.catalog)
+      }
+    }
+  }
+
   refuse_unless_store(path)
   folder = io.Folder.open_to_edit(path)
   lock = folder.lock()
@@ -179,7 +241,7 @@ pub fn open_to_edit(path: Path) -> Editor {
   pages = PageFile { file: folder.open_to_write(tiles_name, create: false), layout: current.layout }
   if unfinished_edit(folder, current, pages) is some(record) {
     // If this log's own sync failed, only a new copy is sure to be on the disk.
-    folder.save(log_name, redo.encode(record))
+    save_log(folder, record)
     checkpoint(folder, pages, record)
     current = record.catalog
   }
@@ -190,28 +252,80 @@ pub fn open_to_edit(path: Path) -> Editor {
 // Commits the next catalog along with the tiles that changed. A failed checkpoint doesn't undo
 // that, so its error is returned, and isn't a failure.
 pub fn Editor.commit(take self, take next: Catalog, tiles: Map<TileId, Tile>) -> io.Error? {
-  require next.edits == @terrain.catalog.edits + 1
+  require next.edits == @terrain.catalog.edits + 1 and next.layout == @terrain.catalog.layout
+
+  // The log holds just this edit, and the checkpoint is made from the record that's in it.
+  claim before save_log(_, record) { record.holds(next, tiles) }
+  claim before checkpoint(_, _, record) { is_logged(record) }
+  claim if succeeds and result is none { checkpoint returned _ }
+  claim never uses files except [save_log, checkpoint]
 
   // No page is overwritten, and no success is reported, until the log is on the disk.
   claim before io.File.write_at(_, _, _) { io.Folder.save(path: log_name) returned _ }
   claim if succeeds { io.Folder.save(path: log_name) returned _ }
 
   record = redo.Record(next, tiles)
-  @folder.save(log_name, redo.encode(record)) catch cause { fail InDoubt { cause } }
+  save_log(@folder, record) catch cause { fail InDoubt { cause } }
   checkpoint(@folder, @terrain.pages, record) catch error { return error }
   none
 }
 
+spec fn is_logged(record: redo.Record) -> Bool {
+  last save_log(_, saved) returned _ and identical(saved, record)
+}
+
+fn save_log(folder: io.Folder, record: redo.Record) {
+  claim if succeeds {
+    any io.Folder.save(_, name, saved, _, is_durable) returned _ {
+      name == log_name and redo.spells(saved, record) and is_durable
+    }
+  }
+
+  folder.save(log_name, redo.encode(record))
+}
+
 fn checkpoint(folder: io.Folder, pages: PageFile, record: redo.Record) {
+  proved require pages.layout == record.catalog.layout
+
+  // It writes nothing but what the record has, and reads nothing, so it has no total to add to.
+  claim before io.File.write_at(_, at, data) { record.has_write(at, data) }
+  claim never uses files except [io.File.write_at, io.File.sync, io.Folder.save, io.Folder.remove]
+
+  // It writes all of that before it syncs.
+  claim before io.File.sync(_) {
+    has_written(0, page_file.stamp_of(record.catalog.edits)) and every id, saved in record.pages {
+      id < pages.layout.tile_count() and has_written(page_file.start_of(pages.layout, id), saved)
+    }
+  }
+
   // The log stays until the pages that were written are synced, and the catalog is saved.
   claim before io.File.write_at(_, _, _) { io.File.sync never called }
   claim before io.Folder.remove(_, _, _) {
     io.File.sync returned _ and io.Folder.save(path: catalog_name) returned _
   }
 
+  claim before io.Folder.save(_, name, saved, _, is_durable) {
+    name == catalog_name and catalog.spells(saved, record.catalog) and is_durable
+  }
+
+  claim if succeeds { io.Folder.remove(path: log_name) returned _ }
+
   pages.write_stamp(record.catalog.edits)
-  for id, encoded in record.pages { pages.write(id, encoded) }
+  for id, encoded in record.pages {
+    invariant every done, saved in record.pages {
+      _rest.has(done)
+        or (done < pages.layout.tile_count()
+          and has_written(page_file.start_of(pages.layout, done), saved))
+    }
+
+    pages.write(id, encoded)
+  }
+
   pages.sync()
   folder.save(catalog_name, catalog.encode(record.catalog))
   folder.remove(log_name)
+}
+
+spec fn has_written(start: Int, saved: [u8]) -> Bool {
+  any io.File.write_at(_, at, data) returned _ { at == start and data == saved }
 }

@@ -28,6 +28,15 @@ pub fn size(layout: Layout, id: TileId) -> Size {
   layout.extent_of(id).cell_count() * record_size + checksum.size
 }
 
+pub proof fn pages_dont_overlap(layout: Layout, earlier: TileId, later: TileId) {
+  require earlier < layout.tile_count(), later < layout.tile_count()
+  claim if earlier < later {
+    offset(layout, earlier) + size(layout, earlier) <= offset(layout, later)
+  }
+
+  if earlier < later { layout.tiles_lie_in_order(earlier, later) }
+}
+
 fn label(id: TileId) -> Text { "tile {id}" }
 
 // Whether `page` is this tile's page.

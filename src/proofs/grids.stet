@@ -109,3 +109,25 @@ pub proof fn Layout.tile_in_band(self, band: Size, index: Size) {
     rows: min(@tile_side, @rows - band * @tile_side),
   }
 }
+
+pub proof fn Layout.tiles_lie_in_order(self, earlier: TileId, later: TileId) {
+  require earlier < later < @tile_count()
+  decreases later
+  claim @cells_before(earlier) + @extent_of(earlier).cell_count() <= @cells_before(later)
+
+  @tiles_lie_end_to_end(later - 1)
+  if earlier < later - 1 { @tiles_lie_in_order(earlier, later - 1) }
+}
+
+proof fn Layout.tiles_lie_end_to_end(self, id: TileId) {
+  require id + 1 < @tile_count()
+  claim @cells_before(id) + @extent_of(id).cell_count() == @cells_before(id + 1)
+
+  (band, index) = (id / @tiles_across(), id % @tiles_across())
+  @tile_in_band(band, index)
+  if index + 1 < @tiles_across() {
+    @tile_in_band(band, index + 1)
+  } else {
+    @tile_in_band(band + 1, 0)
+  }
+}

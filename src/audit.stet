@@ -4,6 +4,7 @@
 // its cell, then every total is the true count.
 import ./failures { Damaged }
 import ./layout { Cell }
+import ./rules { Terrain }
 import ./slope { Direction }
 import ./store { Store }
 import ./tile { Ground }
@@ -12,18 +13,40 @@ import ./tile { Ground }
 pub data Sinks { count: Int = 0, area: Int = 0 }
 
 pub fn check(terrain: Store) -> Sinks {
-  var sinks = Sinks {}, row = 0
+  // A terrain that passes keeps rules 1 to 3.
+  claim every stored: Terrain {
+    if succeeds and is_read_from(terrain, stored) { stored.is_right() }
+  }
+
+  layout = terrain.catalog.layout
+  var sinks = Sinks {}, rows_read: Size = 0
   var above = List<Ground>(), cells = List<Ground>()
-  terrain.each_row(below => {
-    if not cells.is_empty() {
-      check_row(row, above, cells, below, edit sinks)
-      row += 1
+  for number in 0..layout.tiles_down() {
+    invariant rows_read == min(number * layout.tile_side, layout.rows)
+    invariant every stored: Terrain {
+      if is_read_from(terrain, stored) { is_checked(stored, rows_read - 1, above, cells) }
     }
 
-    above = replace(edit cells, copy below)
-  })
+    band = terrain.band(number)
+    for at, below in band {
+      invariant rows_read == number * layout.tile_side + at
+      invariant every stored: Terrain {
+        if is_read_from(terrain, stored) { is_checked(stored, rows_read - 1, above, cells) }
+      }
 
-  check_row(row, above, cells, [], edit sinks)
+      check_row(rows_read - 1, above, cells, below, edit sinks)
+      above = replace(edit cells, below)
+      rows_read += 1
+    }
+  }
+
+  check_row(rows_read - 1, above, cells, [], edit sinks)
+  prove every stored: Terrain {
+    if is_read_from(terrain, stored) { stored.is_right() }
+  } by {
+    rules.right_if_each_cell_is(stored)
+  }
+
   if sinks.area != terrain.catalog.layout.cell_count() {
     fail Damaged { reason: "the totals at the sinks don't add up to the number of cells" }
   }
@@ -46,17 +69,24 @@ fn check_culverts(terrain: Store) {
 }
 
 fn check_row(row: Int, above: [Ground], cells: [Ground], below: [Ground], edit sinks: Sinks) {
+  // It passes the row just if all its cells are right.
+  claim every stored: Terrain {
+    if has_rows(stored, row, above, cells, below) {
+      succeeds == every cell: Cell {
+        if cell.row == row { is_right_at(stored, cell) }
+      }
+    }
+  }
+
   for column, ground in cells {
-    var neighbors: slope.Neighbors = [none; 8], inflow = 0
-    for index in 0..8 {
-      way = Direction.all[index]
-      line = if way.south_step < 0 { above } else if way.south_step > 0 { below } else { cells }
-      neighbor = line.get(column + way.east_step) else continue
-      neighbors[index] = neighbor.height
-      if is_opposite(neighbor.direction, way) { inflow += neighbor.area }
+    invariant every stored: Terrain, cell: Cell {
+      if has_rows(stored, row, above, cells, below) and cell.row == row and cell.column < column {
+        is_right_at(stored, cell)
+      }
     }
 
     cell = Cell { column, row }
+    (neighbors, inflow) = surroundings(cell, above, cells, below)
     if ground.direction != slope.downhill(ground.height, neighbors) {
       fail Damaged { reason: "cell {cell} has the wrong direction" }
     }
@@ -72,6 +102,77 @@ fn check_row(row: Int, above: [Ground], cells: [Ground], below: [Ground], edit s
   }
 }
 
+// Returns the heights of a cell's neighbors, and how much land they send it.
+inline fn surroundings(
+  cell: Cell,
+  above: [Ground],
+  cells: [Ground],
+  below: [Ground],
+) -> (slope.Neighbors, Int) {
+  claim every stored: Terrain {
+    if has_rows(stored, cell.row, above, cells, below) and stored.layout.has(cell) {
+      result.0 == stored.neighbors(cell) and stored.balance(cell) == stored.area(cell) - result.1
+    }
+  } by {
+    if stored.is_whole() and stored.layout.has(cell) { rules.only_neighbors_feed(stored, cell) }
+  }
+
+  var neighbors: slope.Neighbors = [none; 8], inflow = 0
+  for index in 0..8 {
+    invariant every later in index..8 { neighbors[later] is none }
+    invariant every stored: Terrain {
+      if has_rows(stored, cell.row, above, cells, below) and stored.layout.has(cell) {
+        inflow == Direction.all[..index].sum(way => stored.inflow_from(cell, way))
+          and every done in 0..index {
+            neighbors[done] == stored.height(cell.step(Direction.all[done]))
+          }
+      }
+    }
+
+    way = Direction.all[index]
+    line = if way.south_step < 0 { above } else if way.south_step > 0 { below } else { cells }
+    prove every stored: Terrain {
+      if has_rows(stored, cell.row, above, cells, below) and stored.layout.has(cell) {
+        stored.at(cell.step(way)) == line.get(cell.column + way.east_step)
+      }
+    }
+
+    neighbor = line.get(cell.column + way.east_step) else continue
+    neighbors[index] = neighbor.height
+    if is_opposite(neighbor.direction, way) { inflow += neighbor.area }
+  }
+
+  (neighbors, inflow)
+}
+
 fn is_opposite(a: Direction, b: Direction) -> Bool {
   a.east_step == -b.east_step and a.south_step == -b.south_step
+}
+
+spec fn is_read_from(terrain: Store, stored: Terrain) -> Bool {
+  stored.layout == terrain.catalog.layout and stored.is_whole() and store.reads_match(stored)
+}
+
+spec fn is_right_at(stored: Terrain, cell: Cell) -> Bool {
+  not stored.layout.has(cell) or (stored.runs_downhill_at(cell) and stored.balance(cell) == 1)
+}
+
+spec fn has_rows(
+  stored: Terrain,
+  row: Int,
+  above: [Ground],
+  cells: [Ground],
+  below: [Ground],
+) -> Bool {
+  stored.is_whole()
+    and stored.has_row(row - 1, above)
+    and stored.has_row(row, cells)
+    and stored.has_row(row + 1, below)
+}
+
+// Whether `cells` is that row, and those before it are right.
+spec fn is_checked(stored: Terrain, row: Int, above: [Ground], cells: [Ground]) -> Bool {
+  stored.has_row(row - 1, above) and stored.has_row(row, cells) and every cell: Cell {
+    if cell.row < row { is_right_at(stored, cell) }
+  }
 }

@@ -40,6 +40,13 @@ pub spec fn Terrain.height(self, cell: Cell) -> Height? { @at(cell)?.height }
 pub spec fn Terrain.direction(self, cell: Cell) -> Direction? { @at(cell)?.direction }
 pub spec fn Terrain.area(self, cell: Cell) -> Int { @at(cell)?.area else 0 }
 
+// Whether these are the cells of that row. A row beyond the grid's edge is empty.
+pub spec fn Terrain.has_row(self, row: Int, cells: [Ground]) -> Bool {
+  if not 0 <= row < @layout.rows { return cells.is_empty() }
+  cells.size == @layout.columns
+    and every column, ground in cells { @at(Cell { column, row }) == ground }
+}
+
 pub spec fn Terrain.runs_downhill(self) -> Bool {
   every cell: Cell { @runs_downhill_at(cell) }
 }

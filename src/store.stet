@@ -158,6 +158,8 @@ pub spec fn reads_match(stored: Terrain) -> Bool {
 }
 
 pub fn Store.tile(self, id: TileId) -> Tile {
+  claim if succeeds { result.extent == @catalog.layout.extent_of(id) }
+
   // The tile comes from a page with a good checksum, which is the one that the catalog lists.
   claim if succeeds {
     any Store.page(_, asked) returned saved {
@@ -191,20 +193,56 @@ pub fn Store.read_page_checksums(self) -> List<u32> {
 
 pub fn Store.ground(self, cell: Cell) -> Ground { @tile(@catalog.layout.tile_of(cell)).at(cell) }
 
+// Returns the rows of cells in one row of tiles.
+pub fn Store.band(self, number: Size) -> List<List<Ground>> {
+  spec grid = @catalog.layout
+  spec top = number * grid.tile_side
+  require number < @catalog.layout.tiles_down()
+  claim if succeeds { result.size == min(grid.tile_side, grid.rows - top) }
+  claim every stored: Terrain {
+    if succeeds and reads_match(stored) and stored.is_whole() and stored.layout == grid {
+      every at, row in result { stored.has_row(top + at, row) }
+    }
+  }
+
+  layout = @catalog.layout
+  var rows =
+    List.filled(min(layout.tile_side, layout.rows - number * layout.tile_side), List<Ground>())
+  for index in 0..layout.tiles_across() {
+    invariant rows.size == min(grid.tile_side, grid.rows - top)
+    invariant every row in rows { row.size == min(index * grid.tile_side, grid.columns) }
+    invariant every stored: Terrain {
+      if reads_match(stored) and stored.is_whole() and stored.layout == grid {
+        every at, row in rows {
+          every column, ground in row { stored.at(Cell { column, row: top + at }) == ground }
+        }
+      }
+    }
+
+    id = number * layout.tiles_across() + index
+    proof layout.tile_in_band(number, index)
+    tile = @tile(id)
+    prove every stored: Terrain, cell: Cell {
+      if reads_match(stored)
+          and stored.is_whole()
+          and stored.layout == grid
+          and tile.extent.has(cell) {
+        stored.at(cell) == tile.get(cell)
+      }
+    } by {
+      rules.tile_has_its_cells(stored, id, cell)
+    }
+
+    tile.add_to_rows(edit rows)
+  }
+
+  rows
+}
+
 // Passes on each row of cells, from the north. It holds one row of tiles at a time.
 pub fn Store.each_row<E>(self, handle: fn([Ground]) fails E) {
-  across = @catalog.layout.tiles_across()
-  var cells = List<Ground>()
-  for band in 0..@catalog.layout.tiles_down() {
-    tiles = List.filled_by(across, index => @tile(band * across + index))
-    for row in 0..tiles[0].extent.rows {
-      cells.clear()
-      for tile in tiles {
-        cells.extend(tile.cells[row * tile.extent.columns..(row + 1) * tile.extent.columns])
-      }
-
-      handle(cells)
-    }
+  for number in 0..@catalog.layout.tiles_down() {
+    for row in @band(number) { handle(row) }
   }
 }
 

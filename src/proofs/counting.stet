@@ -207,10 +207,96 @@ proof fn true_total_balances(terrain: Terrain, to: Cell) {
     prove terrain.inflow(to) == terrain.fed_upstream(to)
     upstream_splits(terrain, to)
   } else {
-    prove every from in terrain.layout.cells() { not terrain.feeds(from, to) } by {
-      water_only_falls(terrain, from)
-    }
-
-    prove terrain.inflow(to) == 0
+    nothing_leaves(terrain, to)
   }
+}
+
+// What flows into `to` from its neighbor in that direction.
+pub spec fn Terrain.inflow_from(self, to: Cell, way: Direction) -> Int {
+  if @layout.has(to) and @feeds(to.step(way), to) { @area(to.step(way)) } else { 0 }
+}
+
+pub proof fn only_neighbors_feed(terrain: Terrain, to: Cell) {
+  require terrain.is_whole(), terrain.layout.has(to)
+  claim terrain.balance(to)
+    == terrain.area(to) - Direction.all[..8].sum(way => terrain.inflow_from(to, way))
+
+  balance_is_total_less_inflow(terrain, to)
+  (ways, cells) = (Direction.all[..8], terrain.layout.cells())
+  prove every way in ways {
+    terrain.inflow_from(to, way) == cells.sum(from => terrain.inflow_by(to, way, from))
+  } by {
+    layout.sum_of_one_cell(
+      terrain.layout.whole(),
+      to.step(way),
+      from => terrain.inflow_by(to, way, from),
+    )
+  }
+
+  prove every from in cells {
+    (if terrain.feeds(from, to) { terrain.area(from) } else { 0 })
+      == ways.sum(way => terrain.inflow_by(to, way, from))
+  } by {
+    feeds_one_way(terrain, to, from)
+  }
+
+  sum_by_rows_or_columns(
+    ways,
+    cells,
+    (way, from) => terrain.inflow_by(to, way, from),
+    way => terrain.inflow_from(to, way),
+    from => if terrain.feeds(from, to) { terrain.area(from) } else { 0 },
+  )
+}
+
+spec fn Terrain.inflow_by(self, to: Cell, way: Direction, from: Cell) -> Int {
+  if @layout.has(to) and from == to.step(way) and @feeds(from, to) { @area(from) } else { 0 }
+}
+
+proof fn feeds_one_way(terrain: Terrain, to: Cell, from: Cell) {
+  require terrain.layout.has(to)
+  claim (if terrain.feeds(from, to) { terrain.area(from) } else { 0 })
+    == Direction.all[..8].sum(way => terrain.inflow_by(to, way, from))
+
+  if terrain.feeds(from, to) and terrain.direction(from) is some(way) {
+    sum_differs_at(
+      Direction.all[..8],
+      (Int(way) + 4) % 8,
+      back => terrain.inflow_by(to, back, from),
+      _ => 0,
+    )
+  }
+}
+
+// Nothing flows off the grid, so it's enough to look at the cells on it.
+pub proof fn right_if_each_cell_is(terrain: Terrain) {
+  require terrain.is_whole()
+  require every cell: Cell {
+    if terrain.layout.has(cell) {
+      terrain.runs_downhill_at(cell) and terrain.balance(cell) == 1
+    }
+  }
+
+  claim terrain.is_right()
+
+  prove terrain.runs_downhill()
+  prove every cell: Cell {
+    if not terrain.layout.has(cell) { terrain.balance(cell) == 0 }
+  } by {
+    nothing_leaves(terrain, cell)
+  }
+
+  balanced_totals_are_true(terrain)
+}
+
+proof fn nothing_leaves(terrain: Terrain, to: Cell) {
+  require terrain.is_whole(), terrain.runs_downhill(), not terrain.layout.has(to)
+  claim terrain.balance(to) == 0
+
+  balance_is_total_less_inflow(terrain, to)
+  prove every from in terrain.layout.cells() { not terrain.feeds(from, to) } by {
+    water_only_falls(terrain, from)
+  }
+
+  prove terrain.inflow(to) == 0
 }

@@ -47,7 +47,7 @@ pub fn Draft.new(terrain: Store) -> Draft {
 
 fn Draft.layout(self) -> Layout { @terrain.catalog.layout }
 
-fn Draft.load(edit self, id: TileId) {
+inline fn Draft.load(edit self, id: TileId) {
   claim if succeeds { @tiles.has(id) }
   claim every stored: Terrain {
     if succeeds and (old self).has_followed(stored) { @has_only_read(old self, stored) }
@@ -56,7 +56,7 @@ fn Draft.load(edit self, id: TileId) {
   if not @tiles.has(id) { @tiles[id] = @terrain.tile(id) }
 }
 
-pub fn Draft.ground(edit self, cell: Cell) -> Ground {
+pub inline fn Draft.ground(edit self, cell: Cell) -> Ground {
   claim every stored: Terrain {
     if succeeds and (old self).has_followed(stored) {
       @has_only_read(old self, stored) and @view(stored).at(cell) == result

@@ -1,8 +1,11 @@
 import random
 import system { FakeDisk }
 import ./culverts { Effect }
+import ./failures { Damaged }
 import ./fixtures
 import ./model { Model }
+import ./page
+import ./page_file
 
 with Fs, Disk, FileInfo, FileControl = FakeDisk.new()
 
@@ -63,4 +66,111 @@ test "each edit lists just the culverts that a fresh count finds changed" (
     fixtures.expect_agreement("s", terrain)
     expect names.map(name => store.open("s").catalog.culverts.get(name)) == after
   }
+}
+
+fn random_cell(terrain: Model, edit rng: random.Rng) -> Cell {
+  Cell { column: rng.below(terrain.columns), row: rng.below(terrain.rows) }
+}
+
+// Changes a height in the model, and returns the step that does the same.
+fn random_set(edit terrain: Model, edit rng: random.Rng) -> Text {
+  cell = random_cell(terrain, edit rng)
+  edit height = terrain.heights[cell.row * terrain.columns + cell.column]
+  height += rng.below(13) - 6
+  "set {cell} {height}e-3\n"
+}
+
+// Takes about half the pages back to one of `versions` of the file, and returns the tiles that
+// differ as a result.
+fn revert_pages(layout: Layout, versions: [List<u8>], edit rng: random.Rng) -> List<TileId> {
+  var file = io.read("s/tiles"), stale = List<TileId>()
+  for id in 0..layout.tile_count() {
+    start = page_file.start_of(layout, id)
+    end = start + page.size(layout, id)
+    older = versions[rng.below(versions.size)][start..end]
+    if rng.below(2) == 0 or older == file[start..end] { continue }
+    file = concat([file[..start], older, file[end..]])
+    stale.push(id)
+  }
+
+  io.save("s/tiles", file)
+  stale
+}
+
+test "whichever pages go back to older copies, each answer is right or is reported as damage" (
+  columns: UpTo9,
+  rows: UpTo9,
+  tile_side: UpTo9,
+  tilt: Tilt,
+  seed: u64,
+) {
+  var terrain = model.rough(columns, rows, 5, tilt, seed), rng = random.new(seed)
+  var versions = List<List<u8>>()
+  fixtures.create_store("s", terrain, tile_side)
+  for _ in 0..3 {
+    versions.push(io.read("s/tiles"))
+    _ = apply("s", script.parse(random_set(edit terrain, edit rng)))
+  }
+
+  layout = Layout { columns, rows, tile_side }
+  stale = revert_pages(layout, versions, edit rng)
+  expect_right_unless_stale(terrain, stale)
+
+  // An edit goes ahead only if it needs none of those pages.
+  (files_before, terrain_before) = (copy Fs.files, copy terrain)
+  _ = apply("s", script.parse(random_set(edit terrain, edit rng))) catch Damaged(_) {
+    expect not stale.is_empty() and Fs.files == files_before
+    terrain = terrain_before
+  }
+
+  expect_right_unless_stale(terrain, stale)
+}
+
+fn expect_right_unless_stale(terrain: Model, stale: [TileId]) {
+  (opened, areas, codes) = (store.open("s"), terrain.areas(), terrain.codes())
+  for at, height in terrain.heights {
+    cell = Cell { column: at % terrain.columns, row: at / terrain.columns }
+    if stale.has(opened.catalog.layout.tile_of(cell)) {
+      expect opened.ground(cell) fails Damaged { .. }
+    } else {
+      ground = opened.ground(cell)
+      expect ground.height == height
+        and ground.direction.code == codes[at]
+        and ground.area == areas[at]
+    }
+  }
+}
+
+test "ditches, banks and heights build on each other, and can be sent again" (
+  columns: UpTo9,
+  rows: UpTo9,
+  tile_side: UpTo9,
+  tilt: Tilt,
+  seed: u64,
+) {
+  var terrain = model.rough(columns, rows, 5, tilt, seed), rng = random.new(seed), text = ""
+  fixtures.create_store("s", terrain, tile_side)
+  for _ in 0..6 {
+    route = List.filled_by(2, _ => Point {
+      cell: random_cell(terrain, edit rng),
+      height: rng.below(41) - 20,
+    })
+
+    if rng.below(3) == 0 or route[0].cell == route[1].cell {
+      text += random_set(edit terrain, edit rng)
+      continue
+    }
+
+    is_ditch = rng.below(2) == 0
+    text += if is_ditch { "ditch" } else { "bank" }
+    text += route.map(point => " {point.cell} {point.height}e-3").join("") + "\n"
+    for point in earthwork.course(route[0], route[1]) {
+      edit height = terrain.heights[point.cell.row * columns + point.cell.column]
+      if is_ditch == (point.height < height) { height = point.height }
+    }
+  }
+
+  _ = apply("s", script.parse(text))
+  fixtures.expect_agreement("s", terrain)
+  expect apply("s", script.parse(text)) is :unchanged(_)
 }

@@ -409,3 +409,10 @@ test "an older store whose page is already out of date can't be edited" with sce
       == damaged("cell 4,0 has a total of 2, but 5 reach it")
   })
 }
+
+test "whatever fails, an older store's first edit happens once or not at all" with scenarios {
+  with_tool(() => {
+    write_older_store()
+    check_all_or_nothing("apply s", input: "set 3,0 0", reads: whole_state)
+  })
+}

@@ -16,10 +16,14 @@ fn filled_tile(id: TileId, area: Int) -> Tile {
   }
 }
 
-fn create_store() {
+fn empty_catalog() -> Catalog {
   origin = Origin { value: 0.0, is_center: false }
   placement = Placement { x: origin, y: origin, cell_size: 1.0 }
-  create("s", Catalog { layout: three_tiles, placement }, (edit pages) => {
+  Catalog { layout: three_tiles, placement }
+}
+
+fn create_store() {
+  create("s", empty_catalog(), (edit pages) => {
     for id in 0..3 { pages.write(id, filled_tile(id, 100)) }
   })
 }
@@ -139,4 +143,40 @@ test "a log isn't replayed onto tiles that missed the edit before it" {
   io.save("s/log", redo.encode(redo.Record { catalog: next, pages: Map() }))
   io.save("s/tiles", backup)
   expect open_to_edit("s") fails Damaged { reason: "the tiles are out of step with the catalog" }
+}
+
+test "recovery mends an older copy of a page that's in the log, and not of any other" {
+  create_store()
+  backup = io.read("s/tiles")
+  expect divert() is none
+  next = Catalog { ..open("s").catalog, edits: 2 }
+  tiles = Map.of_pairs([(TileId(0), filled_tile(0, 86))])
+  io.save("s/log", redo.encode(redo.Record(next, tiles)))
+  stamp = io.read("s/tiles")[..page_file.stamp_size]
+  io.save("s/tiles", concat([stamp, backup[stamp.size..]]))
+
+  for is_recovered in [false, true] {
+    if is_recovered { _ = open_to_edit("s") }
+    expect open("s").tile(0) == filled_tile(0, 86)
+    expect open("s").tile(2) fails Damaged { reason: "tile 2 isn't the copy that was last written" }
+  }
+}
+
+test "a page from an edit whose log was lost is refused, even if the stamp was lost too" {
+  create_store()
+  (older_catalog, stamp) = (io.read("s/catalog"), io.read("s/tiles")[..page_file.stamp_size])
+  expect divert() is none
+  io.save("s/catalog", older_catalog)
+  io.save("s/tiles", concat([stamp, io.read("s/tiles")[stamp.size..]]))
+  expect open("s").tile(0) fails Damaged { reason: "tile 0 isn't the copy that was last written" }
+}
+
+test "a write that's lost while a store is created is noticed when the page is read back" {
+  expect create("s", empty_catalog(), (edit pages) => {
+    pages.write(0, filled_tile(0, 1))
+    older = pages.file.read(0)
+    pages.write(0, filled_tile(0, 2))
+    pages.file.write(0, older)
+    _ = pages.read(0)
+  }) fails Damaged { reason: "tile 0 isn't the copy that was last written" }
 }

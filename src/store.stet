@@ -114,6 +114,12 @@ fn refuse_unless_store(path: Path) {
 }
 
 fn read_catalog(folder: io.Folder) -> Catalog {
+  claim if succeeds {
+    any io.Folder.read(_, name, _) returned saved {
+      name == catalog_name and catalog.decode(saved) is some(found) and identical(found, result)
+    }
+  }
+
   saved = folder.read(catalog_name) catch io.Error { reason: :missing, .. } {
     fail Damaged { reason: "the catalog is missing" }
   }
@@ -140,6 +146,16 @@ fn unfinished_edit(folder: io.Folder, saved: Catalog, pages: PageFile) -> redo.R
 }
 
 fn read_log(folder: io.Folder, saved: Catalog) -> redo.Record? {
+  // Only a missing log counts as no edit, and one that's there has to be sound.
+  claim if succeeds {
+    match result {
+      none => io.Folder.read(path: log_name) failed io.Error { reason: :missing, .. }
+      some(record) => record.belongs_with(saved) and any io.Folder.read(_, name, _) returned log {
+        name == log_name and redo.decode(log) is some(found) and identical(found, record)
+      }
+    }
+  }
+
   log = folder.read(log_name) catch io.Error { reason: :missing, .. } { return none }
 
   // A log appears whole or not at all, so a bad one is damage, and never an edit to forget.
@@ -338,8 +354,8 @@ fn checkpoint(folder: io.Folder, pages: PageFile, record: redo.Record) {
 
   // The log stays until the pages that were written are synced, and the catalog is saved.
   claim before io.File.write_at(_, _, _) { io.File.sync never called }
-  claim before io.Folder.remove(_, _, _) {
-    io.File.sync returned _ and io.Folder.save(path: catalog_name) returned _
+  claim before io.Folder.remove(_, name, _) {
+    name == log_name and io.File.sync returned _ and io.Folder.save(path: catalog_name) returned _
   }
 
   claim before io.Folder.save(_, name, saved, _, is_durable) {

@@ -30,9 +30,6 @@ pub fn check(terrain: Store) -> Sinks {
     band = terrain.band(number)
     for at, below in band {
       invariant rows_read == number * layout.tile_side + at
-      invariant every stored: Terrain {
-        if is_read_from(terrain, stored) { is_checked(stored, rows_read - 1, above, cells) }
-      }
 
       check_row(rows_read - 1, above, cells, below, edit sinks)
       above = replace(edit cells, below)
@@ -119,7 +116,6 @@ inline fn surroundings(
 
   var neighbors: slope.Neighbors = [none; 8], inflow = 0
   for index in 0..8 {
-    invariant every later in index..8 { neighbors[later] is none }
     invariant every stored: Terrain {
       if has_rows(stored, cell.row, above, cells, below) and stored.layout.has(cell) {
         inflow == Direction.all[..index].sum(way => stored.inflow_from(cell, way))

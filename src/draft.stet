@@ -61,8 +61,6 @@ pub inline fn Draft.ground(edit self, cell: Cell) -> Ground {
     if succeeds and (old self).has_followed(stored) {
       @has_only_read(old self, stored) and @view(stored).at(cell) == result
     }
-  } by {
-    if succeeds and @is_over(stored) { unfold @view(stored).at(cell) }
   }
 
   id = @layout().tile_of(cell)
@@ -126,7 +124,6 @@ pub fn Draft.reshape(edit self, heights: Map<Cell, Height>) -> Size {
   spec raised = self
   var router = Router(@layout()), diverted = 0
   for reshaped, _ in heights {
-    invariant router.layout == @layout()
     invariant every stored: Terrain {
       if (old self).has_followed(stored) {
         @is_over(stored)
@@ -281,7 +278,6 @@ fn Draft.neighbors(edit self, cell: Cell) -> slope.Neighbors {
 
   var neighbors: slope.Neighbors = [none; 8]
   for index in 0..8 {
-    invariant every later in index..8 { neighbors[later] is none }
     invariant every stored: Terrain {
       if (old self).has_followed(stored) {
         @has_only_read(old self, stored) and every done in 0..index {

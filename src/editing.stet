@@ -156,10 +156,6 @@ fn drop_unchanged(edit heights: Map<Cell, Height>, edit work: Draft) {
 
   var unchanged = List<Cell>()
   for cell, height in heights {
-    invariant every stored: Terrain {
-      if (old work).has_followed(stored) { work.has_only_read(old work, stored) }
-    }
-
     if height == work.ground(cell).height { unchanged.push(cell) }
   }
 
@@ -207,10 +203,6 @@ fn Plan.build(edit self, kind: earthwork.Kind, route: [Point], edit work: Draft)
     }
 
     for point in earthwork.course(route[leg - 1], route[leg]) {
-      invariant every stored: Terrain {
-        if (old work).has_followed(stored) { work.has_only_read(old work, stored) }
-      }
-
       ground = @heights.get(point.cell) else work.ground(point.cell).height
       @heights[point.cell] = kind.shape(ground, point.height)
     }

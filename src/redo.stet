@@ -27,7 +27,6 @@ pub fn Record.new(take next: Catalog, tiles: Map<TileId, Tile>) -> Record {
     }
 
     invariant every other, saved in pages { page.spells(saved, other, tiles[other]) }
-    invariant lists_checksums(next.page_checksums, old next.page_checksums, pages)
 
     encoded = page.encode(id, tile)
     next.page_checksums[id] = checksum.stored_in(encoded)

@@ -67,12 +67,6 @@ pub proof fn interruption_does_no_harm(
 ) {
   require is_crash_of(record, crashed, before), is_part_of(record, writes)
   claim is_crash_of(record, written(crashed, writes), before)
-
-  prove every byte in 0..before.size {
-    is_rewritten(record, byte) or written(crashed, writes)[byte] == crashed[byte]
-  } by {
-    leaves_the_rest(record, crashed, writes, byte)
-  }
 }
 
 // A recovery that finishes leaves each tile's page as the log has it, or else as it was before.
@@ -97,12 +91,9 @@ pub proof fn recovery_gives_the_edit(
   page_byte(record, before, crashed, writes, id, start)
   after = written(crashed, writes)[start..end]
   expected = record.pages.get(id) else before[start..end]
-  prove expected.size == end - start
   prove every at in 0..end - start { after[at] == expected[at] } by {
     page_byte(record, before, crashed, writes, id, start + at)
   }
-
-  prove after == expected
 }
 
 // Replaying a log again, in whole or in part, changes nothing.
@@ -119,11 +110,8 @@ pub proof fn second_replay_changes_nothing(
 
   prove every byte in 0..file.size { written(once, second)[byte] == once[byte] } by {
     if second.first_where(write => write.covers(byte)) is some(write) {
-      prove any other in first { other.at == write.at and other.data == write.data }
       holds_its_write(record, file, first, write, byte)
       holds_its_write(record, once, second, write, byte)
-    } else {
-      keeps_uncovered(once, second, byte)
     }
   }
 }

@@ -56,13 +56,7 @@ pub fn Router.send_all(edit self, parcels: [Parcel]) {
     @owed(cell) == (old self).owed(cell) + flow.parcels_at(parcels, cell)
   }
 
-  for at, parcel in parcels {
-    invariant every cell: Cell {
-      @owed(cell) == (old self).owed(cell) + flow.parcels_at(parcels[..at], cell)
-    }
-
-    @send(parcel)
-  }
+  for parcel in parcels { @send(parcel) }
 }
 
 // Removes a tile's parcels, for the caller to carry through it, and to send on those that leave.

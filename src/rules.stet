@@ -176,10 +176,6 @@ pub proof fn water_only_falls(terrain: Terrain, cell: Cell) {
   claim if terrain.receiver(cell) is some(next) {
     terrain.height(cell) is some(high) and terrain.height(next) is some(low) and low < high
   }
-
-  prove terrain.runs_downhill_at(cell)
-
-  cases terrain.direction(cell) else :sink
 }
 
 // Rule 3: no land is lost or counted twice.
@@ -194,11 +190,6 @@ pub proof fn sinks_add_up(terrain: Terrain) {
   }
 
   weigh_upstream(terrain, cell => terrain.sinks_at(cell))
-  sum_same(
-    cells,
-    cell => terrain.area_if_sink(cell),
-    cell => if terrain.sinks_at(cell) { terrain.upstream(cell) } else { 0 },
-  )
   sum_bounds(cells, source => terrain.along(source, cell => terrain.sinks_at(cell)), 1, 1)
 }
 

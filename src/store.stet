@@ -225,7 +225,6 @@ pub fn Store.band(self, number: Size) -> List<List<Ground>> {
   var rows =
     List.filled(min(layout.tile_side, layout.rows - number * layout.tile_side), List<Ground>())
   for index in 0..layout.tiles_across() {
-    invariant rows.size == min(grid.tile_side, grid.rows - top)
     invariant every row in rows { row.size == min(index * grid.tile_side, grid.columns) }
     invariant every stored: Terrain {
       if reads_match(stored) and stored.is_whole() and stored.layout == grid {
@@ -365,15 +364,7 @@ fn checkpoint(folder: io.Folder, pages: PageFile, record: redo.Record) {
   claim if succeeds { io.Folder.remove(path: log_name) returned _ }
 
   pages.write_stamp(record.catalog.edits)
-  for id, encoded in record.pages {
-    invariant every done, saved in record.pages {
-      _rest.has(done)
-        or (done < pages.layout.tile_count()
-          and has_written(page_file.start_of(pages.layout, done), saved))
-    }
-
-    pages.write(id, encoded)
-  }
+  for id, encoded in record.pages { pages.write(id, encoded) }
 
   pages.sync()
   folder.save(catalog_name, catalog.encode(record.catalog))

@@ -165,11 +165,6 @@ fn write_band(edit pages: NewPages, edit router: Router, number: Size, band: [Li
       and pages.written.is_well_cut()
       and has_all_rain(pages.written, router)
     invariant pages.written.tiles.size == number * grid.tiles_across() + index
-    invariant every cell: Cell {
-      if grid.has(cell) and cell.row < top {
-        pages.written.at(cell) == (old pages).written.at(cell)
-      }
-    }
 
     invariant every cell: Cell {
       if grid.has(cell)
@@ -196,9 +191,6 @@ fn cut_tile(extent: Extent, band: [List<Ground>]) -> Tile {
   var cells = List<Ground>()
   for done, row in band {
     invariant cells.size == done * extent.columns
-    invariant every slot, ground in cells {
-      ground == band[slot / extent.columns][extent.left + slot % extent.columns]
-    }
 
     cells.extend(row[extent.left..extent.left + extent.columns])
   }

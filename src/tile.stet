@@ -19,9 +19,6 @@ pub fn Tile.add_to_rows(self, edit rows: [List<Ground>]) {
   claim every at, row in rows { @has_added(at, row, (old rows)[at]) }
 
   for at in 0..rows.size {
-    invariant every done in 0..at { @has_added(done, rows[done], (old rows)[done]) }
-    invariant every left in at..rows.size { rows[left] == (old rows)[left] }
-
     rows[at].extend(@cells[at * @extent.columns..(at + 1) * @extent.columns])
   }
 }

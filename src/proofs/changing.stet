@@ -55,9 +55,7 @@ pub proof fn carrying_keeps_balance(
 
 pub proof fn same_shape_runs_downhill(before: Terrain, after: Terrain) {
   require before.runs_downhill(), after.has_shape_of(before)
-  claim every cell: Cell { after.runs_downhill_at(cell) } by {
-    direction_stays_right(before, after, cell)
-  }
+  claim every cell: Cell { after.runs_downhill_at(cell) }
 }
 
 // Whether `after` is `before` with other ground at one cell.
@@ -84,7 +82,6 @@ pub proof fn with_one_cell_changed(before: Terrain, cell: Cell, ground: Ground, 
 
   with_tile_changes_its_cells(before, id, tile)
   was = before.tiles[id].cells[tile.extent.slot_of(cell)]
-  prove before.at(cell) == was
   prove every to: Cell {
     flow.balance(tile, [], to)
       == flow.balance(before.tiles[id], [], to)
@@ -104,8 +101,6 @@ pub proof fn direction_stays_right(before: Terrain, after: Terrain, cell: Cell) 
   }
 
   claim after.runs_downhill_at(cell)
-
-  if after.layout.has(cell) { prove after.neighbors(cell) == before.neighbors(cell) }
 }
 
 pub spec fn is_near(a: Cell, b: Cell) -> Bool {

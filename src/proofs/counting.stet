@@ -131,9 +131,6 @@ pub proof fn tile_has_its_cells(terrain: Terrain, id: TileId, cell: Cell) {
   claim terrain.tiles[id].extent.has(cell)
     == (terrain.layout.has(cell) and terrain.layout.tile_of(cell) == id)
   claim if terrain.tiles[id].extent.has(cell) { terrain.at(cell) == terrain.tiles[id].get(cell) }
-
-  layout.tiles_dont_overlap(terrain.layout, id, cell)
-  unfold terrain.at(cell)
 }
 
 proof fn tile_balance_is_shares(terrain: Terrain, id: TileId, to: Cell) {
@@ -257,15 +254,6 @@ proof fn feeds_one_way(terrain: Terrain, to: Cell, from: Cell) {
   require terrain.layout.has(to)
   claim (if terrain.feeds(from, to) { terrain.area(from) } else { 0 })
     == Direction.all[..8].sum(way => terrain.inflow_by(to, way, from))
-
-  if terrain.feeds(from, to) and terrain.direction(from) is some(way) {
-    sum_differs_at(
-      Direction.all[..8],
-      (Int(way) + 4) % 8,
-      back => terrain.inflow_by(to, back, from),
-      _ => 0,
-    )
-  }
 }
 
 // Nothing flows off the grid, so it's enough to look at the cells on it.
@@ -279,7 +267,6 @@ pub proof fn right_if_each_cell_is(terrain: Terrain) {
 
   claim terrain.is_right()
 
-  prove terrain.runs_downhill()
   prove every cell: Cell {
     if not terrain.layout.has(cell) { terrain.balance(cell) == 0 }
   } by {

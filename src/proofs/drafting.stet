@@ -57,12 +57,6 @@ proof fn turning_one_cell(before: Terrain, after: Terrain, cell: Cell, ground: G
   claim is_turned(after, before) and after.runs_downhill_at(cell)
 
   prove every other: Cell { after.height(other) == before.height(other) }
-  prove after.neighbors(cell) == before.neighbors(cell)
-  prove every other: Cell {
-    if other != cell and before.runs_downhill_at(other) { after.runs_downhill_at(other) }
-  } by {
-    rules.direction_stays_right(before, after, other)
-  }
 }
 
 // A cell with no new height near it had no need to turn.

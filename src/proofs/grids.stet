@@ -8,7 +8,6 @@ pub proof fn tiles_dont_overlap(grid: Layout, id: TileId, cell: Cell) {
 
   if grid.extent_of(id).has(cell) {
     prove cell.column / grid.tile_side == id % grid.tiles_across()
-    prove cell.row / grid.tile_side == id / grid.tiles_across()
   }
 }
 

@@ -43,7 +43,7 @@ spec fn is_surveyed(line: [Ground], rows: [List<Height>], row: Int) -> Bool {
 
 proof fn nothing_is_written(terrain: Terrain) {
   require terrain.tiles.is_empty()
-  claim every cell: Cell { terrain.at(cell) is none } by { unfold terrain.at(cell) }
+  claim every cell: Cell { terrain.at(cell) is none }
 }
 
 proof fn fitting_rows_runs_downhill(terrain: Terrain, rows: [List<Height>], at: Cell) {

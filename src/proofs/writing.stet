@@ -1,18 +1,9 @@
 // What a record's writes do to one byte of the file.
 part of replay
 
-proof fn keeps_uncovered(file: [u8], writes: [Write], byte: Int) {
-  require 0 <= byte < file.size, every write in writes { not write.covers(byte) }
-  claim written(file, writes)[byte] == file[byte]
-
-  if writes.size > 0 { keeps_uncovered(file, writes[..writes.size - 1], byte) }
-}
-
 proof fn leaves_the_rest(record: Record, file: [u8], writes: [Write], byte: Int) {
   require 0 <= byte < file.size, is_part_of(record, writes)
   claim is_rewritten(record, byte) or written(file, writes)[byte] == file[byte]
-
-  if not is_rewritten(record, byte) { keeps_uncovered(file, writes, byte) }
 }
 
 proof fn in_one_page(grid: Layout, id: TileId, byte: Int) {
@@ -80,15 +71,8 @@ proof fn page_byte(
   in_one_page(grid, id, byte)
   start = page_file.start_of(grid, id)
   if record.pages.get(id) is some(saved) {
-    prove record.has_write(start, saved)
     in_one_page(grid, id, start)
-    prove every other, _ in record.pages {
-      if other < grid.tile_count() and page_file.start_of(grid, other) == start {
-        is_in_page(grid, other, start)
-      }
-    }
 
-    prove saved.size == page.size(grid, id)
     holds_its_write(record, crashed, writes, Write { at: start, data: saved }, byte)
   } else {
     leaves_the_rest(record, crashed, writes, byte)

@@ -10,6 +10,7 @@ import ./editing
 import ./failures { Damaged, InDoubt, Refused, ReportLost }
 import ./layout { Cell, Layout, TileSide }
 import ./meters
+import ./new_pages
 import ./report
 import ./script
 import ./store
@@ -37,6 +38,16 @@ Command is cli.Cli
 // Only these two change a store, and each claims that it leaves it right.
 claim never uses store.create except [create]
 claim never uses store.Editor.commit except [editing.apply]
+
+// Nothing goes round the store to write a file.
+claim never uses files except [
+  files.read,
+  store.create,
+  new_pages.NewPages.write,
+  store.open,
+  store.open_to_edit,
+  store.Editor.commit,
+]
 
 fn create(path: Path, grid: Path?, tile_side: TileSide) {
   // A new store is right.

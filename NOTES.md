@@ -19,7 +19,8 @@
 4. An edit happens whole or not at all, and once I'm told that it's committed, it stays.
 5. Recovery never adds or subtracts a diverted flow twice, however often it's interrupted.
 6. An edit lists every culvert that it affected, and no other.
-7. A damaged page, catalog or log is reported. It's never passed off as an answer.
+7. A damaged page, catalog or log is reported, and so is an older copy of a page. It's never passed
+   off as an answer.
 
 ## Other rules that a user would notice
 - Heights are rounded to the nearest millimeter, and lie within 1,000 km of the datum. A grid has at

@@ -50,29 +50,58 @@ culverts and each page's checksum. An edit saves its new pages and catalog in `l
 it, and then copies them into place and removes the log. Since the log holds results and not amounts,
 replaying it twice is harmless. To back up a store, copy the whole folder while no edit is running.
 
-A store takes 13 bytes a cell. On 100 million cells, `create` took 11 s and 114 MB of memory, a ditch
-of 700 cells took 0.01 s, and a million new heights took 1.4 s. An edit holds the tiles that it
-touches in memory, at up to about 55 bytes a cell.
+A store takes 13 bytes a cell, and 8 a tile. On 100 million cells, `create` took 11 s and 114 MB of
+memory, a ditch of 700 cells took 0.01 s, and a million new heights took 1.4 s. An edit holds the
+tiles that it touches in memory, at up to about 55 bytes a cell. Every command reads the catalog and
+every edit rewrites it, so tiny tiles cost time: a million of them add about 10 ms to an edit.
 
 ## What's proved
-- Given a cell's neighbors, water takes the steepest lower one, the first clockwise from north wins a
-  tie, and the cell is a sink just when none is lower. Finding the neighbors is only tested.
-- Carrying changes in flow through a tile loses none, invents none, sends each to the cell downhill,
-  and changes no height or direction. Starting those changes, and passing them between tiles, is only
-  tested.
-- An edit or a recovery writes no page before it has saved the log. A checkpoint removes the log only
-  after it has synced the pages and saved the catalog. What the log holds is only tested.
-- Given the culverts before and after an edit, the list has each one that differs and no other, with
-  its right numbers. Keeping their totals current, and printing the list, is only tested.
+Call a store *right* if every cell has the direction and the total that its heights call for, and
+every culvert has its cell's total. src/rules.stet spells that out for the cells.
+
+**Directions and totals**
+- Water takes the steepest lower neighbor, the first clockwise from north wins a tie, and a cell is a
+  sink just when none is lower. It never runs uphill, along the level or off the grid.
+- The tiles that `create` writes are right. If a store was right, then so is what an edit commits.
+  That covers finding each cell's neighbors and passing flow between tiles, for any size of tile.
+- A right total is the number of cells whose water passes through that cell, and the totals at the
+  sinks then add up to the number of cells.
+- A store that passes `check` has the right direction and total in every cell.
+- An edit's list has each culvert that differs and no other, once each and in order of name. If the
+  store was right, the totals in it are the true ones from before and after the edit.
 - The course of a ditch or a bank runs from end to end with no gap, not even at a corner.
-- Each cell lies in the tile that's looked up for it, and shares its slot there with no other.
+
+**The log and recovery**
+- The log holds the edit's catalog, and a page for each tile that it changed and no other. No page is
+  written, and no edit is reported as committed, until the log is saved.
+- A checkpoint reads nothing. It writes every page in the log and no other, each in a place that no
+  other page shares. It removes the log only after it has synced them and saved the log's catalog.
+- If a crash leaves a log, a reader takes its catalog and pages, and an editor makes that checkpoint
+  before it goes on.
+- On a model of the file's bytes (src/replay.stet), those writes leave each page as the log has it, or
+  else as it was, however many earlier tries were cut short or torn. Replaying again changes nothing.
+
+**Damage**
+- A page, a catalog or a log reads back as it was written, and none is accepted with a bad checksum.
+  A store's page is accepted only with the checksum that the catalog lists for it, if it lists them.
+
+## Where the proofs stop
+- They can't see the disk. Those about directions and totals suppose that each tile which is read is
+  the one that was last written, which checksums check on every read. The claims about one command,
+  its log and the model of the file are proved separately, and not as one claim over a store's life.
+- They don't say that a command finishes, that it never panics, or that a good request is accepted.
+- They share the table of directions, and the step from a cell to its neighbor, with the code.
 
 ## What's only tested, or checked as it runs
-- That every total equals a fresh count, and that the sinks add up to the number of cells, is tested
-  against a plain model on random terrains and edits, and against a rebuilt store of nine million
-  cells. `check` verifies both on your own store.
+- That the heights are the ones you asked for is tested, from reading a grid or an edit's steps to
+  working out a grade. So are the counts in a report, the finding that an edit changes nothing, all
+  that's printed, and the part of `check` that looks at culverts.
+- Directions, totals and lists of culverts are also tested against a plain model on random terrains
+  and edits, and against a rebuilt store of nine million cells.
 - That an edit happens once or not at all is tested with simulated kills, power cuts and disk faults,
   during the edit and again during its recovery, and with real kills. So are commands that overlap.
   The disk is assumed to honor a sync, and not to harm the bytes beside a write that's cut short.
-- Checksums are checked on every read, and so is that the three files belong together, and that a
-  page has the checksum that the catalog lists for it, which an older copy doesn't.
+- That the three files belong together is checked whenever a store is opened. That older copies of
+  pages are reported is tested, on random mixes of them. A checksum has 32 bits, so about one damaged
+  or older page in four billion would pass. If the catalog goes back along with the pages that a
+  command reads, that looks like a restored backup, and isn't reported.

@@ -72,8 +72,8 @@ every culvert has its cell's total. src/rules.stet spells that out for the cells
 - The course of a ditch or a bank runs from end to end with no gap, not even at a corner.
 
 **The log and recovery**
-- The log holds the edit's catalog, and a page for each tile that it changed and no other. No page is
-  written, and no edit is reported as committed, until the log is saved.
+- The log holds just the edit's catalog and its new pages, and leaves out no tile that it changed. No
+  page is written, and no edit is reported as committed, until the log is saved.
 - A checkpoint reads nothing. It writes every page in the log and no other, each in a place that no
   other page shares. It removes the log only after it has synced them and saved the log's catalog.
 - If a crash leaves a log, a reader takes its catalog and pages, and an editor makes that checkpoint
@@ -82,8 +82,10 @@ every culvert has its cell's total. src/rules.stet spells that out for the cells
   else as it was, however many earlier tries were cut short or torn. Replaying again changes nothing.
 
 **Damage**
-- A page, a catalog or a log reads back as it was written, and none is accepted with a bad checksum.
-  A store's page is accepted only with the checksum that the catalog lists for it, if it lists them.
+- A catalog or a log reads back as it was written, and so does a page whose totals are at most the
+  number of cells. None is accepted with a bad checksum.
+- A store's page is accepted only with the checksum that the catalog lists for it. An older store
+  lists none until its next edit (see NOTES.md).
 
 ## Where the proofs stop
 - They can't see the disk. Those about directions and totals suppose that each tile which is read is

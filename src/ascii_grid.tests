@@ -45,3 +45,14 @@ test refusal_of {
   "cellsize nan\n"                => "cellsize has to be finite"
   ""                              => "the grid's header has no cellsize"
 }
+
+const hole = "a cell is NODATA, but every cell needs a height"
+
+test "-9999 is a hole in a grid whose header names no NODATA value" {
+  expect refusal_of(two_by_two + "1 -9999\n3 4\n") == "line 6: {hole}"
+}
+
+test "a hole is found when its cell was saved as a 32-bit float" {
+  expect refusal_of(two_by_two + "NODATA_value -9999.9\n1 -9999.900390625\n3 4\n")
+    == "line 7: {hole}"
+}

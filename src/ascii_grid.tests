@@ -56,3 +56,25 @@ test "a hole is found when its cell was saved as a 32-bit float" {
   expect refusal_of(two_by_two + "NODATA_value -9999.9\n1 -9999.900390625\n3 4\n")
     == "line 7: {hole}"
 }
+
+type Corner = Int where 0 <= it < 4
+
+// `marker` is in millimeters, and is none if the header leaves it out.
+test "a cell is a hole just if it has the grid's marker, however that's written" (
+  marker: Height?,
+  corner: Corner,
+) {
+  header = two_by_two + if marker is some(named) { "NODATA_value {named}e-3\n" } else { "\n" }
+  value = F64(marker else -9_999_000) / 1000.0
+  narrowed = F64(F32(value))
+  var cells = List.filled(4, "{if value > 0.0 { value - 0.25 } else { value + 0.25 }}")
+  expect refusal_of(header + cells.join(" ")) == "accepted"
+
+  cells[corner] = each("{value}", value.to_fixed(6), "{narrowed}", narrowed.to_fixed(12))
+  expect refusal_of(header + cells.join(" ")) == "line 7: {hole}"
+}
+
+test "-9999 is a height in a grid that names another marker" {
+  (_, rows) = read_grid(two_by_two + "NODATA_value -32768\n1 -9999\n3 4\n")
+  expect rows == [[1000, -9_999_000], [3000, 4000]]
+}

@@ -25,6 +25,8 @@
 ## Other rules that a user would notice
 - Heights are rounded to the nearest millimeter, and lie within 1,000 km of the datum. A grid has at
   most 16,777,216 columns and as many rows. Both limits keep the arithmetic exact in 64 bits.
+- A cell is NODATA if it equals the header's `NODATA_value` as a 32-bit float, or -9999 if the header
+  has none. `export` writes none, so add one to read back ground that's really at -9999 m.
 - Flats and pits aren't filled or drained, so a level ditch is a row of sinks.
 - Hectares take the grid's `cellsize` to be in meters.
 - A ditch or a bank is one cell wide, and each of its cells shares a side with the next. Two points in

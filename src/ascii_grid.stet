@@ -52,7 +52,12 @@ fn Words.advance(edit self) {
 
 fn Words.refusal(self, reason: Str) -> Refused { failures.at_line(@line_number, reason) }
 
-pub type Reader { pub readonly header: Header, words: Words, no_data: F64? }
+// What marks a hole if the header has no NODATA_value, as Esri defines the format.
+const default_no_data = -9999.0
+
+// GIS programs often hold the cells in 32 bits and the marker in 64, so a hole needn't match the
+// header in all its digits. `no_data` has the ones that it does match.
+pub type Reader { pub readonly header: Header, words: Words, no_data: F32 }
 
 // Reads as far as the end of the header.
 pub fn Reader.new(take input: io.Reader) -> Reader {
@@ -75,7 +80,7 @@ pub fn Reader.new(take input: io.Reader) -> Reader {
   }
 
   header = Header { columns: side(fields, :ncols), rows: side(fields, :nrows), placement }
-  Reader { header, words, no_data: fields.get(:nodata_value) }
+  Reader { header, words, no_data: F32(fields.get(:nodata_value) else default_no_data) }
 }
 
 fn required(fields: Map<Field, F64>, field: Field) -> F64 {
@@ -106,7 +111,7 @@ pub fn Reader.read_row(edit self) -> List<Height> {
     word = @words.current()
     if word.is_empty() { fail @words.refusal("the grid ends before its last cell") }
     value = word.to_float() else fail @words.refusal("expected {meters.expected}")
-    if value == @no_data {
+    if F32(value) == @no_data {
       fail @words.refusal("a cell is NODATA, but every cell needs a height")
     }
 

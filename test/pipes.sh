@@ -1,0 +1,15 @@
+#!/bin/sh
+# Pipes a store into commands on that same store. An export holds the store until all of it is
+# read, so the terrain is much larger than a pipe holds.
+set -eu
+
+awk 'BEGIN {
+  n = 500
+  print "ncols", n; print "nrows", n; print "xllcorner 0"; print "yllcorner 0"; print "cellsize 1"
+  for (y = 0; y < n; y++) for (x = 0; x < n; x++) print 2000 - x - y
+}' | "$PROGRAM" create slope
+
+status=0
+"$PROGRAM" export slope heights | timeout 20 "$PROGRAM" create slope --tile 32 2> err || status=$?
+if [ $status != 1 ]; then echo "create ended with $status"; exit 1; fi
+grep -q 'slope already holds a store' err

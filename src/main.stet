@@ -68,6 +68,8 @@ fn create(path: Path, grid: Path?, tile_side: TileSide) {
 
 fn apply(path: Path, steps: Path?) {
   // The input is read before the store is locked, since it may be piped from a reader of the store.
+  claim before io.Folder.lock(_, _, _) { io.Reader.read_all returned _ }
+
   lines = script.parse(io.reader_or_stdin(steps).read_all())
   match editing.apply(path, lines) {
     :unchanged(contents) => io.write_stdout(report.unchanged(contents))

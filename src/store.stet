@@ -25,6 +25,9 @@ const unfinished_name = "tiles.unfinished"
 
 // Makes a store, whose pages `fill` writes. A crash leaves a whole store or none.
 pub fn create<E>(path: Path, contents: Catalog, fill: fn(edit NewPages) fails E) {
+  // It never waits for a store's readers, since `fill` may be reading from one of them.
+  claim before io.Folder.lock(_, _, _) { io.Folder.exists(path: tiles_name) returned false }
+
   folder = io.Folder.open_or_create(path)
   _lock = folder.lock()
   names = folder.list_names()

@@ -13,3 +13,9 @@ status=0
 "$PROGRAM" export slope heights | timeout 20 "$PROGRAM" create slope --tile 32 2> err || status=$?
 if [ $status != 1 ]; then echo "create ended with $status"; exit 1; fi
 grep -q 'slope already holds a store' err
+
+# The steps that come from the store's first rows reach apply long before the export ends.
+"$PROGRAM" export slope areas |
+  awk 'NR > 5 { print "culvert c" NR, "499," NR - 6 }' |
+  timeout 20 "$PROGRAM" apply slope > out
+grep -q '500 culverts affected' out

@@ -69,6 +69,16 @@ test "create overwrites neither a store nor other files" with scenarios {
   })
 }
 
+test "of two imports into one folder, the second is refused" with scenarios {
+  with_tool(
+    () => check_concurrent(
+      "create s valleys.asc --tile 2",
+      "create s valleys.asc --tile 3",
+      reads: ["export s areas"],
+    )
+  )
+}
+
 test "a bad grid leaves no store behind" with scenarios {
   with_tool(() => {
     expect run_command("create s --tile 2", input: valleys + "7\n")

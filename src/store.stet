@@ -29,12 +29,10 @@ pub fn create<E>(path: Path, contents: Catalog, fill: fn(edit NewPages) fails E)
   claim before io.Folder.lock(_, _, _) { io.Folder.exists(path: tiles_name) returned false }
 
   folder = io.Folder.open_or_create(path)
+  refuse_if_store(folder)
   _lock = folder.lock()
+  refuse_if_store(folder)  // Another import may have finished while this one waited.
   names = folder.list_names()
-  if names.has(tiles_name) {
-    fail Refused { reason: "{folder.name} already holds a store" }
-  }
-
   if names.has(unfinished_name) {
     discard_unfinished(folder)
   } else if not names.all(name => file_trees.is_unfinished(name)) {
@@ -49,6 +47,12 @@ pub fn create<E>(path: Path, contents: Catalog, fill: fn(edit NewPages) fails E)
   }
 
   publish(folder, contents, pages)
+}
+
+fn refuse_if_store(folder: io.Folder) {
+  if folder.exists(tiles_name) {
+    fail Refused { reason: "{folder.name} already holds a store" }
+  }
 }
 
 fn publish(folder: io.Folder, contents: Catalog, pages: NewPages) {

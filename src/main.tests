@@ -340,6 +340,33 @@ test "an edit whose checkpoint fails is still committed, and the next one builds
   })
 }
 
+// Commits an edit whose checkpoint fails, so that it stays in the log.
+fn leave_in_log(steps: Str) {
+  set_disk_fault(:error_after(2))
+  expect run_command("apply s", input: steps).exit_code == 0
+  set_disk_fault(:ok)
+  expect read_file_bytes("s/log") is not none
+}
+
+test "a log that was left behind isn't replayed over a copy that has other edits" with scenarios {
+  with_store(() => {
+    _ = output_of("create copy valleys.asc --tile 2")
+    for name in ["s", "copy"] { _ = output_of("apply {name}", input: three_culverts) }
+    _ = output_of("apply copy", input: breach)
+    leave_in_log("set 0,0 30")
+    for name in ["tiles", "catalog"] {
+      write_file("s/{name}", read_file_bytes("copy/{name}") else panic("the copy has no {name}"))
+    }
+
+    refusal = damaged("the log is out of step with the catalog")
+    expect run_command("culverts s") == refusal
+    expect run_command("apply s", input: "remove east") == refusal
+    remove_file("s/log")
+    expect output_of("culverts s") == output_of("culverts copy")
+    expect output_of("export s heights") == output_of("export copy heights")
+  })
+}
+
 const river = "ncols 6\nnrows 1\nxllcorner 0\nyllcorner 0\ncellsize 1\n6 5 4 3 2 1\n"
 const river_page_size = 30
 

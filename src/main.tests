@@ -367,6 +367,33 @@ test "a log that was left behind isn't replayed over a copy that has other edits
   })
 }
 
+// Each of these changes the store, and no two leave it the same.
+fn edits_in_round(round: Int) -> List<Text> {
+  ["culvert c {round},0", "set 0,0 {30 + round}", "set 4,3 {30 + round}"]
+}
+
+test "a log is taken only by the version that its edit began with, or ends with" with scenarios {
+  with_store(() => {
+    (ours, theirs) = ([each(0..3), each(0..3)], [each(0..3), each(0..3), 0])
+    _ = output_of("apply s", input: edits_in_round(0)[ours[0]])
+    leave_in_log(edits_in_round(1)[ours[1]])
+    _ = output_of("create copy valleys.asc --tile 2")
+    for round, choice in theirs {
+      _ = output_of("apply copy", input: edits_in_round(round)[choice])
+      write_file("copy/log", saved("log"))
+      if round < ours.size and theirs[..round + 1] == ours[..round + 1] {
+        expect output_of("last copy") == output_of("last s")
+        expect output_of("export copy heights") == output_of("export s heights")
+      } else {
+        expect run_command("last copy") == damaged("the log is out of step with the catalog")
+        expect run_command("apply copy") == damaged("the log is out of step with the catalog")
+      }
+
+      remove_file("copy/log")
+    }
+  })
+}
+
 const river = "ncols 6\nnrows 1\nxllcorner 0\nyllcorner 0\ncellsize 1\n6 5 4 3 2 1\n"
 const river_page_size = 30
 

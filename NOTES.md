@@ -40,6 +40,9 @@
 - `create` needs a folder that's missing, empty, or left by a `create` that didn't finish.
 - Readers share a store, and an edit has it alone. Each waits its turn, with no time limit.
 - Only `apply` finishes an edit that a crash left in the log. Other commands read through the log.
+- A log counts only beside the catalog that its edit began or ended with. Beside any other, the store
+  is damaged until the log is taken away. An earlier program's log that's one edit ahead is matched by
+  its number alone, and that program can't read this one's.
 - A store from before catalogs listed their pages' checksums gets the list with its next edit, which
   first checks the whole store as `check` does. Until then, only those two notice an older copy of a
   page. Afterward, the earlier program can't open the store.

@@ -48,12 +48,13 @@ crash it may have, and `last` tells. Sending the same edit again is safe.
 A store is a folder. `tiles` has a page for each tile, and `catalog` has the grid's shape, the
 culverts and each page's checksum. An edit saves its new pages and catalog in `log`, which commits
 it, and then copies them into place and removes the log. Since the log holds results and not amounts,
-replaying it twice is harmless. To back up a store, copy the whole folder while no edit is running.
+replaying it twice is harmless. To back up a store, copy the whole folder while no edit is running. To
+restore one, replace the whole folder, so that no log is left behind.
 
 A store takes 13 bytes a cell, and 8 a tile. On 100 million cells, `create` took 11 s and 114 MB of
 memory, a ditch of 700 cells took 0.01 s, and a million new heights took 1.4 s. An edit holds the
 tiles that it touches in memory, at up to about 55 bytes a cell. Every command reads the catalog and
-every edit rewrites it, so tiny tiles cost time: a million of them add about 10 ms to an edit.
+every edit rewrites it, so tiny tiles cost time: a million of them add about 30 ms to an edit.
 
 ## What's proved
 Call a store *right* if every cell has the direction and the total that its heights call for, and

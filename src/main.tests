@@ -480,3 +480,18 @@ test "whatever fails, an older store's first edit happens once or not at all" wi
     check_all_or_nothing("apply s", input: "set 3,0 0", reads: whole_state)
   })
 }
+
+test "a log from before logs had the previous catalog is still replayed" with scenarios {
+  log = "822f3eeef86401581ea00f0000010300000000000000000000000005000000000000006a1315c102"
+    + "581ed0070000100100000000000000e8030000000100000000000000629d6d1d866f01333dbd4a3e"
+    + "b6f8bb15e7ea030af0d2c86a1315c1629d6d1d03838badf8b27bfe82a36b949100e2000000000000"
+    + "000082a36b949100e20000000000000000e2000000000000f03f833d848f90af9902060183d469f6"
+    + "b26dcb01026060fce1de07"
+  with_tool(() => {
+    write_older_store()
+    write_file("s/log", from_hex(log))
+    expect output_of("cell s 5,0").contains("drains 1 cell")
+    expect output_of("apply s", input: "set 3,0 0").ends_with("stays at edit 3\n")
+    expect output_of("check s").starts_with("ok") and read_file_bytes("s/log") is none
+  })
+}

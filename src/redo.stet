@@ -11,14 +11,15 @@ import ./page
 import ./page_file
 import ./tile { Tile }
 
-pub data Record { catalog: Catalog, pages: Map<TileId, List<u8>> }
+// `previous` is the catalog that the edit began with. An earlier program's log has none.
+pub data Record { catalog: Catalog, pages: Map<TileId, List<u8>>, previous: Catalog? = none }
 
 pub Record is Bytes { is_saved = true }
 
-// Returns the record of an edit that changes `tiles`, and leaves the catalog as `next`, apart from
-// the checksums of their pages.
-pub fn Record.new(take next: Catalog, tiles: Map<TileId, Tile>) -> Record {
-  claim result.holds(next, tiles)
+// Returns the record of an edit that changes `tiles`, and takes the catalog from `previous` to
+// `next`, apart from the checksums of their pages.
+pub fn Record.new(take previous: Catalog, take next: Catalog, tiles: Map<TileId, Tile>) -> Record {
+  claim result.holds(next, tiles) and result.follows(previous)
 
   var pages = Map<TileId, List<u8>>()
   for id, tile in tiles {
@@ -33,7 +34,11 @@ pub fn Record.new(take next: Catalog, tiles: Map<TileId, Tile>) -> Record {
     pages[id] = encoded
   }
 
-  Record { catalog: next, pages }
+  Record { catalog: next, pages, previous }
+}
+
+pub spec fn Record.follows(self, previous: Catalog) -> Bool {
+  @previous is some(kept) and identical(kept, previous)
 }
 
 // Whether it has a page for each of `tiles` and no other, and the catalog `next`, brought up to
@@ -89,7 +94,9 @@ pub fn decode(saved: [u8]) -> Record? {
 }
 
 // Whether this is the edit after `saved`, or the one that made it. Replaying any other would mix up
-// two versions of the terrain.
+// two versions of the terrain. Copies of a store give the same numbers to different edits, so the
+// number alone only decides for a log that has nothing else to go by.
 pub fn Record.belongs_with(self, saved: Catalog) -> Bool {
-  @catalog.layout == saved.layout and 0 <= @catalog.edits - saved.edits <= 1
+  is_next = @catalog.edits == saved.edits + 1 and (@previous is none or @previous == saved)
+  @catalog.layout == saved.layout and (is_next or @catalog == saved)
 }

@@ -315,7 +315,10 @@ pub fn Editor.commit(take self, take next: Catalog, tiles: Map<TileId, Tile>) ->
   require next.edits == @terrain.catalog.edits + 1 and next.layout == @terrain.catalog.layout
 
   // The log holds just this edit, and the checkpoint is made from the record that's in it.
-  claim before save_log(_, record) { record.holds(next, tiles) }
+  claim before save_log(_, record) {
+    record.holds(next, tiles) and record.follows(@terrain.catalog)
+  }
+
   claim before checkpoint(_, _, record) { is_logged(record) }
   claim if succeeds and result is none { checkpoint returned _ }
   claim never uses files except [save_log, checkpoint]
@@ -324,7 +327,7 @@ pub fn Editor.commit(take self, take next: Catalog, tiles: Map<TileId, Tile>) ->
   claim before io.File.write_at(_, _, _) { io.Folder.save(path: log_name) returned _ }
   claim if succeeds { io.Folder.save(path: log_name) returned _ }
 
-  record = redo.Record(next, tiles)
+  record = redo.Record(@terrain.catalog, next, tiles)
   save_log(@folder, record) catch cause { fail InDoubt { cause } }
   checkpoint(@folder, @terrain.pages, record) catch error { return error }
   none

@@ -56,7 +56,7 @@ fn divert_without_checkpoint() {
   create_store()
   next = Catalog { ..open("s").catalog, edits: 1 }
   tiles = Map.of([(0, 93), (2, 107)], ((id, area)) => (TileId(id), filled_tile(id, area)))
-  io.save("s/log", redo.encode(redo.Record(next, tiles)))
+  io.save("s/log", redo.encode(redo.Record(open("s").catalog, next, tiles)))
 }
 
 test "a committed edit survives a power cut, and leaves no log" {
@@ -140,7 +140,7 @@ test "a log isn't replayed onto tiles that missed the edit before it" {
   backup = io.read("s/tiles")
   expect divert() is none
   next = Catalog { ..open("s").catalog, edits: 2 }
-  io.save("s/log", redo.encode(redo.Record { catalog: next, pages: Map() }))
+  io.save("s/log", redo.encode(redo.Record(open("s").catalog, next, Map())))
   io.save("s/tiles", backup)
   expect open_to_edit("s") fails Damaged { reason: "the tiles are out of step with the catalog" }
 }
@@ -151,7 +151,7 @@ test "recovery mends an older copy of a page that's in the log, and not of any o
   expect divert() is none
   next = Catalog { ..open("s").catalog, edits: 2 }
   tiles = Map.of_pairs([(TileId(0), filled_tile(0, 86))])
-  io.save("s/log", redo.encode(redo.Record(next, tiles)))
+  io.save("s/log", redo.encode(redo.Record(open("s").catalog, next, tiles)))
   stamp = io.read("s/tiles")[..page_file.stamp_size]
   io.save("s/tiles", concat([stamp, backup[stamp.size..]]))
 

@@ -89,6 +89,14 @@ test "a bad grid leaves no store behind" with scenarios {
   })
 }
 
+test "a header that promises far too many cells is refused like any short grid" with scenarios {
+  with_tool(() => {
+    grid = valleys.replace("ncols 5\nnrows 4", "ncols 16777216\nnrows 16777216")
+    expect run_command("create s --tile 1", input: grid)
+      == failure(1, "line 9: the grid ends before its last cell")
+  })
+}
+
 test "a wrong command line and a missing file have their own exit codes" with scenarios {
   with_tool(() => {
     expect run_command("create s valleys.asc --tile 0").exit_code == 2

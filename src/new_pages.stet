@@ -16,6 +16,9 @@ pub type NewPages {
 }
   claim @written.layout == @file.layout
 
+  // It grows with the tiles that arrive, since the layout is only what a grid's header promises.
+  claim @checksums.size == @written.tiles.size
+
 pub fn NewPages.new(take file: PageFile) -> NewPages {
   claim result.written.tiles.is_empty() and result.reads_agree
 

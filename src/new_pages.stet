@@ -23,7 +23,7 @@ pub fn NewPages.new(take file: PageFile) -> NewPages {
   claim result.written.tiles.is_empty() and result.reads_agree
 
   NewPages {
-    checksums: List.filled(file.layout.tile_count(), u32(0)),
+    checksums: [],
     written: proof_only(Terrain { layout: file.layout, tiles: [] }),
     reads_agree: proof_only(true),
     file,
@@ -43,7 +43,8 @@ pub fn NewPages.write(edit self, id: TileId, tile: Tile) {
 
   encoded = page.encode(id, tile)
   @file.write(id, encoded)
-  @checksums[id] = checksum.stored_in(encoded)
+  latest = checksum.stored_in(encoded)
+  if id < @checksums.size { @checksums[id] = latest } else { @checksums.push(latest) }
   @written = proof_only(@written.with_tile(id, tile))
 }
 

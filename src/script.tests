@@ -27,3 +27,8 @@ test refusal_of {
 }
 
 expect parse([0xff]) fails Refused { reason: "the edit isn't UTF-8 text" }
+
+test "a comment doesn't hide the steps after it when lines end in CR" {
+  expect parse("remove a # washed out\rremove b\r").map(line => line.step)
+    == [Step.remove("a"), Step.remove("b")]
+}

@@ -32,3 +32,25 @@ test "a comment doesn't hide the steps after it when lines end in CR" {
   expect parse("remove a # washed out\rremove b\r").map(line => line.step)
     == [Step.remove("a"), Step.remove("b")]
 }
+
+table Ending | text: Str {
+  lf         | "\n"
+  cr_lf      | "\r\n"
+  cr         | "\r"
+}
+
+test "each step is read with its line's number, whatever ends the lines" (
+  lines: List<(Bool, Bool, Ending)>,
+) {
+  var text = "", expected = List<Line>()
+  for index, (has_step, has_comment, ending) in lines {
+    if has_step {
+      expected.push(Line { number: index + 1, step: :remove("c{index}") })
+    }
+
+    text += if has_step { "remove c{index} " } else { " " }
+    text += if has_comment { "# remove x{ending.text}" } else { "{ending.text}" }
+  }
+
+  expect parse(text) == expected
+}

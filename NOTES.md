@@ -31,6 +31,7 @@
 - Hectares take the grid's `cellsize` to be in meters.
 - A ditch or a bank is one cell wide, and each of its cells shares a side with the next. Two points in
   a row can't be in the same cell.
+- An edit's lines may end in LF, CR LF or CR.
 - Steps apply in order, each to the ground that the earlier ones left. One bad step refuses them all.
 - An edit that changes no height and no culvert isn't committed, and takes no number.
 - Removing a culvert that isn't there is refused, even in an edit that's being sent again.

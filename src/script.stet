@@ -13,11 +13,11 @@ pub type Step =
 pub data Line { number: Int, step: Step }
 
 // Blank lines are skipped, and so is a comment, from a word that begins with # to the end of its
-// line.
+// line. A line ends in LF, CR LF or CR.
 pub fn parse(input: [u8]) -> List<Line> {
   text = input.utf8() else fail Refused { reason: "the edit isn't UTF-8 text" }
   var lines = List<Line>()
-  for index, line in text.trim_prefix("\u{feff}").lines() {
+  for index, line in text.replace("\r\n", "\n").replace("\r", "\n").lines() {
     var words = line.words().list()
     if words.find_where(word => word.starts_with("#")) is some(comment) { words.truncate(comment) }
     if words.is_empty() { continue }

@@ -10,6 +10,14 @@
   steep ones, the first clockwise from north wins. Water never leaves the grid.
 - **What about holes in a survey?** The spec has no cell without a height, so a grid with a NODATA
   cell is refused.
+- **What may be sent again after a crash?** Any edit, but one that removes a culvert which is already
+  gone is refused, as a mistyped name is. If someone else has edited since, `last` shows their edit,
+  and sending yours again may undo theirs. Giving each edit an id would settle both.
+- **Does a slow reader hold up edits?** Yes, until its `export` has been read to the end. So a script
+  that runs `apply` while it's still reading an export of that store waits forever. A time limit would
+  turn that into an error, but would also fail an edit that only had a long wait.
+- **Must input end with a line break?** No, so an edit that's cut short in `set 3,1 105.3` can commit
+  `set 3,1 10`, and so can a grid's last cell. Requiring one would refuse some files typed by hand.
 
 ## Rules that must always hold
 1. Water goes to the steepest lower neighbor, with ties settled the same way every time. A cell with
@@ -30,11 +38,11 @@
 - Flats and pits aren't filled or drained, so a level ditch is a row of sinks.
 - Hectares take the grid's `cellsize` to be in meters.
 - A ditch or a bank is one cell wide, and each of its cells shares a side with the next. Two points in
-  a row can't be in the same cell.
+  a row can't be in the same cell. Where its line goes just through a corner, it steps east or west
+  first, so drawing it from the other end can take other cells.
 - An edit's lines may end in LF, CR LF or CR.
 - Steps apply in order, each to the ground that the earlier ones left. One bad step refuses them all.
 - An edit that changes no height and no culvert isn't committed, and takes no number.
-- Removing a culvert that isn't there is refused, even in an edit that's being sent again.
 - A culvert's name is one word, with no control characters, and case matters. Several culverts may
   share a cell. Lists are in the byte order of the names.
 - An edit whose checkpoint fails is still committed. It exits with 0, and warns on standard error.
@@ -45,5 +53,6 @@
   is damaged until the log is taken away. An earlier program's log that's one edit ahead is matched by
   its number alone, and that program can't read this one's.
 - A store from before catalogs listed their pages' checksums gets the list with its next edit, which
-  first checks the whole store as `check` does. Until then, only those two notice an older copy of a
-  page. Afterward, the earlier program can't open the store.
+  first checks the whole store as `check` does. Until then, only those two can notice an older copy of
+  a page, and only if it disagrees with a neighboring tile or a culvert. One that doesn't is kept as
+  the true page. Afterward, the earlier program can't open the store.

@@ -42,7 +42,8 @@ edit has one step on each line, and `#` begins a comment.
 
 The exit code is 1 if the request was refused, 2 for a wrong command line, 3 for a damaged store and 4
 if a file couldn't be read or written. After any of those, `apply` has committed nothing. After 5 or a
-crash it may have, and `last` tells. Sending the same edit again is safe.
+crash it may have. Until another edit is committed, `last` tells, and sending the same edit again
+changes nothing more, though it's refused if a culvert that it removes is already gone.
 
 ## The files
 A store is a folder. `tiles` has a page for each tile, and `catalog` has the grid's shape, the
@@ -55,6 +56,8 @@ A store takes 13 bytes a cell, and 8 a tile. On 100 million cells, `create` took
 memory, a ditch of 700 cells took 0.01 s, and a million new heights took 1.4 s. An edit holds the
 tiles that it touches in memory, at up to about 55 bytes a cell. Every command reads the catalog and
 every edit rewrites it, so tiny tiles cost time: a million of them add about 30 ms to an edit.
+Large tiles slow `create`, which rewrites a tile each time that water comes into it. With tiles of
+1024 it took three to four times as long, and 16 times for a valley along a tile's edge.
 
 ## What's proved
 Call a store *right* if every cell has the direction and the total that its heights call for, and
@@ -73,8 +76,9 @@ every culvert has its cell's total. src/rules.stet spells that out for the cells
 - The course of a ditch or a bank runs from end to end with no gap, not even at a corner.
 
 **The log and recovery**
-- The log holds just the edit's catalog and its new pages, and leaves out no tile that it changed. No
-  page is written, and no edit is reported as committed, until the log is saved.
+- The log holds just the catalogs from before and after the edit, and its new pages. It leaves out no
+  tile that the edit changed. No page is written, and no edit is reported as committed, until the log
+  is saved.
 - A checkpoint reads nothing. It writes every page in the log and no other, each in a place that no
   other page shares. It removes the log only after it has synced them and saved the log's catalog.
 - If a crash leaves a log, a reader takes its catalog and pages, and an editor makes that checkpoint
@@ -96,15 +100,18 @@ every culvert has its cell's total. src/rules.stet spells that out for the cells
 - They share the table of directions, and the step from a cell to its neighbor, with the code.
 
 ## What's only tested, or checked as it runs
-- That the heights are the ones you asked for is tested, from reading a grid or an edit's steps to
-  working out a grade. So are the counts in a report, the finding that an edit changes nothing, all
-  that's printed, and the part of `check` that looks at culverts.
+- That the heights and culverts are the ones you asked for is tested, from reading a grid or an edit's
+  steps to working out a course and its grade. So are the counts in a report, the finding that an edit
+  changes nothing, all that's printed, and the part of `check` that looks at culverts.
+- That `create` leaves a whole store or none, and lists its pages' checksums, is tested.
 - Directions, totals and lists of culverts are also tested against a plain model on random terrains
   and edits, and against a rebuilt store of nine million cells.
 - That an edit happens once or not at all is tested with simulated kills, power cuts and disk faults,
   during the edit and again during its recovery, and with real kills. So are commands that overlap.
   The disk is assumed to honor a sync, and not to harm the bytes beside a write that's cut short.
-- That the three files belong together is checked whenever a store is opened. That older copies of
-  pages are reported is tested, on random mixes of them. A checksum has 32 bits, so about one damaged
-  or older page in four billion would pass. If the catalog goes back along with the pages that a
-  command reads, that looks like a restored backup, and isn't reported.
+- Opening a store checks that its log belongs with its catalog, and that `tiles` is at the same edit
+  number. A page is checked only when it's read, and `culverts` and `last` read none. So they would
+  answer from another store's catalog with that number, though `check` would report it.
+- That older copies of pages are reported is tested, on random mixes of them. A checksum has 32 bits,
+  so about one damaged or older page in four billion would pass. If the catalog goes back along with
+  the pages that a command reads, that looks like a restored backup, and isn't reported.

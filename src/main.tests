@@ -503,3 +503,62 @@ test "a log from before logs had the previous catalog is still replayed" with sc
     expect output_of("check s").starts_with("ok") and read_file_bytes("s/log") is none
   })
 }
+
+fn copy_file(name: Str, from: Str, to: Str) {
+  write_file("{to}/{name}", read_file_bytes("{from}/{name}") else panic("{from} has no {name}"))
+}
+
+fn files_of(folder: Str) -> List<List<u8>?> {
+  ["tiles", "catalog", "log"].map(name => read_file_bytes("{folder}/{name}"))
+}
+
+// Makes the store "a", copies it to "b", and tries another design in each.
+fn try_two_designs() {
+  _ = output_of("create a valleys.asc")
+  _ = output_of("apply a", input: "culvert west 1,3\nculvert east 3,3\n")
+  for name in ["tiles", "catalog"] { copy_file(name, from: "a", to: "b") }
+  _ = output_of("apply a", input: "ditch 3,2 11 2,2 10.5")
+  _ = output_of("apply b", input: "set 0,0 30")
+}
+
+const mixed = "the tiles are out of step with the catalog"
+
+fn expect_every_command_refuses(folder: Str, reason: Str) {
+  before = files_of(folder)
+  for command in ["culverts @", "last @", "cell @ 1,3", "export @ areas", "check @", "apply @"] {
+    expect run_command(command.replace("@", folder), input: "remove west") == damaged(reason)
+    expect files_of(folder) == before
+  }
+}
+
+test "a file from a copy that has other edits is reported by every command" with scenarios {
+  with_tool(() => {
+    try_two_designs()
+    name = each("catalog", "tiles")
+    copy_file(name, from: "b", to: "backup")
+    copy_file(name, from: "a", to: "b")
+    expect_every_command_refuses("b", mixed)
+
+    copy_file(name, from: "backup", to: "b")
+    expect output_of("culverts b") == """
+      east at 3,3 drains 8 cells (0.0800 ha)
+      west at 1,3 drains 12 cells (0.1200 ha)
+
+      """
+  })
+}
+
+test "another survey's catalog is reported, though neither store was ever edited" with scenarios {
+  with_store(() => {
+    grid = each(
+      valleys.replace("19 16 19", "19 18 19"),
+      valleys.replace("cellsize 10", "cellsize 30"),
+      valleys.replace("xllcorner 100", "xllcorner 900"),
+      river,
+    )
+
+    _ = output_of("create other --tile 2", input: grid)
+    copy_file("catalog", from: "other", to: "s")
+    expect_every_command_refuses("s", mixed)
+  })
+}

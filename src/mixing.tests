@@ -1,0 +1,86 @@
+// Mixes up the files of stores and their copies. What's right comes from each store's own model,
+// and not from the way that the engine matches its files.
+import io
+import random
+import system { FakeDisk }
+import ./editing
+import ./failures { Damaged }
+import ./fixtures
+import ./model { Model }
+import ./script
+import ./store
+
+with Fs, Disk, FileInfo, FileControl = FakeDisk.new()
+
+type UpTo5 = Int where 1 <= it <= 5
+
+// A copy of a store's folder, and the ground that it stands for.
+data Version { terrain: Model, tiles: List<u8>, catalog: List<u8> }
+
+fn Version.of_folder(take terrain: Model) -> Version {
+  Version { terrain, tiles: io.read("s/tiles"), catalog: io.read("s/catalog") }
+}
+
+fn Version.restore(self) {
+  io.save("s/tiles", @tiles)
+  io.save("s/catalog", @catalog)
+}
+
+fn surveyed(terrain: Model, tile_side: Int) -> Version {
+  io.remove_tree("s")
+  fixtures.create_store("s", terrain, tile_side)
+  Version.of_folder(terrain)
+}
+
+// Returns a step that changes a height or places a culvert, and keeps the model up to date.
+fn random_step(edit terrain: Model, edit rng: random.Rng) -> Text {
+  at = rng.below(terrain.heights.size)
+  cell = "{at % terrain.columns},{at / terrain.columns}"
+  if rng.below(3) == 0 { return "culvert c{rng.below(1 << 40)} {cell}" }
+  terrain.heights[at] += 1 + rng.below(6)
+  "set {cell} {terrain.heights[at]}e-3"
+}
+
+fn Version.edited(self, edit rng: random.Rng) -> Version {
+  @restore()
+  var terrain = @terrain
+  expect editing.apply("s", script.parse(random_step(edit terrain, edit rng))) is :committed(_, _)
+  Version.of_folder(terrain)
+}
+
+// Returns three surveys, one of them of another shape, and copies that part ways at any edit.
+fn family(columns: Int, rows: Int, tile_side: Int, edit rng: random.Rng) -> List<Version> {
+  var versions = [(columns, rows), (columns, rows), (rows, columns)].map(
+    ((across, down)) => surveyed(model.rough(across, down, 2, 0, rng.next()), tile_side)
+  )
+  for _ in 0..5 {
+    versions.push(versions[rng.below(versions.size)].edited(edit rng))
+  }
+
+  versions
+}
+
+fn expect_refused() {
+  before = copy Fs.files
+  expect store.open("s") fails Damaged { .. }
+  expect editing.apply("s", script.parse("culvert new 0,0")) fails Damaged { .. }
+  expect Fs.files == before
+}
+
+test "a catalog is taken with its own tiles, and never with other ground" (
+  columns: UpTo5,
+  rows: UpTo5,
+  tile_side: UpTo5,
+  seed: u64,
+) {
+  var rng = random.new(seed)
+  versions = family(columns, rows, tile_side, edit rng)
+  for ours in versions {
+    ours.restore()
+    fixtures.expect_agreement("s", ours.terrain)
+    for theirs in versions.filter(other => other.terrain != ours.terrain) {
+      io.save("s/catalog", theirs.catalog)
+      expect_refused()
+    }
+  }
+}

@@ -29,6 +29,8 @@
 6. An edit lists every culvert that it affected, and no other.
 7. A damaged page, catalog or log is reported, and so is an older copy of a page. It's never passed
    off as an answer.
+8. No command gives an answer, or commits an edit, from a catalog that belongs with other ground.
+9. A store is never called damaged just because a crash interrupted an edit or its recovery.
 
 ## Other rules that a user would notice
 - Heights are rounded to the nearest millimeter, and lie within 1,000 km of the datum. A grid has at
@@ -49,6 +51,10 @@
 - `create` needs a folder that's missing, empty, or left by a `create` that didn't finish.
 - Readers share a store, and an edit has it alone. Each waits its turn, with no time limit.
 - Only `apply` finishes an edit that a crash left in the log. Other commands read through the log.
+- A catalog counts only beside the `tiles` that it was saved with. Beside another store's, or those of
+  a copy that has other edits, every command reports damage and changes nothing, even if the ground
+  is the same. An older store's files are matched by their edit number alone until its next edit, and
+  after that the earlier program can't open it.
 - A log counts only beside the catalog that its edit began or ended with. Beside any other, the store
   is damaged until the log is taken away. An earlier program's log that's one edit ahead is matched by
   its number alone, and that program can't read this one's.

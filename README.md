@@ -49,8 +49,9 @@ changes nothing more, though it's refused if a culvert that it removes is alread
 A store is a folder. `tiles` has a page for each tile, and `catalog` has the grid's shape, the
 culverts and each page's checksum. An edit saves its new pages and catalog in `log`, which commits
 it, and then copies them into place and removes the log. Since the log holds results and not amounts,
-replaying it twice is harmless. To back up a store, copy the whole folder while no edit is running. To
-restore one, replace the whole folder, so that no log is left behind.
+replaying it twice is harmless. `tiles` is stamped with its catalog's fingerprint, so a mix of two
+copies' files is reported as damage. To back up a store, copy the whole folder while no edit is
+running. To restore one, replace the whole folder, so that no log is left behind.
 
 A store takes 13 bytes a cell, and 8 a tile. On 100 million cells, `create` took 11 s and 114 MB of
 memory, a ditch of 700 cells took 0.01 s, and a million new heights took 1.4 s. An edit holds the
@@ -109,9 +110,9 @@ every culvert has its cell's total. src/rules.stet spells that out for the cells
 - That an edit happens once or not at all is tested with simulated kills, power cuts and disk faults,
   during the edit and again during its recovery, and with real kills. So are commands that overlap.
   The disk is assumed to honor a sync, and not to harm the bytes beside a write that's cut short.
-- Opening a store checks that its log belongs with its catalog, and that `tiles` is at the same edit
-  number. A page is checked only when it's read, and `culverts` and `last` read none. So they would
-  answer from another store's catalog with that number, though `check` would report it.
+- Opening a store checks that its log belongs with its catalog, and that `tiles` has the catalog's
+  fingerprint. That this tells stores and their copies apart is tested, on random mixes of their files.
+  A page is checked only when it's read, and `culverts` and `last` read none.
 - That older copies of pages are reported is tested, on random mixes of them. A checksum has 32 bits,
   so about one damaged or older page in four billion would pass. If the catalog goes back along with
   the pages that a command reads, that looks like a restored backup, and isn't reported.

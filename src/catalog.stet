@@ -1,5 +1,6 @@
 // All that a store knows apart from its cells.
 import bytes { Bytes }
+import xxh
 import ./ascii_grid { Placement }
 import ./checksum
 import ./culverts { Culverts, Effect }
@@ -15,6 +16,9 @@ pub data Summary { reshaped: Size = 0, diverted: Size = 0, effects: List<Effect>
 //
 // `page_checksums` has the checksum of each tile's latest page, since an older copy passes its own.
 // It's empty in a store that hasn't been edited since before the list was added.
+//
+// `fingerprint` tells this version of the store from any other, which `edits` can't, since copies
+// give the same numbers to different edits. An older store has none until its next edit.
 pub data Catalog {
   layout: Layout,
   placement: Placement,
@@ -22,9 +26,23 @@ pub data Catalog {
   edits: Size = 0,
   last: Summary = Summary {},
   page_checksums: List<u32> = [],
+  fingerprint: u64? = none,
 }
 
 pub Catalog is Bytes { is_saved = true }
+
+// Gives a finished catalog its fingerprint, which is a hash of all that it holds. That covers the
+// ground by the pages' checksums, and the earlier edits by the fingerprint that it replaces.
+pub fn Catalog.fingerprinted(take self) -> Catalog {
+  claim result.fingerprint is not none
+  claim identical(result, Catalog { ..self, fingerprint: result.fingerprint })
+
+  fingerprint = xxh.xxh64(bytes.encode(self))
+  Catalog { ..self, fingerprint }
+}
+
+// What the file of pages that belongs with this catalog is stamped with.
+pub fn Catalog.stamp(self) -> u64 { @fingerprint else u64(@edits) }
 
 // Whether a store with this catalog and terrain keeps rules 1 to 3, and knows its culverts' totals.
 pub spec fn Catalog.is_right_with(self, terrain: Terrain) -> Bool {

@@ -1,6 +1,7 @@
-// The file that holds every tile's page. It begins with a stamp, which is the number of the last
-// edit that was written to it. That shows when it has been paired with an older or newer catalog.
+// The file that holds every tile's page. It begins with a stamp, which names the catalog of the
+// last edit that was written to it. That shows when it has been paired with any other.
 import io
+import ./catalog { Catalog }
 import ./checksum
 import ./failures { Damaged }
 import ./layout { Layout, TileId }
@@ -52,15 +53,15 @@ pub fn PageFile.write(self, id: TileId, encoded: [u8]) {
 pub fn PageFile.sync(self) { @file.sync() }
 
 // Returns none if the stamp is torn or damaged.
-pub fn PageFile.stamp(self) -> Int? {
+pub fn PageFile.stamp(self) -> u64? {
   saved = try @file.read_exact(0, stamp_size)
-  (try checksum.unseal(stamp_label, saved)).le_i64(0)
+  (try checksum.unseal(stamp_label, saved)).le64(0)
 }
 
-pub fn PageFile.write_stamp(self, edits: Size) { @file.write_at(0, stamp_of(edits)) }
+pub fn PageFile.write_stamp(self, contents: Catalog) { @file.write_at(0, stamp_of(contents)) }
 
-pub fn stamp_of(edits: Size) -> List<u8> {
+pub fn stamp_of(contents: Catalog) -> List<u8> {
   claim result.size == stamp_size
 
-  checksum.seal(stamp_label, copy u64(edits).le_bytes()[..])
+  checksum.seal(stamp_label, copy contents.stamp().le_bytes()[..])
 }

@@ -17,7 +17,7 @@ pub data Record { catalog: Catalog, pages: Map<TileId, List<u8>>, previous: Cata
 pub Record is Bytes { is_saved = true }
 
 // Returns the record of an edit that changes `tiles`, and takes the catalog from `previous` to
-// `next`, apart from the checksums of their pages.
+// `next`, apart from the checksums of their pages and its fingerprint.
 pub fn Record.new(take previous: Catalog, take next: Catalog, tiles: Map<TileId, Tile>) -> Record {
   claim result.holds(next, tiles) and result.follows(previous)
 
@@ -34,7 +34,7 @@ pub fn Record.new(take previous: Catalog, take next: Catalog, tiles: Map<TileId,
     pages[id] = encoded
   }
 
-  Record { catalog: next, pages, previous }
+  Record { catalog: next.fingerprinted(), pages, previous }
 }
 
 pub spec fn Record.follows(self, previous: Catalog) -> Bool {
@@ -42,11 +42,16 @@ pub spec fn Record.follows(self, previous: Catalog) -> Bool {
 }
 
 // Whether it has a page for each of `tiles` and no other, and the catalog `next`, brought up to
-// date with those pages' checksums.
+// date with those pages' checksums and a fingerprint.
 pub spec fn Record.holds(self, next: Catalog, tiles: Map<TileId, Tile>) -> Bool {
   (every id: TileId { @pages.has(id) == tiles.has(id) })
     and (every id, saved in @pages { page.spells(saved, id, tiles[id]) })
-    and identical(@catalog, Catalog { ..next, page_checksums: @catalog.page_checksums })
+    and identical(@catalog, Catalog {
+      ..next,
+      page_checksums: @catalog.page_checksums,
+      fingerprint: @catalog.fingerprint,
+    })
+    and @catalog.fingerprint is not none
     and lists_checksums(@catalog.page_checksums, next.page_checksums, @pages)
 }
 
@@ -62,7 +67,7 @@ spec fn lists_checksums(after: [u32], before: [u32], pages: Map<TileId, List<u8>
 
 // Whether this write to the file of pages is one that the record calls for.
 pub spec fn Record.has_write(self, at: Int, data: [u8]) -> Bool {
-  (at == 0 and data == page_file.stamp_of(@catalog.edits)) or any id, saved in @pages {
+  (at == 0 and data == page_file.stamp_of(@catalog)) or any id, saved in @pages {
     id < @catalog.layout.tile_count()
       and at == page_file.start_of(@catalog.layout, id)
       and data == saved

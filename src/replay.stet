@@ -33,7 +33,7 @@ pub spec fn is_all_of(record: Record, writes: [Write]) -> Bool {
   spec grid = record.catalog.layout
   is_part_of(record, writes)
     and (any write in writes {
-      write.at == 0 and write.data == page_file.stamp_of(record.catalog.edits)
+      write.at == 0 and write.data == page_file.stamp_of(record.catalog)
     })
     and every id, saved in record.pages {
       id < grid.tile_count() and any write in writes {

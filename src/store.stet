@@ -56,9 +56,10 @@ fn refuse_if_store(folder: io.Folder) {
 }
 
 fn publish(folder: io.Folder, contents: Catalog, pages: NewPages) {
-  pages.file.write_stamp(contents.edits)
+  finished = Catalog { ..contents, page_checksums: pages.checksums }.fingerprinted()
+  pages.file.write_stamp(finished)
   pages.file.sync()
-  folder.save(catalog_name, catalog.encode(Catalog { ..contents, page_checksums: pages.checksums }))
+  folder.save(catalog_name, catalog.encode(finished))
   folder.rename(unfinished_name, tiles_name)
 }
 
@@ -138,9 +139,9 @@ fn read_catalog(folder: io.Folder) -> Catalog {
 // together.
 fn unfinished_edit(folder: io.Folder, saved: Catalog, pages: PageFile) -> redo.Record? {
   record = read_log(folder, saved)
-  is_in_step = match (pages.stamp(), record?.catalog.edits) {
-    (some(stamp), none) => stamp == saved.edits
-    (some(stamp), some(logged)) => saved.edits <= stamp <= logged
+  is_in_step = match (pages.stamp(), record?.catalog.stamp()) {
+    (some(stamp), none) => stamp == saved.stamp()
+    (some(stamp), some(logged)) => stamp == saved.stamp() or stamp == logged
     (none, some(_)) => true  // The checkpoint may have torn it, and will write it again.
     (none, none) => fail Damaged { reason: "the tiles' stamp fails its checksum" }
   }
@@ -356,7 +357,7 @@ fn checkpoint(folder: io.Folder, pages: PageFile, record: redo.Record) {
 
   // It writes all of that before it syncs.
   claim before io.File.sync(_) {
-    has_written(0, page_file.stamp_of(record.catalog.edits)) and every id, saved in record.pages {
+    has_written(0, page_file.stamp_of(record.catalog)) and every id, saved in record.pages {
       id < pages.layout.tile_count() and has_written(page_file.start_of(pages.layout, id), saved)
     }
   }
@@ -373,7 +374,7 @@ fn checkpoint(folder: io.Folder, pages: PageFile, record: redo.Record) {
 
   claim if succeeds { io.Folder.remove(path: log_name) returned _ }
 
-  pages.write_stamp(record.catalog.edits)
+  pages.write_stamp(record.catalog)
   for id, encoded in record.pages { pages.write(id, encoded) }
 
   pages.sync()

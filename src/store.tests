@@ -180,3 +180,29 @@ test "a write that's lost while a store is created is noticed when the page is r
     _ = pages.read(0)
   }) fails Damaged { reason: "tile 0 isn't the copy that was last written" }
 }
+
+test "a torn stamp doesn't let a log be replayed onto another copy's tiles" {
+  create_store()
+  next = Catalog { ..open("s").catalog, edits: 1 }
+  expect open_to_edit("s").commit(next, Map.of_pairs([(TileId(1), filled_tile(1, 50))])) is none
+  var theirs = io.read("s/tiles")
+  theirs[0] ^= 1
+  io.remove_tree("s")
+  divert_without_checkpoint()
+  io.save("s/tiles", theirs)
+  expect open("s") fails Damaged { reason: "the tiles are out of step with the catalog" }
+  expect open_to_edit("s") fails Damaged { reason: "the tiles are out of step with the catalog" }
+}
+
+test "tiles that a power cut left half edited don't pass for those from before the edit" {
+  create_store()
+  (older_tiles, older_catalog) = (io.read("s/tiles"), io.read("s/catalog"))
+  Disk.power_loss_after = each(0..cut_points)
+  _ = divert() catch _ {}
+  Disk.restart(each(0..6))
+
+  io.make_folders("copy")
+  io.save("copy/catalog", older_catalog)
+  io.save("copy/tiles", io.read("s/tiles"))
+  if io.read("copy/tiles") != older_tiles { expect open("copy") fails Damaged { .. } }
+}

@@ -3,6 +3,7 @@
 import io
 import random
 import system { FakeDisk }
+import ./audit
 import ./editing
 import ./failures { Damaged }
 import ./fixtures
@@ -15,15 +16,17 @@ with Fs, Disk, FileInfo, FileControl = FakeDisk.new()
 type UpTo5 = Int where 1 <= it <= 5
 
 // A copy of a store's folder, and the ground that it stands for.
-data Version { terrain: Model, tiles: List<u8>, catalog: List<u8> }
+data Version { terrain: Model, tiles: List<u8>, catalog: List<u8>, log: List<u8>? }
 
 fn Version.of_folder(take terrain: Model) -> Version {
-  Version { terrain, tiles: io.read("s/tiles"), catalog: io.read("s/catalog") }
+  log = Fs.files.get("s/log")
+  Version { terrain, tiles: io.read("s/tiles"), catalog: io.read("s/catalog"), log }
 }
 
 fn Version.restore(self) {
   io.save("s/tiles", @tiles)
   io.save("s/catalog", @catalog)
+  if @log is some(log) { io.save("s/log", log) } else { io.remove("s/log") }
 }
 
 fn surveyed(terrain: Model, tile_side: Int) -> Version {
@@ -81,6 +84,57 @@ test "a catalog is taken with its own tiles, and never with other ground" (
     for theirs in versions.filter(other => other.terrain != ours.terrain) {
       io.save("s/catalog", theirs.catalog)
       expect_refused()
+    }
+  }
+}
+
+// Returns what a power cut leaves at each point of one edit, up to its end.
+fn Version.interrupted(self, edit rng: random.Rng) -> List<Version> {
+  var terrain = @terrain, states = List<Version>(), cut_point = 0
+  lines = script.parse(random_step(edit terrain, edit rng))
+  Disk.garbles_torn_writes = true
+  loop {
+    @restore()
+    edits_before = store.open("s").catalog.edits
+    Disk.power_loss_after = cut_point
+    is_finished = (editing.apply("s", lines) is :committed(_, none)) catch _ { false }
+    Disk.restart(rng.below(1000))
+    is_committed = store.open("s").catalog.edits > edits_before
+    states.push_unique(Version.of_folder(if is_committed { terrain } else { @terrain }))
+    if is_finished { return states }
+    cut_point += 1
+  }
+}
+
+// A store that opens has to have all the ground that its catalog speaks of, and keep it.
+fn expect_whole_or_refused() {
+  _ = store.open("s") catch Damaged(_) { return expect_refused() }
+  _ = audit.check(store.open("s"))
+  _ = store.open_to_edit("s")
+  _ = audit.check(store.open("s"))
+}
+
+test "wherever two copies' edits are cut off, each is good, and no mix passes for other ground" (
+  columns: UpTo5,
+  rows: UpTo5,
+  tile_side: UpTo5,
+  seed: u64,
+) {
+  var rng = random.new(seed)
+  base = surveyed(model.rough(columns, rows, 2, 0, seed), tile_side).edited(edit rng)
+  (our_states, their_states) = (base.interrupted(edit rng), base.interrupted(edit rng))
+  for ours in our_states {
+    ours.restore()
+    fixtures.expect_agreement("s", ours.terrain)
+    for theirs in their_states {
+      for mix in [
+        Version { ..ours, tiles: theirs.tiles },
+        Version { ..ours, catalog: theirs.catalog },
+        Version { ..ours, log: theirs.log },
+      ] {
+        mix.restore()
+        expect_whole_or_refused()
+      }
     }
   }
 }

@@ -55,6 +55,8 @@
   a copy that has other edits, every command reports damage and changes nothing, even if the ground
   is the same. An older store's files are matched by their edit number alone until its next edit, and
   after that the earlier program can't open it.
+- If a power cut tore the stamp in `tiles`, each command compares every page's checksum with the
+  catalog's list instead, until the next `apply`.
 - A log counts only beside the catalog that its edit began or ended with. Beside any other, the store
   is damaged until the log is taken away. An earlier program's log that's one edit ahead is matched by
   its number alone, and that program can't read this one's.

@@ -100,8 +100,16 @@ fn Version.interrupted(self, edit rng: random.Rng) -> List<Version> {
     is_finished = (editing.apply("s", lines) is :committed(_, none)) catch _ { false }
     Disk.restart(rng.below(1000))
     is_committed = store.open("s").catalog.edits > edits_before
-    states.push_unique(Version.of_folder(if is_committed { terrain } else { @terrain }))
+    var state = Version.of_folder(if is_committed { terrain } else { @terrain })
+    states.push_unique(state)
     if is_finished { return states }
+
+    // The disk seldom tears the stamp by chance.
+    if state.log is not none {
+      state.tiles[0] ^= 1
+      states.push_unique(state)
+    }
+
     cut_point += 1
   }
 }
@@ -126,6 +134,10 @@ test "wherever two copies' edits are cut off, each is good, and no mix passes fo
   for ours in our_states {
     ours.restore()
     fixtures.expect_agreement("s", ours.terrain)
+
+    // Copies that drew the very same edit haven't parted ways. A mix of theirs has the true
+    // catalog, and at worst an older copy of a page, which editing.tests tries.
+    if our_states.last() == their_states.last() { continue }
     for theirs in their_states {
       for mix in [
         Version { ..ours, tiles: theirs.tiles },

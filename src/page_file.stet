@@ -26,6 +26,12 @@ pub fn PageFile.read(self, id: TileId) -> List<u8> {
     else fail Damaged { reason: "tile {id} is cut short" }
 }
 
+// Returns the checksum that a page ends in, without testing it, or none if the file ends first.
+pub fn PageFile.read_checksum(self, id: TileId) -> u32? {
+  end = start_of(@layout, id) + page.size(@layout, id)
+  checksum.stored_in(try @file.read_exact(end - checksum.size, checksum.size))
+}
+
 // `latest` is the checksum that the page had when it was last written, if that's known.
 pub fn decode(layout: Layout, id: TileId, saved: [u8], latest: u32?) -> Tile {
   // A page is passed on only if it has a good checksum, which is the latest one.

@@ -1,7 +1,8 @@
 // Rule 5 of NOTES.md, on a model of the file of pages. Nothing here runs.
 //
 // `store.checkpoint` claims that each write it makes is one of its record's, and that it makes them
-// all before it syncs. These lemmas say what such writes do to the file's bytes, in any order.
+// all before it removes the log. These lemmas say what such writes do to the file's bytes, in any
+// order.
 part proofs/writing
 
 import ./layout { Layout, TileId }
@@ -28,7 +29,7 @@ pub spec fn is_part_of(record: Record, writes: [Write]) -> Bool {
   every write in writes { record.has_write(write.at, write.data) }
 }
 
-// Whether they're those of a checkpoint that got as far as its sync.
+// Whether they're those of a checkpoint that got as far as its last sync.
 pub spec fn is_all_of(record: Record, writes: [Write]) -> Bool {
   spec grid = record.catalog.layout
   is_part_of(record, writes)

@@ -139,10 +139,12 @@ fn read_catalog(folder: io.Folder) -> Catalog {
 // together.
 fn unfinished_edit(folder: io.Folder, saved: Catalog, pages: PageFile) -> redo.Record? {
   record = read_log(folder, saved)
-  is_in_step = match (pages.stamp(), record?.catalog.stamp()) {
+  is_in_step = match (pages.stamp(), record) {
     (some(stamp), none) => stamp == saved.stamp()
-    (some(stamp), some(logged)) => stamp == saved.stamp() or stamp == logged
-    (none, some(_)) => true  // The checkpoint may have torn it, and will write it again.
+    (some(stamp), some(logged)) => stamp == saved.stamp() or stamp == logged.catalog.stamp()
+
+    // The checkpoint may have torn it, and will write it again.
+    (none, some(logged)) => has_listed_pages(pages, logged.catalog, logged.pages)
     (none, none) => fail Damaged { reason: "the tiles' stamp fails its checksum" }
   }
 
@@ -151,6 +153,16 @@ fn unfinished_edit(folder: io.Folder, saved: Catalog, pages: PageFile) -> redo.R
   }
 
   record
+}
+
+// Whether each page that the log doesn't replace ends in the checksum that the catalog lists. This
+// takes a read for each tile, so it's only for when the stamp can't say whose pages they are.
+fn has_listed_pages(pages: PageFile, contents: Catalog, logged: Map<TileId, List<u8>>) -> Bool {
+  for id, listed in contents.page_checksums {
+    if not logged.has(id) and pages.read_checksum(id) != listed { return false }
+  }
+
+  true
 }
 
 fn read_log(folder: io.Folder, saved: Catalog) -> redo.Record? {
@@ -355,15 +367,22 @@ fn checkpoint(folder: io.Folder, pages: PageFile, record: redo.Record) {
   claim before io.File.write_at(_, at, data) { record.has_write(at, data) }
   claim never uses files except [io.File.write_at, io.File.sync, io.Folder.save, io.Folder.remove]
 
-  // It writes all of that before it syncs.
-  claim before io.File.sync(_) {
-    has_written(0, page_file.stamp_of(record.catalog)) and every id, saved in record.pages {
+  // No page is written until the stamp is on the disk, so the old stamp never covers a new page.
+  claim before io.File.sync(_) { has_written(0, page_file.stamp_of(record.catalog)) }
+  claim before io.File.write_at(_, at, _) { at == 0 or io.File.sync returned _ }
+
+  // The log stays until every page is written and synced, and the catalog is saved.
+  claim before io.File.write_at(_, _, _) { io.Folder.remove never called }
+  claim before io.Folder.remove(_, _, _) {
+    every id, saved in record.pages {
       id < pages.layout.tile_count() and has_written(page_file.start_of(pages.layout, id), saved)
     }
   }
 
-  // The log stays until the pages that were written are synced, and the catalog is saved.
-  claim before io.File.write_at(_, _, _) { io.File.sync never called }
+  claim before io.Folder.remove(_, _, _) {
+    io.File.write_at never failed and after io.File.write_at returned _ { io.File.sync returned _ }
+  }
+
   claim before io.Folder.remove(_, name, _) {
     name == log_name and io.File.sync returned _ and io.Folder.save(path: catalog_name) returned _
   }
@@ -375,6 +394,8 @@ fn checkpoint(folder: io.Folder, pages: PageFile, record: redo.Record) {
   claim if succeeds { io.Folder.remove(path: log_name) returned _ }
 
   pages.write_stamp(record.catalog)
+  pages.sync()
+
   for id, encoded in record.pages { pages.write(id, encoded) }
 
   pages.sync()

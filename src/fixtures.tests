@@ -3,6 +3,7 @@ import ./ascii_grid { Origin, Placement }
 import ./catalog { Catalog }
 import ./layout { Layout }
 import ./model { Model }
+import ./page_file
 import ./slope { Height }
 import ./store
 import ./survey
@@ -27,4 +28,11 @@ pub fn expect_agreement(path: Path, terrain: Model) {
   expect cells.map(ground => Int(ground.direction.code)) == terrain.codes()
   expect cells.map(ground => ground.area) == terrain.areas()
   expect cells.filter(ground => ground.direction == :sink).sum(ground => ground.area) == cells.size
+}
+
+// Returns a store's tiles and catalog as the program saved them before it had fingerprints.
+pub fn without_fingerprint(tiles: [u8], saved: [u8]) -> (List<u8>, List<u8>) {
+  var contents = catalog.decode(saved) else panic("the catalog is damaged")
+  contents.fingerprint = none
+  (concat([page_file.stamp_of(contents), tiles[page_file.stamp_size..]]), catalog.encode(contents))
 }

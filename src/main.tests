@@ -6,6 +6,7 @@ import server/scenarios {
 }
 import ./catalog
 import ./checksum
+import ./fixtures
 import ./page
 import ./page_file { stamp_size }
 import ./tile { Tile }
@@ -489,15 +490,18 @@ test "whatever fails, an older store's first edit happens once or not at all" wi
   })
 }
 
-test "a log from before logs had the previous catalog is still replayed" with scenarios {
-  log = "822f3eeef86401581ea00f0000010300000000000000000000000005000000000000006a1315c102"
+// The older store's third edit, as that program logged it.
+const log_without_previous =
+  "822f3eeef86401581ea00f0000010300000000000000000000000005000000000000006a1315c102"
     + "581ed0070000100100000000000000e8030000000100000000000000629d6d1d866f01333dbd4a3e"
     + "b6f8bb15e7ea030af0d2c86a1315c1629d6d1d03838badf8b27bfe82a36b949100e2000000000000"
     + "000082a36b949100e20000000000000000e2000000000000f03f833d848f90af9902060183d469f6"
     + "b26dcb01026060fce1de07"
+
+test "a log from before logs had the previous catalog is still replayed" with scenarios {
   with_tool(() => {
     write_older_store()
-    write_file("s/log", from_hex(log))
+    write_file("s/log", from_hex(log_without_previous))
     expect output_of("cell s 5,0").contains("drains 1 cell")
     expect output_of("apply s", input: "set 3,0 0").ends_with("stays at edit 3\n")
     expect output_of("check s").starts_with("ok") and read_file_bytes("s/log") is none
@@ -560,5 +564,43 @@ test "another survey's catalog is reported, though neither store was ever edited
     _ = output_of("create other --tile 2", input: grid)
     copy_file("catalog", from: "other", to: "s")
     expect_every_command_refuses("s", mixed)
+  })
+}
+
+fn remove_fingerprint(folder: Str) {
+  [some(tiles), some(contents), _] = files_of(folder) else panic("{folder} holds no store")
+  older = fixtures.without_fingerprint(tiles, contents)
+  write_file("{folder}/tiles", older.0)
+  write_file("{folder}/catalog", older.1)
+}
+
+test "an older store's first edit doesn't vouch for another copy's catalog" with scenarios {
+  with_tool(() => {
+    try_two_designs()
+    for folder in ["a", "b"] { remove_fingerprint(folder) }
+    copy_file("catalog", from: "a", to: "b")
+    before = files_of("b")
+    expect run_command("apply b", input: "remove west") == damaged(mixed)
+    expect files_of("b") == before
+  })
+}
+
+test "an older store is protected once its first edit is in the log" with scenarios {
+  with_store(() => {
+    _ = output_of("create other --tile 2", input: valleys.replace("19 16 19", "19 18 19"))
+    for folder in ["s", "other"] { remove_fingerprint(folder) }
+    leave_in_log("culvert west 1,3")
+    copy_file("tiles", from: "other", to: "s")
+    expect_every_command_refuses("s", mixed)
+  })
+}
+
+test "a log that has only its number isn't replayed over a store with a fingerprint"
+    with scenarios {
+  with_tool(() => {
+    _ = output_of("create s --tile 2", input: river)
+    for steps in ["set 0,0 7", "culvert west 5,0"] { _ = output_of("apply s", input: steps) }
+    write_file("s/log", from_hex(log_without_previous))
+    expect_every_command_refuses("s", "the log is out of step with the catalog")
   })
 }

@@ -8,6 +8,7 @@ import ./editing
 import ./failures { Damaged }
 import ./fixtures
 import ./model { Model }
+import ./redo
 import ./script
 import ./store
 
@@ -64,8 +65,12 @@ fn family(columns: Int, rows: Int, tile_side: Int, edit rng: random.Rng) -> List
 }
 
 fn expect_refused() {
-  before = copy Fs.files
   expect store.open("s") fails Damaged { .. }
+  expect_edit_refused()
+}
+
+fn expect_edit_refused() {
+  before = copy Fs.files
   expect editing.apply("s", script.parse("culvert new 0,0")) fails Damaged { .. }
   expect Fs.files == before
 }
@@ -146,6 +151,67 @@ test "wherever two copies' edits are cut off, each is good, and no mix passes fo
       ] {
         mix.restore()
         expect_whole_or_refused()
+      }
+    }
+  }
+}
+
+fn Version.as_older(self) -> Version {
+  (tiles, catalog) = fixtures.without_fingerprint(@tiles, @catalog)
+  Version { ..self, tiles, catalog }
+}
+
+// The first program's logs had neither a fingerprint nor the previous catalog.
+fn as_oldest_log(log: [u8]) -> List<u8> {
+  var record = redo.decode(log) else panic("the log is damaged")
+  (record.catalog.fingerprint, record.previous) = (none, none)
+  redo.encode(record)
+}
+
+test "an older store opens, but isn't edited as a mix, or mixed with a newer one" (
+  columns: UpTo5,
+  rows: UpTo5,
+  tile_side: UpTo5,
+  seed: u64,
+) {
+  var rng = random.new(seed)
+  versions = family(columns, rows, tile_side, edit rng)
+  for ours in versions {
+    older = ours.as_older()
+    older.restore()
+    fixtures.expect_agreement("s", ours.terrain)
+    for theirs in versions.filter(other => other.terrain != ours.terrain) {
+      Version { ..older, catalog: theirs.catalog }.restore()
+      expect_refused()
+      Version { ..older, tiles: theirs.tiles }.restore()
+      expect_refused()
+
+      // Two shapes can have the same bytes, and then this is just their whole store.
+      if theirs.as_older().tiles == older.tiles { continue }
+      Version { ..older, catalog: theirs.as_older().catalog }.restore()
+      expect_edit_refused()
+    }
+  }
+}
+
+test "once an older store's next edit is committed, no older file passes for its own" (
+  columns: UpTo5,
+  rows: UpTo5,
+  tile_side: UpTo5,
+  seed: u64,
+) {
+  var rng = random.new(seed)
+  versions = family(columns, rows, tile_side, edit rng)
+  base = versions[rng.below(versions.size)].as_older()
+  for ours in base.interrupted(edit rng).filter(state => state != base) {
+    ours.restore()
+    fixtures.expect_agreement("s", ours.terrain)
+    for theirs in versions {
+      Version { ..ours, tiles: theirs.as_older().tiles }.restore()
+      expect_whole_or_refused()
+      if ours.log is some(log) {
+        Version { ..theirs, log: as_oldest_log(log) }.restore()
+        expect_refused()
       }
     }
   }

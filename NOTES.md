@@ -53,13 +53,15 @@
 - Only `apply` finishes an edit that a crash left in the log. Other commands read through the log.
 - A catalog counts only beside the `tiles` that it was saved with. Beside another store's, or those of
   a copy that has other edits, every command reports damage and changes nothing, even if the ground
-  is the same. An older store's files are matched by their edit number alone until its next edit, and
-  after that the earlier program can't open it.
-- If a power cut tore the stamp in `tiles`, each command compares every page's checksum with the
-  catalog's list instead, until the next `apply`.
+  is the same.
+- A store from before catalogs had fingerprints gets one with its next edit, and then the earlier
+  program can't open it. Until then, readers match its files by their edit number alone. `apply` first
+  compares every page's checksum with the catalog's list, so it refuses a mix, or any older page.
+- While a log is left in such a store, or beside a stamp that a power cut tore, every command makes
+  that comparison, which takes a read for each tile.
 - A log counts only beside the catalog that its edit began or ended with. Beside any other, the store
-  is damaged until the log is taken away. An earlier program's log that's one edit ahead is matched by
-  its number alone, and that program can't read this one's.
+  is damaged until the log is taken away. The earliest logs are matched by their number alone, and
+  only with a catalog that has no fingerprint. An earlier program can't read this one's logs.
 - A store from before catalogs listed their pages' checksums gets the list with its next edit, which
   first checks the whole store as `check` does. Until then, only those two can notice an older copy of
   a page, and only if it disagrees with a neighboring tile or a culvert. One that doesn't is kept as

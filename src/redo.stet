@@ -100,8 +100,10 @@ pub fn decode(saved: [u8]) -> Record? {
 
 // Whether this is the edit after `saved`, or the one that made it. Replaying any other would mix up
 // two versions of the terrain. Copies of a store give the same numbers to different edits, so the
-// number alone only decides for a log that has nothing else to go by.
+// number alone only decides for a log that has nothing else to go by. The program that wrote such
+// logs can't have edited a catalog that has a fingerprint.
 pub fn Record.belongs_with(self, saved: Catalog) -> Bool {
-  is_next = @catalog.edits == saved.edits + 1 and (@previous is none or @previous == saved)
+  may_follow = if @previous is none { saved.fingerprint is none } else { @previous == saved }
+  is_next = @catalog.edits == saved.edits + 1 and may_follow
   @catalog.layout == saved.layout and (is_next or @catalog == saved)
 }

@@ -135,34 +135,37 @@ fn read_catalog(folder: io.Folder) -> Catalog {
   catalog.decode(saved) else fail Damaged { reason: "the catalog fails its checksum" }
 }
 
+const out_of_step = "the tiles are out of step with the catalog"
+
 // Returns the edit that's in the log, if there is one, once the three files are seen to belong
 // together.
 fn unfinished_edit(folder: io.Folder, saved: Catalog, pages: PageFile) -> redo.Record? {
   record = read_log(folder, saved)
-  is_in_step = match (pages.stamp(), record) {
-    (some(stamp), none) => stamp == saved.stamp()
-    (some(stamp), some(logged)) => stamp == saved.stamp() or stamp == logged.catalog.stamp()
-
-    // The checkpoint may have torn it, and will write it again.
-    (none, some(logged)) => has_listed_pages(pages, logged.catalog, logged.pages)
-    (none, none) => fail Damaged { reason: "the tiles' stamp fails its checksum" }
+  stamp = pages.stamp()
+  if stamp is none {
+    // A checkpoint may have torn it, and will write it again.
+    if record is none {
+      fail Damaged { reason: "the tiles' stamp fails its checksum" }
+    }
+  } else if stamp != saved.stamp() and stamp != record?.catalog.stamp() {
+    fail Damaged { reason: out_of_step }
   }
 
-  if not is_in_step {
-    fail Damaged { reason: "the tiles are out of step with the catalog" }
+  if record is some(logged) and (stamp is none or saved.fingerprint is none) {
+    compare_pages(pages, logged.catalog, logged.pages)
   }
 
   record
 }
 
-// Whether each page that the log doesn't replace ends in the checksum that the catalog lists. This
-// takes a read for each tile, so it's only for when the stamp can't say whose pages they are.
-fn has_listed_pages(pages: PageFile, contents: Catalog, logged: Map<TileId, List<u8>>) -> Bool {
+// Each page that the log doesn't replace has to end in the checksum that the catalog lists. This
+// takes a read for each tile, so it's only for a stamp that's torn, or has just an edit's number.
+fn compare_pages(pages: PageFile, contents: Catalog, logged: Map<TileId, List<u8>>) {
   for id, listed in contents.page_checksums {
-    if not logged.has(id) and pages.read_checksum(id) != listed { return false }
+    if not logged.has(id) and pages.read_checksum(id) != listed {
+      fail Damaged { reason: out_of_step }
+    }
   }
-
-  true
 }
 
 fn read_log(folder: io.Folder, saved: Catalog) -> redo.Record? {
@@ -317,6 +320,9 @@ pub fn open_to_edit(path: Path) -> Editor {
     save_log(folder, record)
     checkpoint(folder, pages, record)
     current = record.catalog
+  } else if current.fingerprint is none {
+    // The edit's fingerprint will vouch that these two files belong together.
+    compare_pages(pages, current, Map())
   }
 
   Editor { terrain: Store { catalog: current, pages, logged: Map(), lock }, folder }

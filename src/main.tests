@@ -604,3 +604,52 @@ test "a log that has only its number isn't replayed over a store with a fingerpr
     expect_every_command_refuses("s", "the log is out of step with the catalog")
   })
 }
+
+fn valleys_at(x: Str, y: Str, cell_size: Str) -> Text {
+  valleys.replace(header, "ncols 5\nnrows 4\nxllcorner {x}\nyllcorner {y}\ncellsize {cell_size}\n")
+}
+
+const in_degrees = "cellsize is under 0.01, so the grid may be in degrees, and has to be in meters"
+
+test "a survey in degrees is refused, and leaves no store in the way of one in meters"
+    with scenarios {
+  with_tool(() => {
+    write_file("degrees.asc", valleys_at("-122.5", "47.25", "0.000277777778"))
+    expect run_command("create site degrees.asc") == failure(1, in_degrees)
+    expect run_command("culverts site") == failure(1, "site holds no store")
+
+    write_file("meters.asc", valleys_at("537830", "5233050", "30"))
+    expect output_of("create site meters.asc") == ""
+    expect output_of("apply site", input: "culvert west 1,3\nculvert east 3,3") == """
+      edit 1: 0 heights changed, 0 cells diverted, 2 culverts affected
+      east at 3,3 drains 8 cells (0.7200 ha), new
+      west at 1,3 drains 12 cells (1.0800 ha), new
+
+      """
+  })
+}
+
+test "the smallest cell is exactly a centimeter" with scenarios {
+  with_tool(() => {
+    grid =
+      each(valleys_at("100", "200", "0.00999"), valleys_at("-122.5", "47.25", "8.333333333333e-03"))
+    expect run_command("create site", input: grid) == failure(1, in_degrees)
+    expect output_of("create site", input: valleys_at("100", "200", "0.01")) == ""
+    expect output_of("check site") == "ok: 20 cells (0.0000 ha) in 2 sinks\n"
+  })
+}
+
+test "a store that the earlier program made from degrees answers as before" with scenarios {
+  tiles = "0100000000000000c19327bbd0070000010100000000000000e80300000002000000000000008a9742f5"
+  contents = "866f01333dbd4a3eb6f8bb15e7ea018a9742f501838badf8b27bfe82a36b949100e20000000000a0"
+    + "5ec082a36b949100e20000000000a04740e2ab49d9785634323f833d848f90af991840020183d469"
+    + "f6b26dcb0000a103df30a7667bc7456d6f757468824bba69f40243312c30e062456d6f757468824b"
+    + "ba69f40243312c30715abe59"
+  with_tool(() => {
+    write_file("s/tiles", from_hex(tiles))
+    write_file("s/catalog", from_hex(contents))
+    expect output_of("culverts s") == "mouth at 1,0 drains 2 cells (0.0000 ha)\n"
+    expect output_of("apply s", input: "set 1,0 3").ends_with("1 cell (0.0000 ha), was 2\n")
+    expect output_of("export s areas").ends_with("cellsize 0.000277777778\n2 1\n")
+  })
+}

@@ -78,3 +78,19 @@ test "-9999 is a height in a grid that names another marker" {
   (_, rows) = read_grid(two_by_two + "NODATA_value -32768\n1 -9999\n3 4\n")
   expect rows == [[1000, -9_999_000], [3000, 4000]]
 }
+
+type Digits = Int where 1 <= it <= 9_999
+type Places = Int where 0 <= it <= 12
+
+test "a cell's size is accepted just if it's a centimeter or more, however that's written" (
+  digits: Digits,
+  places: Places,
+) {
+  size = each("{digits}e-{places}", (F64(digits) / F64(10.pow(places))).to_fixed(places))
+  refusal = refusal_of(two_by_two.replace("cellsize 1", "cellsize {size}") + "1 2\n3 4\n")
+  if digits * 100 >= 10.pow(places) {
+    expect refusal == "accepted"
+  } else {
+    expect refusal.contains("may be in degrees") and refusal.contains("has to be in meters")
+  }
+}

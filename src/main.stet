@@ -57,6 +57,9 @@ fn create(path: Path, grid: Path?, tile_side: TileSide) {
 
   claim if succeeds { store.publish returned _ }
 
+  // No store is begun with cells under a centimeter wide, which is how degrees read as meters.
+  claim before store.create(_, contents, _) { contents.placement.cell_size >= 0.01 }
+
   var reader = ascii_grid.Reader(io.reader_or_stdin(grid))
   Header { columns, rows, placement } = reader.header
   layout = Layout { columns, rows, tile_side }

@@ -31,6 +31,7 @@
    off as an answer.
 8. No command gives an answer, or commits an edit, from a catalog that belongs with other ground.
 9. A store is never called damaged just because a crash interrupted an edit or its recovery.
+10. A refused `create` leaves no store.
 
 ## Other rules that a user would notice
 - Heights are rounded to the nearest millimeter, and lie within 1,000 km of the datum. A grid has at
@@ -38,7 +39,8 @@
 - A cell is NODATA if it equals the header's `NODATA_value` as a 32-bit float, or -9999 if the header
   has none. `export` writes none, so add one to read back ground that's really at -9999 m.
 - Flats and pits aren't filled or drained, so a level ditch is a row of sinks.
-- Hectares take the grid's `cellsize` to be in meters.
+- Hectares take the grid's `cellsize` to be in meters. A store that was made with one under 0.01 still
+  answers and takes edits, though `create` would refuse its export.
 - A ditch or a bank is one cell wide, and each of its cells shares a side with the next. Two points in
   a row can't be in the same cell. Where its line goes just through a corner, it steps east or west
   first, so drawing it from the other end can take other cells.

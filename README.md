@@ -29,6 +29,10 @@ The ditch leads the eastern valley into the western one:
 | `export STORE LAYER` | Prints `heights`, `directions` or `areas` as an Esri ASCII grid. Directions are 1 for east, doubling clockwise to 128, and 0 for a sink |
 | `check STORE` | Checks every checksum, direction and total |
 
+A grid doesn't give its units. `create` refuses a `cellsize` under 0.01, since that grid may be in
+degrees. Feet can't be told from meters, and nor can cells of 0.01 degrees or more, so convert such a
+grid first, or its hectares will be wrong.
+
 Without GRID or STEPS, standard input is read. A CELL is `COLUMN,ROW`, from `0,0` in the northwest. An
 edit has one step on each line, and `#` begins a comment.
 

@@ -55,12 +55,17 @@ fn Words.refusal(self, reason: Str) -> Refused { failures.at_line(@line_number, 
 // What marks a hole if the header has no NODATA_value, as Esri defines the format.
 const default_no_data = -9999.0
 
+// A grid doesn't give its units. Smaller cells than this are taken for fractions of a degree.
+const min_cell_size = 0.01
+
 // GIS programs often hold the cells in 32 bits and the marker in 64, so a hole needn't match the
 // header in all its digits. `no_data` has the ones that it does match.
 pub type Reader { pub readonly header: Header, words: Words, no_data: F32 }
 
 // Reads as far as the end of the header.
 pub fn Reader.new(take input: io.Reader) -> Reader {
+  claim if succeeds { result.header.placement.cell_size >= min_cell_size }
+
   var words = Words { input }, fields = Map<Field, F64>()
   words.advance()
   while Field.from_name(words.current().utf8_lossy().lower_ascii()) is some(field) {
@@ -73,6 +78,12 @@ pub fn Reader.new(take input: io.Reader) -> Reader {
 
   cell_size = required(fields, :cellsize)
   if cell_size <= 0.0 { fail Refused { reason: "cellsize has to be above 0" } }
+  if cell_size < min_cell_size {
+    fail Refused {
+      reason: "cellsize is under {min_cell_size}, so the grid may be in degrees, and has to be in meters",
+    }
+  }
+
   placement = Placement {
     x: origin(fields, :xllcorner, :xllcenter),
     y: origin(fields, :yllcorner, :yllcenter),

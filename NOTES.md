@@ -1,24 +1,5 @@
 # Notes
 
-## Open questions about the spec
-- **What is a culvert?** Here it's a named cell, whose total is the land that drains through it. It
-  doesn't move water by itself, so a pipe under a bank is modeled by a ditch through the bank.
-- **Which culverts does an edit affect?** Those whose total changed, and those that the edit placed,
-  moved or removed. One that loses some cells and gains as many others isn't listed.
-- **Does a cell count itself?** Yes, or the totals at the sinks couldn't add up to the number of cells.
-- **Which neighbors, and which tie rule?** All eight, with a diagonal √2 times as far. Of equally
-  steep ones, the first clockwise from north wins. Water never leaves the grid.
-- **What about holes in a survey?** The spec has no cell without a height, so a grid with a NODATA
-  cell is refused.
-- **What may be sent again after a crash?** Any edit, but one that removes a culvert which is already
-  gone is refused, as a mistyped name is. If someone else has edited since, `last` shows their edit,
-  and sending yours again may undo theirs. Giving each edit an id would settle both.
-- **Does a slow reader hold up edits?** Yes, until its `export` has been read to the end. So a script
-  that runs `apply` while it's still reading an export of that store waits forever. A time limit would
-  turn that into an error, but would also fail an edit that only had a long wait.
-- **Must input end with a line break?** No, so an edit that's cut short in `set 3,1 105.3` can commit
-  `set 3,1 10`, and so can a grid's last cell. Requiring one would refuse some files typed by hand.
-
 ## Rules that must always hold
 1. Water goes to the steepest lower neighbor, with ties settled the same way every time. A cell with
    no lower neighbor is a sink. Water never runs uphill or along the level.
@@ -34,10 +15,18 @@
 10. A refused `create` leaves no store.
 
 ## Other rules that a user would notice
+- A culvert is a named cell, whose total is the land that drains through it. It doesn't move water by
+  itself, so a pipe under a bank is modeled by a ditch through the bank.
+- An edit affects the culverts whose total changed, and those that it placed, moved or removed. One
+  that loses some cells and gains as many others isn't listed.
+- A cell counts itself in its total.
+- A cell has eight neighbors, with a diagonal √2 times as far. Of equally steep ones, the first
+  clockwise from north wins. Water never leaves the grid.
 - Heights are rounded to the nearest millimeter, and lie within 1,000 km of the datum. A grid has at
   most 16,777,216 columns and as many rows. Both limits keep the arithmetic exact in 64 bits.
-- A cell is NODATA if it equals the header's `NODATA_value` as a 32-bit float, or -9999 if the header
-  has none. `export` writes none, so add one to read back ground that's really at -9999 m.
+- A grid with a NODATA cell is refused. A cell is NODATA if it equals the header's `NODATA_value` as a
+  32-bit float, or -9999 if the header has none. `export` writes none, so add one to read back ground
+  that's really at -9999 m.
 - Flats and pits aren't filled or drained, so a level ditch is a row of sinks.
 - Hectares take the grid's `cellsize` to be in meters. A store that was made with one under 0.01 still
   answers and takes edits, though `create` would refuse its export.
@@ -45,13 +34,20 @@
   a row can't be in the same cell. Where its line goes just through a corner, it steps east or west
   first, so drawing it from the other end can take other cells.
 - An edit's lines may end in LF, CR LF or CR.
+- Input needs no final line break. So an edit that's cut short in `set 3,1 105.3` can commit
+  `set 3,1 10`, and so can a grid's last cell.
 - Steps apply in order, each to the ground that the earlier ones left. One bad step refuses them all.
 - An edit that changes no height and no culvert isn't committed, and takes no number.
+- Edits have no ids. Any may be sent again after a crash, but one that removes a culvert which is
+  already gone is refused, as a mistyped name is. If someone else has edited since, `last` shows their
+  edit, and sending yours again may undo theirs.
 - A culvert's name is one word, with no control characters, and case matters. Several culverts may
   share a cell. Lists are in the byte order of the names.
 - An edit whose checkpoint fails is still committed. It exits with 0, and warns on standard error.
 - `create` needs a folder that's missing, empty, or left by a `create` that didn't finish.
-- Readers share a store, and an edit has it alone. Each waits its turn, with no time limit.
+- Readers share a store, and an edit has it alone. Each waits its turn, with no time limit. An
+  `export` holds up edits until it has been read to the end, so a script that runs `apply` while it's
+  still reading an export of that store waits forever.
 - Only `apply` finishes an edit that a crash left in the log. Other commands read through the log.
 - A catalog counts only beside the `tiles` that it was saved with. Beside another store's, or those of
   a copy that has other edits, every command reports damage and changes nothing, even if the ground

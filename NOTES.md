@@ -50,8 +50,8 @@
   still reading an export of that store waits forever.
 - Only `apply` finishes an edit that a crash left in the log. Other commands read through the log.
 - A catalog counts only beside the `tiles` that it was saved with. Beside another store's, or those of
-  a copy that has other edits, every command reports damage and changes nothing, even if the ground
-  is the same.
+  a copy that has other edits, every command reports damage and changes nothing. That's so even if
+  the ground is the same, unless the two were made and edited in just the same way.
 - A store from before catalogs had fingerprints gets one with its next edit, and then the earlier
   program can't open it. Until then, readers match its files by their edit number alone. `apply` first
   compares every page's checksum with the catalog's list, so it refuses a mix, or any older page.

@@ -85,7 +85,8 @@ every culvert has its cell's total. src/rules.stet spells that out for the cells
   tile that the edit changed. No page is written, and no edit is reported as committed, until the log
   is saved.
 - A checkpoint reads nothing. It writes every page in the log and no other, each in a place that no
-  other page shares. It removes the log only after it has synced them and saved the log's catalog.
+  other page shares, and only once the new stamp is synced. It removes the log only after it has
+  synced them and saved the log's catalog.
 - If a crash leaves a log, a reader takes its catalog and pages, and an editor makes that checkpoint
   before it goes on.
 - On a model of the file's bytes (src/replay.stet), those writes leave each page as the log has it, or
@@ -96,6 +97,9 @@ every culvert has its cell's total. src/rules.stet spells that out for the cells
   number of cells. None is accepted with a bad checksum.
 - A store's page is accepted only with the checksum that the catalog lists for it. An older store
   lists none until its next edit (see NOTES.md).
+
+**Surveys**
+- `create` begins no store whose `cellsize` is under 0.01. That it accepts the rest is only tested.
 
 ## Where the proofs stop
 - They can't see the disk. Those about directions and totals suppose that each tile which is read is
@@ -115,8 +119,11 @@ every culvert has its cell's total. src/rules.stet spells that out for the cells
   during the edit and again during its recovery, and with real kills. So are commands that overlap.
   The disk is assumed to honor a sync, and not to harm the bytes beside a write that's cut short.
 - Opening a store checks that its log belongs with its catalog, and that `tiles` has the catalog's
-  fingerprint. That this tells stores and their copies apart is tested, on random mixes of their files.
-  A page is checked only when it's read, and `culverts` and `last` read none.
+  fingerprint. That this tells stores and their copies apart is tested, on random mixes of their
+  files, with older stores and with edits that a power cut ended at each point. Until an older store's
+  next edit, `culverts` and `last` would still answer from another's catalog with the same edit number.
+- A page is checked only when it's read, and `culverts` and `last` read none. So they give the
+  catalog's totals beside a damaged or older page of that same store.
 - That older copies of pages are reported is tested, on random mixes of them. A checksum has 32 bits,
-  so about one damaged or older page in four billion would pass. If the catalog goes back along with
-  the pages that a command reads, that looks like a restored backup, and isn't reported.
+  so about one damaged or older page in four billion would pass. If the catalog and the stamp go back
+  along with the pages that a command reads, that looks like a restored backup, and isn't reported.

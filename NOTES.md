@@ -1,5 +1,9 @@
 # Notes
 
+## Open questions
+- Is a DEPTH such as -0.0004, which rounds to 0, negative? For now it is, so `fill` exits with 2 and
+  changes nothing. `-0` counts as 0.
+
 ## Rules that must always hold
 1. Water goes to the steepest lower neighbor, with ties settled the same way every time. A cell with
    no lower neighbor is a sink. Water never runs uphill or along the level.
@@ -13,6 +17,9 @@
 8. No command gives an answer, or commits an edit, from a catalog that belongs with other ground.
 9. A store is never called damaged just because a crash interrupted an edit or its recovery.
 10. A refused `create` leaves no store.
+11. A fill never lowers the ground, and never moves a pond or the edge.
+12. After a fill, the sinks away from the edge are exactly the ponds, and every total is true.
+13. Filling again with the same DEPTH changes nothing, so I can repeat it after a crash.
 
 ## Other rules that a user would notice
 - A culvert is a named cell, whose total is the land that drains through it. It doesn't move water by
@@ -27,7 +34,13 @@
 - A grid with a NODATA cell is refused. A cell is NODATA if it equals the header's `NODATA_value` as a
   32-bit float, or -9999 if the header has none. `export` writes none, so add one to read back ground
   that's really at -9999 m.
-- Flats and pits aren't filled or drained, so a level ditch is a row of sinks.
+- Only `fill` fills flats and pits. Until then, a level ditch is a row of sinks.
+- Every cell of a level lake is a sink, with the same depth, so `sinks` prints a line for each.
+- Two sinks at the same height are no way out for each other, since neither is lower. Both are
+  measured to the rim around the two, however low the ridge between them.
+- `sinks --min` takes any whole number, and lists every sink if that's 1 or less.
+- A fill goes by the depths from before it. Culverts make no difference to it, and it's refused if a
+  height would pass the limit.
 - Hectares take the grid's `cellsize` to be in meters. A store that was made with one under 0.01 still
   answers and takes edits, though `create` would refuse its export.
 - A ditch or a bank is one cell wide, and each of its cells shares a side with the next. Two points in
@@ -48,12 +61,12 @@
 - Readers share a store, and an edit has it alone. Each waits its turn, with no time limit. An
   `export` holds up edits until it has been read to the end, so a script that runs `apply` while it's
   still reading an export of that store waits forever.
-- Only `apply` finishes an edit that a crash left in the log. Other commands read through the log.
+- Only `apply` and `fill` finish an edit that a crash left in the log. Other commands read through it.
 - A catalog counts only beside the `tiles` that it was saved with. Beside another store's, or those of
   a copy that has other edits, every command reports damage and changes nothing. That's so even if
   the ground is the same, unless the two were made and edited in just the same way.
 - A store from before catalogs had fingerprints gets one with its next edit, and then the earlier
-  program can't open it. Until then, readers match its files by their edit number alone. `apply` first
+  program can't open it. Until then, readers match its files by their edit number alone. An edit first
   compares every page's checksum with the catalog's list, so it refuses a mix, or any older page.
 - While a log is left in such a store, or beside a stamp that a power cut tore, every command makes
   that comparison, which takes a read for each tile.

@@ -1,7 +1,8 @@
 // Puts a model's terrain in a store, and compares the two.
 import ./ascii_grid { Origin, Placement }
 import ./catalog { Catalog }
-import ./layout { Layout }
+import ./grid { Grid }
+import ./layout { Extent, Layout }
 import ./model { Model }
 import ./page_file
 import ./slope { Height }
@@ -19,6 +20,11 @@ pub fn create_store(path: Path, terrain: Model, tile_side: Int) {
     rest = rest[layout.columns..]
     row
   }))
+}
+
+pub fn grid_of(terrain: Model) -> Grid<Height> {
+  extent = Extent { left: 0, top: 0, columns: terrain.columns, rows: terrain.rows }
+  Grid { extent, values: terrain.heights.map(height => Height(height)) }
 }
 
 pub fn expect_agreement(path: Path, terrain: Model) {

@@ -38,6 +38,11 @@ pub fn Extent.has(self, cell: Cell) -> Bool {
   @left <= cell.column < @left + @columns and @top <= cell.row < @top + @rows
 }
 
+pub fn Extent.has_on_edge(self, cell: Cell) -> Bool {
+  @has(cell)
+    and not (@left < cell.column < @left + @columns - 1 and @top < cell.row < @top + @rows - 1)
+}
+
 pub fn Extent.slot_of(self, cell: Cell) -> Size {
   require @has(cell)
   claim result < @cell_count()
@@ -100,9 +105,7 @@ pub fn Layout.cells_before(self, id: TileId) -> Size {
   extent.top * @columns + extent.left * extent.rows
 }
 
-pub spec fn Layout.whole(self) -> Extent {
-  Extent { left: 0, top: 0, columns: @columns, rows: @rows }
-}
+pub fn Layout.whole(self) -> Extent { Extent { left: 0, top: 0, columns: @columns, rows: @rows } }
 
 pub spec fn Layout.cells(self) -> [Cell] { @whole().cells() }
 

@@ -25,6 +25,12 @@ pub fn rough(columns: Int, rows: Int, levels: Int, tilt: Int, seed: u64) -> Mode
   Model { columns, rows, heights }
 }
 
+// Three rows, with `floor` along the middle one from the western edge, and `wall` everywhere else.
+pub fn trench(floor: [Int], wall: Int) -> Model {
+  side = List.filled(floor.size + 1, wall)
+  Model { columns: side.size, rows: 3, heights: side + floor + [wall] + side }
+}
+
 // Returns the cell that `at` drains into and the direction's code, or none for a sink.
 fn Model.receiver(self, at: Int) -> (Int, Int)? {
   var best: (Int, Int)? = none, steepest = 0.0
@@ -57,4 +63,36 @@ pub fn Model.areas(self) -> List<Int> {
   }
 
   areas
+}
+
+fn Model.neighbors(self, at: Int) -> List<Int> {
+  compass.filter_map(((east, south, _)) => {
+    (column, row) = (at % @columns + east, at / @columns + south)
+    if 0 <= column < @columns and 0 <= row < @rows { row * @columns + column } else { none }
+  })
+}
+
+pub fn Model.is_on_edge(self, at: Int) -> Bool { @neighbors(at).size < 8 }
+
+// Whether some route from `start` gets to a lower cell or the edge, with no point above `limit`.
+fn Model.has_way_out(self, start: Int, limit: Int) -> Bool {
+  var seen = Set.of([start]), ends: List<Int> = [start]
+  while ends.pop() is some(at) {
+    if @heights[at] > limit { continue }
+    if @heights[at] < @heights[start] or @is_on_edge(at) { return true }
+    for next in @neighbors(at).filter(other => not seen.has(other)) {
+      seen.add(next)
+      ends.push(next)
+    }
+  }
+
+  false
+}
+
+// Tries each height as the high point, from the lowest. Only a sink away from the edge has a depth.
+pub fn Model.depth(self, at: Int) -> Int? {
+  if @receiver(at) is not none or @is_on_edge(at) { return none }
+  high_point = Set.of(@heights).keys().sorted().first_where(limit => @has_way_out(at, limit))
+    else panic("no route reaches the edge")
+  high_point - @heights[at]
 }

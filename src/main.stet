@@ -13,6 +13,7 @@ import ./meters
 import ./new_pages
 import ./report
 import ./script
+import ./sinks
 import ./store
 import ./survey
 import ./tile { Ground }
@@ -23,12 +24,17 @@ type Command =
   | apply(store: cli.File, steps: cli.File?)  // commit an edit, and report what it did
   | last(store: cli.File)  // print the last edit's report again
   | culverts(store: cli.File)  // list the culverts, and the land that each drains
+  | sinks(store: cli.File, Sinks)  // list the sinks, with their depths and the land that they drain
   | cell(store: cli.File, cell: Cell)  // show the cell at COLUMN,ROW
   | export(store: cli.File, layer: Layer)  // print heights, directions or areas as a grid
   | check(store: cli.File)  // check every checksum, direction and total
 
 data Create {
   tile: TileSide = 64,  // make each tile N cells wide and high
+}
+
+data Sinks {
+  min: Int = 1,  // list only those that drain at least N cells
 }
 
 type Layer = heights | directions | areas
@@ -92,6 +98,16 @@ fn show(path: Path, describe: fn(Catalog) -> Text) {
   io.write_stdout(text)
 }
 
+// This closes the store first too, but prints a line at a time, since there can be millions.
+fn show_sinks(path: Path, min_area: Int) {
+  (found, placement) = {
+    terrain = store.open(path)
+    (sinks.list(terrain, min_area), terrain.catalog.placement)
+  }
+
+  io.with_stdout(print => for sink in found { print(report.sink(sink, placement)) })
+}
+
 fn show_cell(path: Path, cell: Cell) {
   terrain = store.open(path)
   if terrain.catalog.layout.refusal(cell) is some(reason) { fail Refused { reason } }
@@ -126,6 +142,7 @@ fn run(command: Command) {
     :apply(folder, steps) => apply(folder.path(), steps?.path())
     :last(folder) => show(folder.path(), report.last_edit)
     :culverts(folder) => show(folder.path(), report.all_culverts)
+    :sinks(folder, options) => show_sinks(folder.path(), options.min)
     :cell(folder, cell) => show_cell(folder.path(), cell)
     :export(folder, layer) => export(folder.path(), layer)
     :check(folder) => check(folder.path())

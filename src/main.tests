@@ -234,6 +234,8 @@ test "a command that overlaps an edit runs as if before it or after it" with sce
       ("apply s breach", "apply s dam"),
       ("apply s breach", "export s areas"),
       ("export s areas", "apply s breach"),
+      ("apply s breach", "sinks s"),
+      ("sinks s", "apply s breach"),
     )
     check_concurrent(first, second, reads: whole_state)
   })
@@ -431,6 +433,7 @@ test "a page that goes back to an older copy is reported, and no edit builds on 
     before = (saved("tiles"), saved("catalog"))
     expect run_command("cell s 5,0") == damaged(stale)
     expect run_command("check s") == damaged(stale)
+    expect run_command("sinks s") == damaged(stale)
     expect run_command("export s areas").exit_code == 3
     expect run_command("apply s", input: "set 3,0 0") == damaged(stale)
     expect run_command("apply s", input: "culvert mouth 5,0") == damaged(stale)
@@ -529,7 +532,9 @@ const mixed = "the tiles are out of step with the catalog"
 
 fn expect_every_command_refuses(folder: Str, reason: Str) {
   before = files_of(folder)
-  for command in ["culverts @", "last @", "cell @ 1,3", "export @ areas", "check @", "apply @"] {
+  for command in [
+    "culverts @", "last @", "cell @ 1,3", "export @ areas", "check @", "apply @", "sinks @",
+  ] {
     expect run_command(command.replace("@", folder), input: "remove west") == damaged(reason)
     expect files_of(folder) == before
   }
@@ -651,5 +656,92 @@ test "a store that the earlier program made from degrees answers as before" with
     expect output_of("culverts s") == "mouth at 1,0 drains 2 cells (0.0000 ha)\n"
     expect output_of("apply s", input: "set 1,0 3").ends_with("1 cell (0.0000 ha), was 2\n")
     expect output_of("export s areas").ends_with("cellsize 0.000277777778\n2 1\n")
+  })
+}
+
+fn grid_text(rows: [Str]) -> Text {
+  size = "ncols {rows[0].words().count()}\nnrows {rows.size}"
+  "{size}\nxllcorner 100\nyllcorner 200\ncellsize 10\n{rows.join("\n")}\n"
+}
+
+// The store "site" has a pit and a level ditch in its western valley, and a dam in its eastern one.
+fn with_site(scene: fn()) {
+  survey_text = grid_text([
+    "20 19 20 21 20 19 20",
+    "19 13.9 19 20 19 16 19",
+    "18 13.7 18 19 18 12 18",
+    "17 14 17 18 17 14.5 17",
+    "16 12 16 17 16 11.5 16",
+    "15 12 15 16 15 11 15",
+    "14 10 14 15 14 9 14",
+  ])
+
+  with_tool(() => {
+    expect output_of("create site --tile 2", input: survey_text) == ""
+    expect output_of("apply site", input: "culvert west 1,5\nculvert east 5,5\n") == """
+      edit 1: 0 heights changed, 0 cells diverted, 2 culverts affected
+      east at 5,5 drains 9 cells (0.0900 ha), new
+      west at 1,5 drains 1 cell (0.0100 ha), new
+
+      """
+
+    scene()
+  })
+}
+
+test "sinks lists each with its depth, the largest first, and changes nothing" with scenarios {
+  with_site(() => {
+    before = files_of("site")
+    expect output_of("sinks site") == """
+      5,6: 9.000 m, on the edge, drains 17 cells (0.1700 ha)
+      5,2: 12.000 m, 2.500 m deep, drains 11 cells (0.1100 ha)
+      1,2: 13.700 m, 0.300 m deep, drains 9 cells (0.0900 ha)
+      1,4: 12.000 m, 0.000 m deep, drains 6 cells (0.0600 ha)
+      1,6: 10.000 m, on the edge, drains 6 cells (0.0600 ha)
+
+      """
+
+    expect output_of("sinks site --min 11").lines().size == 2
+    expect output_of("sinks site --min 18") == ""
+    expect run_command("sinks site --min many").exit_code == 2
+    expect run_command("sinks nowhere") == failure(1, "nowhere holds no store")
+    expect files_of("site") == before
+  })
+}
+
+const twin_pits = grid_text(["9 9 9 9 9", "9 5 5.2 5 9", "9 9 9 9 9"])
+
+test "two sinks at one height are both measured to the rim around them" with scenarios {
+  with_tool(() => {
+    _ = output_of("create site", input: twin_pits)
+    expect output_of("sinks site") == """
+      3,1: 5.000 m, 4.000 m deep, drains 9 cells (0.0900 ha)
+      1,1: 5.000 m, 4.000 m deep, drains 6 cells (0.0600 ha)
+
+      """
+  })
+}
+
+test "a depth that's more than any height is printed in full" with scenarios {
+  with_tool(() => {
+    _ = output_of("create site", input: grid_text(["1e6 1e6 1e6", "1e6 -1e6 1e6", "1e6 1e6 1e6"]))
+    expect output_of("sinks site")
+      == "1,1: -1000000.000 m, 2000000.000 m deep, drains 9 cells (0.0900 ha)\n"
+  })
+}
+
+test "sinks reads an older store through its log, and leaves that there" with scenarios {
+  with_tool(() => {
+    write_older_store()
+    expect output_of("sinks s") == "5,0: 1.000 m, on the edge, drains 6 cells (0.0006 ha)\n"
+    write_file("s/log", from_hex(log_without_previous))
+    before = files_of("s")
+    expect output_of("sinks s") == """
+      3,0: 0.000 m, on the edge, drains 5 cells (0.0005 ha)
+      5,0: 1.000 m, on the edge, drains 1 cell (0.0001 ha)
+
+      """
+
+    expect files_of("s") == before
   })
 }

@@ -1,4 +1,4 @@
-// Heights as people write them, in meters.
+// Heights and depths as people write them, in meters.
 import ./slope { Height }
 
 pub const expected = "a height in meters, from -1000000 to 1000000"
@@ -8,9 +8,9 @@ pub fn to_height(meters: F64) -> Height? { Height.of(try (meters * 1000.0).round
 
 pub fn parse(word: [u8]) -> Height? { to_height(try word.to_float()) }
 
-pub fn text(height: Height) -> Text {
-  sign = if height < 0 { "-" } else { "" }
-  "{sign}{height.abs() / 1000}.{(height.abs() % 1000).zero_pad(3)}"
+pub fn text(millimeters: Int) -> Text {
+  sign = if millimeters < 0 { "-" } else { "" }
+  "{sign}{millimeters.abs() / 1000}.{(millimeters.abs() % 1000).zero_pad(3)}"
 }
 
 test parse {

@@ -5,6 +5,7 @@ import ./catalog { Catalog }
 import ./culverts { Culvert, Effect }
 import ./layout { Cell }
 import ./meters
+import ./sinks { Sink }
 import ./tile { Ground }
 
 const square_meters_per_hectare = 10_000.0
@@ -18,6 +19,11 @@ fn land(cells: Int, placement: Placement) -> Text {
 pub fn cell(place: Cell, ground: Ground, placement: Placement) -> Text {
   course = if ground.direction == :sink { "is a sink" } else { "runs {ground.direction.name}" }
   "{place}: {meters.text(ground.height)} m, {course}, drains {land(ground.area, placement)}\n"
+}
+
+pub fn sink(found: Sink, placement: Placement) -> Text {
+  depth = if found.depth is some(deep) { "{meters.text(deep)} m deep" } else { "on the edge" }
+  "{found.cell}: {meters.text(found.height)} m, {depth}, drains {land(found.area, placement)}\n"
 }
 
 pub fn checked(sinks: Sinks, placement: Placement) -> Text {

@@ -8,12 +8,14 @@ import io
 import ./catalog { Catalog }
 import ./checksum
 import ./failures { Damaged, InDoubt, Refused }
+import ./grid { Grid }
 import ./layout { Cell, TileId }
 import ./new_pages { NewPages }
 import ./page
 import ./page_file { PageFile }
 import ./redo
 import ./rules { Terrain }
+import ./slope { Height }
 import ./tile { Ground, Tile }
 
 const tiles_name = "tiles"
@@ -282,6 +284,12 @@ pub fn Store.each_row<E>(self, handle: fn([Ground]) fails E) {
   for number in 0..@catalog.layout.tiles_down() {
     for row in @band(number) { handle(row) }
   }
+}
+
+pub fn Store.heights(self) -> Grid<Height> {
+  var values = List<Height>()
+  @each_row(cells => for ground in cells { values.push(ground.height) })
+  Grid { extent: @catalog.layout.whole(), values }
 }
 
 // The right to commit one edit. Everyone else waits until it's dropped.

@@ -19,3 +19,16 @@ grep -q 'slope already holds a store' err
   awk 'NR > 5 { print "culvert c" NR, "499," NR - 6 }' |
   timeout 20 "$PROGRAM" apply slope > out
 grep -q '500 culverts affected' out
+
+# The list of sinks is long too, but it doesn't hold the store while it waits to be read.
+awk 'BEGIN {
+  n = 300
+  print "ncols", n; print "nrows", n; print "xllcorner 0"; print "yllcorner 0"; print "cellsize 1"
+  for (at = 0; at < n * n; at++) print 5
+}' | "$PROGRAM" create flat
+"$PROGRAM" sinks flat | {
+  read -r first
+  echo "culvert first ${first%%:*}" | timeout 20 "$PROGRAM" apply flat > out
+  [ "$(wc -l)" -eq 89999 ]
+}
+grep -q '^first at 0,0 drains 1 cell' out

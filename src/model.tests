@@ -96,3 +96,21 @@ pub fn Model.depth(self, at: Int) -> Int? {
     else panic("no route reaches the edge")
   high_point - @heights[at]
 }
+
+pub fn Model.is_pond(self, at: Int, max_depth: Int) -> Bool {
+  @depth(at) is some(depth) and depth > max_depth
+}
+
+// Raises any cell that needs a lower neighbor by a millimeter, until none does. No other cell can
+// come down to meet it, so every one of those millimeters is needed.
+pub fn Model.filled(self, max_depth: Int) -> Model {
+  movable = List
+    .filled_by(@heights.size, at => at)
+    .filter(at => not @is_on_edge(at) and not @is_pond(at, max_depth))
+  var after = self
+  while movable.first_where(at => after.receiver(at) is none) is some(sink) {
+    after.heights[sink] += 1
+  }
+
+  after
+}

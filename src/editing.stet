@@ -1,11 +1,13 @@
-// Carries out an edit, from its steps to its commit.
+// Carries out an edit, from its request to its commit.
 import io
 import ./audit
 import ./catalog { Catalog, Summary }
 import ./culverts { Culvert, Culverts }
+import ./depths { Depth }
 import ./draft { Draft }
 import ./earthwork { Point }
 import ./failures { Refused }
+import ./flood
 import ./layout { Cell, Layout, TileId }
 import ./rules { Terrain }
 import ./script { Line, Step }
@@ -13,11 +15,13 @@ import ./slope { Height }
 import ./store { Store }
 import ./tile { Tile }
 
+pub type Request = steps(List<Line>) | fill(max_depth: Depth)
+
 pub type Outcome = unchanged(Catalog) | committed(Catalog, checkpoint_error: io.Error?)
 
-// Every step says how things are to end up, and not what to add. So an edit that's sent again, by
-// someone who didn't hear how it ended, changes nothing more.
-pub fn apply(path: Path, lines: [Line]) -> Outcome {
+// Every request says how things are to end up, and not what to add. So an edit that's sent again,
+// by someone who didn't hear how it ended, changes nothing more.
+pub fn apply(path: Path, request: Request) -> Outcome {
   // If the store was right, then so is all that's committed.
   claim before store.Editor.commit(editor, next, tiles) {
     every stored: Terrain {
@@ -39,15 +43,15 @@ pub fn apply(path: Path, lines: [Line]) -> Outcome {
 
   editor = store.open_to_edit(path)
   Change { next, tiles } =
-    prepare(editor.terrain, lines) else return :unchanged(editor.terrain.catalog)
+    prepare(editor.terrain, request) else return :unchanged(editor.terrain.catalog)
   :committed(next, editor.commit(next, tiles))
 }
 
 // The catalog after an edit, and the tiles that it changed.
 data Change { next: Catalog, tiles: Map<TileId, Tile> }
 
-// Returns none if the steps change no height and no culvert.
-fn prepare(terrain: Store, lines: [Line]) -> Change? {
+// Returns none if the request changes no height and no culvert.
+fn prepare(terrain: Store, request: Request) -> Change? {
   claim every stored: Terrain {
     if succeeds
         and result is some(change)
@@ -64,7 +68,11 @@ fn prepare(terrain: Store, lines: [Line]) -> Change? {
   before = terrain.catalog
   page_checksums = page_checksums_of(terrain)
   var work = Draft(terrain)
-  var plan = plan_steps(before, lines, edit work)
+  var plan = match request {
+    :steps(lines) => plan_steps(before, lines, edit work)
+    :fill(max_depth) => plan_fill(terrain, max_depth)
+  }
+
   diverted = work.reshape(plan.heights)
   update_totals(edit plan.culverts, edit work)
   effects = culverts.affected(before.culverts, plan.culverts)
@@ -118,6 +126,14 @@ fn page_checksums_of(terrain: Store) -> List<u32> {
 
 // What the steps so far come to. The water is rerouted once, for all of them together.
 type Plan { layout: Layout, culverts: Culverts, heights: Map<Cell, Height> = Map() }
+
+fn plan_fill(terrain: Store, max_depth: Depth) -> Plan {
+  Plan {
+    layout: terrain.catalog.layout,
+    culverts: terrain.catalog.culverts,
+    heights: flood.raised_cells(terrain.heights(), max_depth),
+  }
+}
 
 // The plan has only the heights that differ, and its culverts have their totals from before it.
 fn plan_steps(before: Catalog, lines: [Line], edit work: Draft) -> Plan {

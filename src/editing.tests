@@ -23,6 +23,12 @@ fn readings(terrain: Model, places: [Cell?]) -> List<Culvert?> {
   }))
 }
 
+fn effects_between(before: [Culvert?], after: [Culvert?]) -> List<Effect> {
+  List
+    .filled_by(names.size, i => Effect { name: names[i], before: before[i], after: after[i] })
+    .filter(effect => effect.before != effect.after)
+}
+
 test "each edit lists just the culverts that a fresh count finds changed" (
   columns: UpTo9,
   rows: UpTo9,
@@ -55,10 +61,8 @@ test "each edit lists just the culverts that a fresh count finds changed" (
     }
 
     after = readings(terrain, places)
-    expected = List
-      .filled_by(names.size, i => Effect { name: names[i], before: before[i], after: after[i] })
-      .filter(effect => effect.before != effect.after)
-    match apply("s", script.parse(text)) {
+    expected = effects_between(before, after)
+    match apply("s", :steps(script.parse(text))) {
       :unchanged(_) => expect expected.is_empty() and terrain.heights == heights_before
       :committed(contents, _) => expect contents.last.effects == expected
     }
@@ -109,7 +113,7 @@ test "whichever pages go back to older copies, each answer is right or is report
   fixtures.create_store("s", terrain, tile_side)
   for _ in 0..3 {
     versions.push(io.read("s/tiles"))
-    _ = apply("s", script.parse(random_set(edit terrain, edit rng)))
+    _ = apply("s", :steps(script.parse(random_set(edit terrain, edit rng))))
   }
 
   layout = Layout { columns, rows, tile_side }
@@ -118,7 +122,7 @@ test "whichever pages go back to older copies, each answer is right or is report
 
   // An edit goes ahead only if it needs none of those pages.
   (files_before, terrain_before) = (copy Fs.files, copy terrain)
-  _ = apply("s", script.parse(random_set(edit terrain, edit rng))) catch Damaged(_) {
+  _ = apply("s", :steps(script.parse(random_set(edit terrain, edit rng)))) catch Damaged(_) {
     expect not stale.is_empty() and Fs.files == files_before
     terrain = terrain_before
   }
@@ -170,7 +174,47 @@ test "ditches, banks and heights build on each other, and can be sent again" (
     }
   }
 
-  _ = apply("s", script.parse(text))
+  _ = apply("s", :steps(script.parse(text)))
   fixtures.expect_agreement("s", terrain)
-  expect apply("s", script.parse(text)) is :unchanged(_)
+  expect apply("s", :steps(script.parse(text))) is :unchanged(_)
+}
+
+type Shallow = Int where 0 <= it <= 4
+
+test "a fill leaves the model's surface and totals, whatever the tiles and the culverts" (
+  columns: UpTo9,
+  rows: UpTo9,
+  tile_side: UpTo9,
+  levels: UpTo9,
+  max_depth: Shallow,
+  seed: u64,
+) {
+  var rng = random.new(seed), text = ""
+  terrain = model.rough(columns, rows, levels, 0, rng.next())
+  places: List<Cell?> = names.map(_ => random_cell(terrain, edit rng))
+  for at, place in places {
+    if place is some(cell) { text += "culvert {names[at]} {cell}\n" }
+  }
+
+  fixtures.create_store("s", terrain, tile_side)
+  _ = apply("s", :steps(script.parse(text)))
+  filled = terrain.filled(max_depth)
+  match apply("s", :fill(max_depth)) {
+    :unchanged(_) => expect filled == terrain
+    :committed(contents, _) => {
+      expect filled != terrain
+      expect contents.last == Summary {
+        reshaped: count_differences(terrain.heights, filled.heights),
+        diverted: count_differences(terrain.codes(), filled.codes()),
+        effects: effects_between(readings(terrain, places), readings(filled, places)),
+      }
+    }
+  }
+
+  fixtures.expect_agreement("s", filled)
+  expect apply("s", :fill(max_depth)) is :unchanged(_)
+}
+
+fn count_differences(before: [Int], after: [Int]) -> Size {
+  List.filled_by(before.size, at => before[at] != after[at]).count(differs => differs)
 }

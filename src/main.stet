@@ -6,7 +6,8 @@ import system
 import ./ascii_grid { Header }
 import ./audit
 import ./catalog { Catalog }
-import ./editing
+import ./depths { Depth }
+import ./editing { Request }
 import ./failures { Damaged, InDoubt, Refused, ReportLost }
 import ./layout { Cell, Layout, TileSide }
 import ./meters
@@ -22,6 +23,7 @@ import ./tile { Ground }
 type Command =
   | create(store: cli.File, grid: cli.File?, Create)  // make a store from an Esri ASCII grid
   | apply(store: cli.File, steps: cli.File?)  // commit an edit, and report what it did
+  | fill(store: cli.File, depth: FillDepth)  // fill the sinks that are at most DEPTH meters deep
   | last(store: cli.File)  // print the last edit's report again
   | culverts(store: cli.File)  // list the culverts, and the land that each drains
   | sinks(store: cli.File, Sinks)  // list the sinks, with their depths and the land that they drain
@@ -31,6 +33,20 @@ type Command =
 
 data Create {
   tile: TileSide = 64,  // make each tile N cells wide and high
+}
+
+data FillDepth { millimeters: Depth }
+
+FillDepth is Shown, FromText {
+  misfit = "has to be in meters, from 0 to 1000000"
+
+  fn text(self) -> Text { meters.text(@millimeters) }
+
+  fn read(text: Str) -> FillDepth? {
+    number = try text.to_float()
+    if number < 0.0 { return none }  // This comes first, since -0.0004 would round to 0.
+    FillDepth { millimeters: try Depth.of(try meters.to_height(number)) }
+  }
 }
 
 data Sinks {
@@ -79,8 +95,11 @@ fn apply(path: Path, steps: Path?) {
   // The input is read before the store is locked, since it may be piped from a reader of the store.
   claim before io.Folder.lock(_, _, _) { io.Reader.read_all returned _ }
 
-  lines = script.parse(io.reader_or_stdin(steps).read_all())
-  match editing.apply(path, lines) {
+  edit_and_report(path, :steps(script.parse(io.reader_or_stdin(steps).read_all())))
+}
+
+fn edit_and_report(path: Path, request: Request) {
+  match editing.apply(path, request) {
     :unchanged(contents) => io.write_stdout(report.unchanged(contents))
     :committed(contents, checkpoint_error) => {
       if checkpoint_error is some(error) {
@@ -140,6 +159,7 @@ fn run(command: Command) {
   match command {
     :create(folder, grid, options) => create(folder.path(), grid?.path(), options.tile)
     :apply(folder, steps) => apply(folder.path(), steps?.path())
+    :fill(folder, depth) => edit_and_report(folder.path(), :fill(depth.millimeters))
     :last(folder) => show(folder.path(), report.last_edit)
     :culverts(folder) => show(folder.path(), report.all_culverts)
     :sinks(folder, options) => show_sinks(folder.path(), options.min)

@@ -48,7 +48,8 @@ fn random_step(edit terrain: Model, edit rng: random.Rng) -> Text {
 fn Version.edited(self, edit rng: random.Rng) -> Version {
   @restore()
   var terrain = @terrain
-  expect editing.apply("s", script.parse(random_step(edit terrain, edit rng))) is :committed(_, _)
+  expect editing.apply("s", :steps(script.parse(random_step(edit terrain, edit rng))))
+    is :committed(_, _)
   Version.of_folder(terrain)
 }
 
@@ -71,7 +72,7 @@ fn expect_refused() {
 
 fn expect_edit_refused() {
   before = copy Fs.files
-  expect editing.apply("s", script.parse("culvert new 0,0")) fails Damaged { .. }
+  expect editing.apply("s", :steps(script.parse("culvert new 0,0"))) fails Damaged { .. }
   expect Fs.files == before
 }
 
@@ -102,7 +103,7 @@ fn Version.interrupted(self, edit rng: random.Rng) -> List<Version> {
     @restore()
     edits_before = store.open("s").catalog.edits
     Disk.power_loss_after = cut_point
-    is_finished = (editing.apply("s", lines) is :committed(_, none)) catch _ { false }
+    is_finished = (editing.apply("s", :steps(lines)) is :committed(_, none)) catch _ { false }
     Disk.restart(rng.below(1000))
     is_committed = store.open("s").catalog.edits > edits_before
     var state = Version.of_folder(if is_committed { terrain } else { @terrain })

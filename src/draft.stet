@@ -212,7 +212,7 @@ fn Draft.turn_around(edit self, center: Cell, edit router: Router) -> Size {
               == owed_balance((old self).view(stored), old router, cell)
           })
           and every cell: Cell {
-            if rules.is_near(cell, center) and Int(way_to(center, cell)) < index {
+            if rules.is_near(cell, center) and Int(rules.way_to(center, cell)) < index {
               @view(stored).runs_downhill_at(cell)
             }
           }

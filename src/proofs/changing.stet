@@ -106,3 +106,29 @@ pub proof fn direction_stays_right(before: Terrain, after: Terrain, cell: Cell) 
 pub spec fn is_near(a: Cell, b: Cell) -> Bool {
   -1 <= a.column - b.column <= 1 and -1 <= a.row - b.row <= 1
 }
+
+pub spec fn way_to(from: Cell, to: Cell) -> Direction {
+  claim if is_near(from, to) {
+    to.column == from.column + result.east_step and to.row == from.row + result.south_step
+  }
+
+  if to.row < from.row {
+    if to.column < from.column {
+      :northwest
+    } else if to.column > from.column {
+      :northeast
+    } else {
+      :north
+    }
+  } else if to.row > from.row {
+    if to.column < from.column {
+      :southwest
+    } else if to.column > from.column {
+      :southeast
+    } else {
+      :south
+    }
+  } else {
+    if to.column < from.column { :west } else if to.column > from.column { :east } else { :sink }
+  }
+}

@@ -25,32 +25,6 @@ spec fn runs_downhill_near(terrain: Terrain, center: Cell) -> Bool {
   }
 }
 
-spec fn way_to(from: Cell, to: Cell) -> Direction {
-  claim if rules.is_near(from, to) {
-    to.column == from.column + result.east_step and to.row == from.row + result.south_step
-  }
-
-  if to.row < from.row {
-    if to.column < from.column {
-      :northwest
-    } else if to.column > from.column {
-      :northeast
-    } else {
-      :north
-    }
-  } else if to.row > from.row {
-    if to.column < from.column {
-      :southwest
-    } else if to.column > from.column {
-      :southeast
-    } else {
-      :south
-    }
-  } else {
-    if to.column < from.column { :west } else if to.column > from.column { :east } else { :sink }
-  }
-}
-
 proof fn turning_one_cell(before: Terrain, after: Terrain, cell: Cell, ground: Ground) {
   require after.differs_at(before, cell, ground), before.height(cell) == ground.height
   require ground.direction == slope.downhill(ground.height, before.neighbors(cell))

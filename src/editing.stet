@@ -128,10 +128,11 @@ fn page_checksums_of(terrain: Store) -> List<u32> {
 type Plan { layout: Layout, culverts: Culverts, heights: Map<Cell, Height> = Map() }
 
 fn plan_fill(terrain: Store, max_depth: Depth) -> Plan {
+  before = terrain.heights()
   Plan {
     layout: terrain.catalog.layout,
     culverts: terrain.catalog.culverts,
-    heights: flood.raised_cells(terrain.heights(), max_depth),
+    heights: flood.fill(before, max_depth).changes_from(before),
   }
 }
 

@@ -1,64 +1,102 @@
 // Raises the ground as little as lets every cell drain to a pond or the edge.
+part proofs/flooding
+
 import ./depths { Depth }
 import ./failures { Refused }
+import ./filling { drains, is_fill, is_lower_neighbor, is_outlet }
 import ./grid { Grid }
 import ./layout { Cell }
-import ./meters
+import ./rules { is_near }
 import ./slope { Direction, Height }
 
-// Returns the new height of each cell that a fill raises. Sinks deeper than `max_depth` are ponds.
-pub fn raised_cells(heights: Grid<Height>, max_depth: Depth) -> Map<Cell, Height> {
-  levels = lowest_surface(heights, outlets(depths.measure(heights), max_depth))
-  var raised = Map<Cell, Height>()
-  for slot, level in levels.values {
-    if level == heights.values[slot] { continue }
-    cell = heights.extent.cell_at(slot)
-    raised[cell] = Height.of(level) else fail Refused {
-      reason: "the fill would raise {cell} to {meters.text(level)} m, which is over the limit",
+// Returns the heights after a fill. Sinks that are deeper than `max_depth` are ponds.
+//
+// It works uphill from the ponds and the edge, always from the lowest shore. So each cell is first
+// reached from what will be its lowest neighbor, and has to end up at least a millimeter above
+// that.
+pub fn fill(heights: Grid<Height>, max_depth: Depth) -> Grid<Height> {
+  claim if succeeds { is_fill(heights, result, max_depth) }
+
+  // It's refused only if no surface within the limit would do.
+  claim if fails {
+    every other: Grid<Height> { not drains(heights, other, max_depth) }
+  }
+
+  var flood = Flood(heights, max_depth)
+  spec var reached = -1_000_000_000
+  while flood.shores.pop(is_lower) is some(shore) {
+    invariant flood.is_sound(heights, max_depth, reached) and flood.has_every_shore(none)
+
+    spec reached = shore.level
+    for index, way in Direction.all {
+      invariant flood.is_sound(heights, max_depth, reached) and flood.has_every_shore(shore)
+      invariant flood.has_settled(shore.cell) and flood.levels.at(shore.cell) == reached
+      invariant every other: Cell {
+        if is_near(shore.cell, other) and Int(rules.way_to(shore.cell, other)) < index {
+          not flood.has_unsettled(other)
+        }
+      }
+
+      cell = shore.cell.step(way)
+      if not heights.extent.has(cell) or flood.is_settled.at(cell) { continue }
+      prove every other: Grid<Height> {
+        if drains(heights, other, max_depth) { other.at(cell) > reached }
+      } by {
+        flood.is_under_any_surface(heights, max_depth, reached, shore, other, cell)
+      }
+
+      level = Height.of(max(flood.levels.at(cell), shore.level + 1))
+        else fail Refused { reason: "the fill would raise {cell} past the limit on heights" }
+      spec before = flood
+      flood.settle(cell, level)
+      proof flood.stays_sound(before, heights, max_depth, shore, cell)
     }
   }
 
-  raised
-}
-
-// Marks the ponds and the edge. Any cell with a depth above 0 is a sink.
-fn outlets(measured: Grid<Depth>, max_depth: Depth) -> Grid<Bool> {
-  extent = measured.extent
-  values = List.filled_by(
-    extent.cell_count(),
-    slot => measured.values[slot] > max_depth or extent.has_on_edge(extent.cell_at(slot)),
-  )
-
-  Grid { extent, values }
+  proof flood.ends_as_the_fill(heights, max_depth, reached)
+  flood.levels
 }
 
 // A cell whose level is settled, but whose neighbors' may not be.
-data Shore { level: Int, cell: Cell }
+data Shore { level: Height, cell: Cell }
 
 fn is_lower(a: Shore, b: Shore) -> Bool { a.level < b.level }
 
-// Works uphill from the outlets, always from the lowest shore. So each cell is first reached from
-// what will be its lowest neighbor, and has to end up a millimeter above that.
-fn lowest_surface(heights: Grid<Height>, take is_settled: Grid<Bool>) -> Grid<Int> {
+type Flood { levels: Grid<Height>, is_settled: Grid<Bool>, shores: Heap<Shore> }
+
+// Settles the ponds and the edge. Any cell with a depth above 0 is a sink.
+fn Flood.new(heights: Grid<Height>, max_depth: Depth) -> Flood {
+  claim result.is_sound(heights, max_depth, -1_000_000_000) and result.has_every_shore(none)
+
   extent = heights.extent
-  var levels = Grid { extent, values: heights.values.map(height => Int(height)) }
-  var shores = Heap<Shore>()
-  for slot, level in levels.values {
-    if is_settled.values[slot] {
-      shores.push(Shore { level, cell: extent.cell_at(slot) }, is_lower)
+  measured = depths.measure(heights)
+  is_settled = Grid { extent, values: List.filled(extent.cell_count(), false) }
+  var flood = Flood { levels: heights, is_settled, shores: Heap() }
+  for slot, depth in measured.values {
+    invariant flood.has_queue(-1_000_000_000) and flood.has_every_shore(none)
+    invariant flood.levels.extent == extent and flood.is_settled.extent == extent
+    invariant every cell: Cell {
+      if extent.has(cell) {
+        flood.levels.at(cell) == heights.at(cell)
+          and flood.is_settled.at(cell)
+            == (extent.slot_of(cell) < slot and is_outlet(heights, cell, max_depth))
+      }
     }
+
+    cell = extent.cell_at(slot)
+    prove measured.at(cell) == depth
+    prove is_outlet(heights, cell, max_depth) == (depth > max_depth or extent.has_on_edge(cell))
+    if depth > max_depth or extent.has_on_edge(cell) { flood.settle(cell, heights.at(cell)) }
   }
 
-  while shores.pop(is_lower) is some(shore) {
-    for way in Direction.all {
-      cell = shore.cell.step(way)
-      if not extent.has(cell) or is_settled.at(cell) { continue }
-      level = max(levels.at(cell), shore.level + 1)
-      levels.at(cell) = level
-      is_settled.at(cell) = true
-      shores.push(Shore { level, cell }, is_lower)
-    }
-  }
+  flood
+}
 
-  levels
+fn Flood.settle(edit self, cell: Cell, level: Height) {
+  proved require @has_unsettled(cell) and @is_settled.extent == @levels.extent
+  claim @differs_at(old self, cell) and @levels.at(cell) == level
+
+  @levels.at(cell) = level
+  @is_settled.at(cell) = true
+  @shores.push(Shore { level, cell }, is_lower)
 }

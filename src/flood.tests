@@ -1,6 +1,10 @@
 import ./fixtures { grid_of }
 import ./model { Model }
 
+fn raised_cells(heights: Grid<Height>, max_depth: Int) -> Map<Cell, Height> {
+  fill(heights, max_depth).changes_from(heights)
+}
+
 fn filled(terrain: Model, max_depth: Int) -> Model {
   var after = terrain
   for cell, height in raised_cells(grid_of(terrain), max_depth) {
@@ -64,6 +68,6 @@ test "a fill may reach the greatest height, but not pass it" {
   expect filled(model.trench([top - 1, 0], wall: top), top)
     == model.trench([top - 1, top], wall: top)
   expect filled(model.trench([top, 0], wall: top), top) fails Refused {
-    reason: "the fill would raise 1,1 to 1000000.001 m, which is over the limit",
+    reason: "the fill would raise 1,1 past the limit on heights",
   }
 }

@@ -4,3 +4,15 @@ import ./layout { Cell, Extent }
 pub data Grid<T> { extent: Extent, values: List<T> } where values.size == extent.cell_count()
 
 pub fn Grid.at(self, cell: Cell) -> edit T { @values[@extent.slot_of(cell)] }
+
+// Returns each cell whose value isn't the one in `before`, with its value.
+pub fn Grid.changes_from<T: Equal + Copy>(self, before: Grid<T>) -> Map<Cell, T> {
+  require before.extent == @extent
+
+  var changes = Map<Cell, T>()
+  for slot, value in @values {
+    if value != before.values[slot] { changes[@extent.cell_at(slot)] = value }
+  }
+
+  changes
+}

@@ -814,7 +814,7 @@ test "a fill that would pass the limit commits nothing" with scenarios {
     _ = output_of("create site", input: grid_text(["1000000 1000000 1000000 1000000"; 3]))
     before = files_of("site")
     expect run_command("fill site 0")
-      == failure(1, "the fill would raise 1,1 to 1000000.001 m, which is over the limit")
+      == failure(1, "the fill would raise 1,1 past the limit on heights")
     expect files_of("site") == before and output_of("last site") == "no edits yet\n"
   })
 }

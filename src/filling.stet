@@ -1,0 +1,98 @@
+// What a fill is, and rules 11 to 13 of NOTES.md. Nothing here runs.
+import ./depths { Depth }
+import ./grid { Grid }
+import ./layout { Cell }
+import ./routes { are_linked, has_way_out }
+import ./rules { is_near }
+import ./slope { Height }
+
+// Whether `after` drains, and no surface that does is lower than it anywhere.
+pub spec fn is_fill(before: Grid<Height>, after: Grid<Height>, max_depth: Depth) -> Bool {
+  drains(before, after, max_depth) and every other: Grid<Height>, cell: Cell {
+    if drains(before, other, max_depth) and before.extent.has(cell) {
+      after.at(cell) <= other.at(cell)
+    }
+  }
+}
+
+// Whether ponds and the edge keep their heights, and every other cell has a lower neighbor, and is
+// no lower than it was.
+pub spec fn drains(before: Grid<Height>, after: Grid<Height>, max_depth: Depth) -> Bool {
+  after.extent == before.extent and every cell: Cell {
+    if is_outlet(before, cell, max_depth) {
+      after.at(cell) == before.at(cell)
+    } else if before.extent.has(cell) {
+      after.at(cell) >= before.at(cell) and has_lower_neighbor(after, cell)
+    } else {
+      true
+    }
+  }
+}
+
+pub spec fn is_outlet(heights: Grid<Height>, cell: Cell, max_depth: Depth) -> Bool {
+  heights.extent.has_on_edge(cell) or is_pond(heights, cell, max_depth)
+}
+
+// A cell that's on the edge or has a lower neighbor always has a way out.
+pub spec fn is_pond(heights: Grid<Height>, cell: Cell, max_depth: Depth) -> Bool {
+  heights.extent.has(cell) and not has_way_out(heights, cell, heights.at(cell) + max_depth)
+}
+
+pub spec fn has_lower_neighbor(heights: Grid<Height>, cell: Cell) -> Bool {
+  any other: Cell { is_lower_neighbor(heights, cell, other) }
+}
+
+pub spec fn is_lower_neighbor(heights: Grid<Height>, cell: Cell, other: Cell) -> Bool {
+  heights.extent.has(cell)
+    and heights.extent.has(other)
+    and is_near(cell, other)
+    and heights.at(other) < heights.at(cell)
+}
+
+// Rule 12: away from the edge, the cells with no lower neighbor are exactly the ponds.
+pub proof fn only_ponds_are_left(
+  before: Grid<Height>,
+  after: Grid<Height>,
+  max_depth: Depth,
+  cell: Cell,
+) {
+  require is_fill(before, after, max_depth)
+  require before.extent.has(cell), not before.extent.has_on_edge(cell)
+  claim has_lower_neighbor(after, cell) != is_pond(before, cell, max_depth)
+
+  if is_pond(before, cell, max_depth) {
+    prove every other: Cell { not is_lower_neighbor(after, cell, other) } by {
+      if is_lower_neighbor(before, cell, other) {
+        routes.neighbors_are_linked(before, cell, other, before.at(cell) + max_depth)
+      }
+    }
+  }
+}
+
+// Rule 13. Raising the ground opens no way out, so every pond is still one.
+pub proof fn filling_again_changes_nothing(
+  before: Grid<Height>,
+  once: Grid<Height>,
+  twice: Grid<Height>,
+  max_depth: Depth,
+) {
+  require is_fill(before, once, max_depth), is_fill(once, twice, max_depth)
+  claim every cell: Cell {
+    if before.extent.has(cell) { twice.at(cell) == once.at(cell) }
+  }
+
+  prove every cell: Cell, end: Cell {
+    if is_pond(before, cell, max_depth) and are_linked(once, cell, end, once.at(cell) + max_depth) {
+      not routes.is_exit(once, cell, end)
+    }
+  } by {
+    limit = before.at(cell) + max_depth
+    routes.link_stays(once, cell, end, limit, before, limit)
+  }
+
+  prove every cell: Cell {
+    if is_pond(before, cell, max_depth) { is_pond(once, cell, max_depth) }
+  }
+
+  prove drains(once, once, max_depth)
+}

@@ -7,7 +7,9 @@ import ./depths { Depth }
 import ./draft { Draft }
 import ./earthwork { Point }
 import ./failures { Refused }
+import ./filling
 import ./flood
+import ./grid { Grid }
 import ./layout { Cell, Layout, TileId }
 import ./rules { Terrain }
 import ./script { Line, Step }
@@ -27,6 +29,17 @@ pub fn apply(path: Path, request: Request) -> Outcome {
     every stored: Terrain {
       if store.reads_match(stored) and editor.terrain.catalog.is_right_with(stored) {
         next.is_right_with(stored.with_tiles(tiles))
+      }
+    }
+  }
+
+  // A fill commits just the heights that it calls for.
+  claim before store.Editor.commit(editor, _, tiles) {
+    every stored: Terrain {
+      if request is :fill(max_depth)
+          and store.reads_match(stored)
+          and editor.terrain.catalog.is_right_with(stored) {
+        filling.is_filled_terrain(stored, stored.with_tiles(tiles), max_depth)
       }
     }
   }
@@ -58,6 +71,20 @@ fn prepare(terrain: Store, request: Request) -> Change? {
         and store.reads_match(stored)
         and terrain.catalog.is_right_with(stored) {
       change.next.is_right_with(stored.with_tiles(change.tiles))
+    }
+  }
+
+  // A fill that changes nothing had nothing to raise.
+  claim every stored: Terrain {
+    if succeeds
+        and request is :fill(max_depth)
+        and store.reads_match(stored)
+        and terrain.catalog.is_right_with(stored) {
+      filling.is_filled_terrain(
+        stored,
+        if result is some(change) { stored.with_tiles(change.tiles) } else { stored },
+        max_depth,
+      )
     }
   }
 
@@ -128,6 +155,17 @@ fn page_checksums_of(terrain: Store) -> List<u32> {
 type Plan { layout: Layout, culverts: Culverts, heights: Map<Cell, Height> = Map() }
 
 fn plan_fill(terrain: Store, max_depth: Depth) -> Plan {
+  claim if succeeds { identical(result.culverts, terrain.catalog.culverts) }
+  claim every stored: Terrain, after: Terrain {
+    if succeeds
+        and store.reads_match(stored)
+        and terrain.catalog.is_right_with(stored)
+        and after.layout == stored.layout
+        and after.has_heights(stored, result.heights) {
+      filling.is_filled_terrain(stored, after, max_depth)
+    }
+  }
+
   before = terrain.heights()
   Plan {
     layout: terrain.catalog.layout,

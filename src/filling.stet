@@ -3,8 +3,15 @@ import ./depths { Depth }
 import ./grid { Grid }
 import ./layout { Cell }
 import ./routes { are_linked, has_way_out }
-import ./rules { is_near }
+import ./rules { Terrain, is_near }
 import ./slope { Height }
+
+// Whether the heights of `after` are what a fill makes of those of `before`.
+pub spec fn is_filled_terrain(before: Terrain, after: Terrain, max_depth: Depth) -> Bool {
+  any from: Grid<Height>, to: Grid<Height> {
+    before.has_grid(from) and after.has_grid(to) and is_fill(from, to, max_depth)
+  }
+}
 
 // Whether `after` drains, and no surface that does is lower than it anywhere.
 pub spec fn is_fill(before: Grid<Height>, after: Grid<Height>, max_depth: Depth) -> Bool {
@@ -66,6 +73,23 @@ pub proof fn only_ponds_are_left(
         routes.neighbors_are_linked(before, cell, other, before.at(cell) + max_depth)
       }
     }
+  }
+}
+
+// Those are the cells that a store calls sinks.
+pub proof fn sinks_have_no_lower_neighbor(terrain: Terrain, heights: Grid<Height>, cell: Cell) {
+  require terrain.is_right(), terrain.has_grid(heights), terrain.layout.has(cell)
+  claim (terrain.direction(cell) == :sink) != has_lower_neighbor(heights, cell)
+
+  prove terrain.runs_downhill_at(cell)
+  prove if terrain.receiver(cell) is some(next) { is_lower_neighbor(heights, cell, next) } by {
+    rules.water_only_falls(terrain, cell)
+  }
+
+  prove every other: Cell {
+    if is_lower_neighbor(heights, cell, other) { terrain.direction(cell) != :sink }
+  } by {
+    prove other == cell.step(rules.way_to(cell, other))
   }
 }
 

@@ -3,6 +3,7 @@
 part proofs/counting, proofs/changing
 
 import ./flow
+import ./grid { Grid }
 import ./layout { Cell, Layout, TileId }
 import ./slope { Direction, Height }
 import ./tile { Ground, Tile }
@@ -45,6 +46,22 @@ pub spec fn Terrain.has_row(self, row: Int, cells: [Ground]) -> Bool {
   if not 0 <= row < @layout.rows { return cells.is_empty() }
   cells.size == @layout.columns
     and every column, ground in cells { @at(Cell { column, row }) == ground }
+}
+
+// Whether these are the heights of all its cells.
+pub spec fn Terrain.has_grid(self, heights: Grid<Height>) -> Bool {
+  heights.extent == @layout.whole() and every cell: Cell {
+    if @layout.has(cell) { @height(cell) == heights.at(cell) }
+  }
+}
+
+// Whether these are the heights of its first rows, one row after another.
+pub spec fn Terrain.starts_with(self, rows: Int, heights: [Height]) -> Bool {
+  heights.size == rows * @layout.columns and every cell: Cell {
+    if @layout.has(cell) and cell.row < rows {
+      @height(cell) == heights.get(cell.row * @layout.columns + cell.column)
+    }
+  }
 }
 
 pub spec fn Terrain.runs_downhill(self) -> Bool {

@@ -287,8 +287,32 @@ pub fn Store.each_row<E>(self, handle: fn([Ground]) fails E) {
 }
 
 pub fn Store.heights(self) -> Grid<Height> {
+  spec grid = @catalog.layout
+  claim every stored: Terrain {
+    if succeeds and reads_match(stored) and stored.is_whole() and stored.layout == grid {
+      stored.has_grid(result)
+    }
+  }
+
   var values = List<Height>()
-  @each_row(cells => for ground in cells { values.push(ground.height) })
+  for number in 0..@catalog.layout.tiles_down() {
+    invariant every stored: Terrain {
+      if reads_match(stored) and stored.is_whole() and stored.layout == grid {
+        stored.starts_with(min(number * grid.tile_side, grid.rows), values)
+      }
+    }
+
+    for at, row in @band(number) {
+      invariant every stored: Terrain {
+        if reads_match(stored) and stored.is_whole() and stored.layout == grid {
+          stored.starts_with(number * grid.tile_side + at, values)
+        }
+      }
+
+      values.append(row.map(ground => ground.height))
+    }
+  }
+
   Grid { extent: @catalog.layout.whole(), values }
 }
 

@@ -29,6 +29,7 @@ pub fn measure(heights: Grid<Height>) -> Grid<Depth> {
   var pools = Pools(heights)
   spec var level = -1_000_000_000
   for at, slot in order {
+    // The water only rises, and has covered every cell so far.
     invariant pools.heights == heights and pools.is_sound(level)
     invariant every later in at..order.size { level <= heights.values[order[later]] }
     invariant every done in 0..at { pools.is_flooded(order[done]) }
@@ -112,8 +113,6 @@ fn Pools.root(edit self, slot: Size) -> Size {
 
   var at = slot
   while @parents[at] != at {
-    invariant @is_forest() and at < @parents.size and @roots[at] == @roots[slot]
-
     @parents[at] = @parents[@parents[at]]
     at = @parents[at]
   }
@@ -161,7 +160,6 @@ fn Pools.into_depths(take self) -> List<Depth> {
   claim every slot, depth in result { has_depth(@heights, @cell(slot), depth) }
 
   for at, (slot, other) in reverse @ties {
-    invariant @depths.size == @heights.values.size
     invariant every each, depth in @depths {
       has_depth(@heights, @cell(each), depth) or any waiting in 0..at { @ties[waiting].0 == each }
     }

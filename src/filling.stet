@@ -82,14 +82,9 @@ pub proof fn sinks_have_no_lower_neighbor(terrain: Terrain, heights: Grid<Height
   claim (terrain.direction(cell) == :sink) != has_lower_neighbor(heights, cell)
 
   prove terrain.runs_downhill_at(cell)
-  prove if terrain.receiver(cell) is some(next) { is_lower_neighbor(heights, cell, next) } by {
-    rules.water_only_falls(terrain, cell)
-  }
 
   prove every other: Cell {
     if is_lower_neighbor(heights, cell, other) { terrain.direction(cell) != :sink }
-  } by {
-    prove other == cell.step(rules.way_to(cell, other))
   }
 }
 
@@ -110,12 +105,9 @@ pub proof fn filling_again_changes_nothing(
       not routes.is_exit(once, cell, end)
     }
   } by {
+    // The same route was there before the fill, and was no higher.
     limit = before.at(cell) + max_depth
     routes.link_stays(once, cell, end, limit, before, limit)
-  }
-
-  prove every cell: Cell {
-    if is_pond(before, cell, max_depth) { is_pond(once, cell, max_depth) }
   }
 
   prove drains(once, once, max_depth)

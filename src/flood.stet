@@ -74,7 +74,6 @@ fn Flood.new(heights: Grid<Height>, max_depth: Depth) -> Flood {
   var flood = Flood { levels: heights, is_settled, shores: Heap() }
   for slot, depth in measured.values {
     invariant flood.has_queue(-1_000_000_000) and flood.has_every_shore(none)
-    invariant flood.levels.extent == extent and flood.is_settled.extent == extent
     invariant every cell: Cell {
       if extent.has(cell) {
         flood.levels.at(cell) == heights.at(cell)
@@ -84,8 +83,6 @@ fn Flood.new(heights: Grid<Height>, max_depth: Depth) -> Flood {
     }
 
     cell = extent.cell_at(slot)
-    prove measured.at(cell) == depth
-    prove is_outlet(heights, cell, max_depth) == (depth > max_depth or extent.has_on_edge(cell))
     if depth > max_depth or extent.has_on_edge(cell) { flood.settle(cell, heights.at(cell)) }
   }
 

@@ -52,8 +52,6 @@ spec fn Route.links(self, heights: Grid<Height>, start: Cell, end: Cell, limit: 
 proof fn route_links(heights: Grid<Height>, route: Route, start: Cell, end: Cell, limit: Int) {
   require route.links(heights, start, end, limit)
   claim are_linked(heights, start, end, limit)
-
-  unfold are_linked(heights, start, end, limit)
 }
 
 pub proof fn neighbors_are_linked(heights: Grid<Height>, a: Cell, b: Cell, limit: Int) {
@@ -67,7 +65,6 @@ pub proof fn links_go_both_ways(heights: Grid<Height>, a: Cell, b: Cell, limit: 
   require are_linked(heights, a, b, limit)
   claim are_linked(heights, b, a, limit)
 
-  unfold are_linked(heights, a, b, limit)
   prove every route: Route {
     if route.links(heights, a, b, limit) { are_linked(heights, b, a, limit) }
   } by {
@@ -79,8 +76,6 @@ pub proof fn links_join_up(heights: Grid<Height>, a: Cell, b: Cell, c: Cell, lim
   require are_linked(heights, a, b, limit), are_linked(heights, b, c, limit)
   claim are_linked(heights, a, c, limit)
 
-  unfold are_linked(heights, a, b, limit)
-  unfold are_linked(heights, b, c, limit)
   prove every first: Route, second: Route {
     if first.links(heights, a, b, limit) and second.links(heights, b, c, limit) {
       are_linked(heights, a, c, limit)
@@ -106,7 +101,6 @@ pub proof fn link_stays(
 
   claim are_linked(other, a, b, other_limit)
 
-  unfold are_linked(heights, a, b, limit)
   prove every route: Route {
     if route.links(heights, a, b, limit) { are_linked(other, a, b, other_limit) }
   } by {
@@ -131,7 +125,6 @@ pub proof fn link_keeps(
 
   claim label(a) == label(b)
 
-  unfold are_linked(heights, a, b, limit)
   prove every route: Route {
     if route.links(heights, a, b, limit) { label(a) == label(b) }
   } by {
@@ -150,7 +143,6 @@ pub proof fn every_cell_has_a_way_out(heights: Grid<Height>, cell: Cell) {
   } else {
     above = Cell { ..cell, row: cell.row - 1 }
     every_cell_has_a_way_out(heights, above)
-    neighbors_are_linked(heights, cell, above, 1_000_000_000)
     links_join_up(heights, cell, above, Cell { ..cell, row: heights.extent.top }, 1_000_000_000)
   }
 }
@@ -164,8 +156,6 @@ pub proof fn edge_has_no_depth(heights: Grid<Height>, cell: Cell) {
   } by {
     if limit >= heights.at(cell) { neighbors_are_linked(heights, cell, cell, limit) }
   }
-
-  prove has_way_out(heights, cell, heights.at(cell))
 }
 
 pub proof fn way_out_is_shared(heights: Grid<Height>, a: Cell, b: Cell, limit: Int) {

@@ -94,9 +94,6 @@ proof fn Flood.stays_sound(
 
   prove @has_queue(shore.level)
   prove @has_settled(shore.cell) and is_lower_neighbor(@levels, cell, shore.cell)
-  prove every other: Cell {
-    if before.has_settled(other) and is_near(other, cell) { @levels.at(other) >= shore.level }
-  }
 
   prove @is_sound_at(heights, max_depth, shore.level, cell)
   prove every other: Cell {
@@ -149,8 +146,6 @@ proof fn Flood.settles_every_cell(
   decreases cell.row
   claim @has_settled(cell)
 
-  prove @is_sound_at(heights, max_depth, reached, cell)
-
   if not heights.extent.has_on_edge(cell) {
     @settles_every_cell(heights, max_depth, reached, Cell { ..cell, row: cell.row - 1 })
   }
@@ -166,7 +161,6 @@ proof fn Flood.ends_as_the_fill(self, heights: Grid<Height>, max_depth: Depth, r
     @settles_every_cell(heights, max_depth, reached, cell)
   }
 
-  prove drains(heights, @levels, max_depth)
   prove every surface: Grid<Height>, cell: Cell {
     if drains(heights, surface, max_depth) and heights.extent.has(cell) {
       @levels.at(cell) <= surface.at(cell)

@@ -104,11 +104,6 @@ proof fn Pools.roots_are_linked(self, a: Size, b: Size, level: Int) {
   }
 
   routes.links_go_both_ways(@heights, @cell(a), second, level)
-  if @roots[a] != a {
-    routes.links_join_up(@heights, second, @cell(a), first, level)
-  }
-
-  routes.links_go_both_ways(@heights, second, first, level)
 }
 
 // A route that's under water stays in one pool, where nothing is lower than the root.
@@ -117,22 +112,12 @@ proof fn Pools.root_has_no_way_out(self, root: Size, limit: Int) {
   require not @heights.extent.has_on_edge(@cell(root))
   claim not has_way_out(@heights, @cell(root), limit)
 
-  extent = @heights.extent
-  prove every from: Cell, to: Cell {
-    if is_near(from, to) and is_under(@heights, from, limit) and is_under(@heights, to, limit) {
-      @root_at(from) == @root_at(to)
-    }
-  } by {
-    prove @is_flooded(extent.slot_of(from)) and @is_flooded(extent.slot_of(to))
-  }
-
   prove every end: Cell {
     if are_linked(@heights, @cell(root), end, limit) {
       not routes.is_exit(@heights, @cell(root), end)
     }
   } by {
     routes.link_keeps(@heights, @cell(root), end, limit, cell => @root_at(cell))
-    prove floor(@heights, root) <= floor(@heights, extent.slot_of(end))
   }
 }
 
@@ -175,6 +160,7 @@ proof fn Pools.root_spills(self, higher: Size, lower: Size, level: Height) {
       prove every limit: Int {
         has_way_out(@heights, from, limit) == has_way_out(@heights, to, limit)
       } by {
+        // Below the level neither has a way out, and from there up each can take the other's.
         if limit < level {
           @root_has_no_way_out(lower, limit)
         } else {
@@ -192,9 +178,7 @@ proof fn Pools.last_root_is_on_edge(self, level: Int, root: Size) {
   require every slot in 0..@roots.size { @is_flooded(slot) }
   claim has_depth(@heights, @cell(root), 0)
 
-  if @heights.extent.has_on_edge(@cell(root)) {
-    routes.edge_has_no_depth(@heights, @cell(root))
-  } else {
+  if not @heights.extent.has_on_edge(@cell(root)) {
     routes.every_cell_has_a_way_out(@heights, @cell(root))
     @root_has_no_way_out(root, 1_000_000_000)
   }

@@ -92,12 +92,14 @@ pub proof fn sinks_have_no_lower_neighbor(terrain: Terrain, heights: Grid<Height
 pub proof fn filling_again_changes_nothing(
   before: Grid<Height>,
   once: Grid<Height>,
-  twice: Grid<Height>,
   max_depth: Depth,
 ) {
-  require is_fill(before, once, max_depth), is_fill(once, twice, max_depth)
-  claim every cell: Cell {
-    if before.extent.has(cell) { twice.at(cell) == once.at(cell) }
+  require is_fill(before, once, max_depth)
+
+  // The ground as it stands is a fill of itself, so a second fill isn't refused.
+  claim is_fill(once, once, max_depth)
+  claim every twice: Grid<Height>, cell: Cell {
+    if is_fill(once, twice, max_depth) and once.extent.has(cell) { twice.at(cell) == once.at(cell) }
   }
 
   prove every cell: Cell, end: Cell {

@@ -39,8 +39,6 @@
 - Two sinks at the same height are no way out for each other, since neither is lower. Both are
   measured to the rim around the two, however low the ridge between them.
 - `sinks --min` takes any whole number, and lists every sink if that's 1 or less.
-- A fill goes by the depths from before it. Culverts make no difference to it, and it's refused if a
-  height would pass the limit.
 - Hectares take the grid's `cellsize` to be in meters. A store that was made with one under 0.01 still
   answers and takes edits, though `create` would refuse its export.
 - A ditch or a bank is one cell wide, and each of its cells shares a side with the next. Two points in

@@ -19,12 +19,26 @@ The ditch leads the eastern valley into the western one:
     east at 3,3 drains 2 cells (0.0200 ha), was 8
     west at 1,3 drains 20 cells (0.2000 ha), was 12
 
+Now dig a shallow pit that swallows the western stream, find it, and fill it:
+
+    $ echo 'set 1,1 10.3' | drainage apply tmp/site
+    edit 3: 1 height changed, 3 cells diverted, 1 culvert affected
+    west at 1,3 drains 14 cells (0.1400 ha), was 20
+    $ drainage sinks tmp/site
+    1,3: 10.000 m, on the edge, drains 14 cells (0.1400 ha)
+    1,1: 10.300 m, 0.200 m deep, drains 6 cells (0.0600 ha)
+    $ drainage fill tmp/site 0.25
+    edit 4: 1 height changed, 2 cells diverted, 1 culvert affected
+    west at 1,3 drains 20 cells (0.2000 ha), was 14
+
 | Command | What it does |
 |-|-|
 | `create STORE [GRID] [--tile N]` | Makes a store from an Esri ASCII grid in meters, with tiles of N by N cells (64 by default) |
 | `apply STORE [STEPS]` | Commits the steps as one edit, and lists the affected culverts |
+| `fill STORE DEPTH` | Fills the sinks that are at most DEPTH meters deep, as one edit |
 | `last STORE` | Prints the last edit's report again |
 | `culverts STORE` | Lists every culvert, and the land that it drains |
+| `sinks STORE [--min N]` | Lists the sinks that drain at least N cells (1 by default), with their depths. The largest comes first, and ties go by row and then by column |
 | `cell STORE CELL` | Shows one cell |
 | `export STORE LAYER` | Prints `heights`, `directions` or `areas` as an Esri ASCII grid. Directions are 1 for east, doubling clockwise to 128, and 0 for a sink |
 | `check STORE` | Checks every checksum, direction and total |
@@ -45,9 +59,35 @@ edit has one step on each line, and `#` begins a comment.
 | `remove NAME` | Removes a culvert |
 
 The exit code is 1 if the request was refused, 2 for a wrong command line, 3 for a damaged store and 4
-if a file couldn't be read or written. After any of those, `apply` has committed nothing. After 5 or a
-crash it may have. Until another edit is committed, `last` tells, and sending the same edit again
-changes nothing more, though it's refused if a culvert that it removes is already gone.
+if a file couldn't be read or written. After any of those, `apply` or `fill` has committed nothing.
+After 5 or a crash it may have. Until another edit is committed, `last` tells, and sending the same
+edit again changes nothing more, though it's refused if a culvert that it removes is already gone.
+
+## Sinks and fills
+Take every route from a sink, through any of the eight neighbors, that ends at a lower cell or on the
+grid's edge. The sink's *depth* is the lowest high point of those routes, counting both ends, less its
+own height. So on level ground it may be 0. A sink on the edge has no depth.
+
+`fill` rounds DEPTH to a millimeter, and a sink that's deeper than that before the fill is a *pond*.
+Ponds and the edge keep their heights. Every other cell ends up with a lower neighbor, and is raised
+by the fewest millimeters that make this so for all of them together. Culverts make no difference. The
+fill is refused if a height would pass 1,000,000 m.
+- A filled pit, a level ditch or a flat climbs 1 mm a cell away from its outlet, so a wide one may
+  rise by more than DEPTH.
+- A cell on the edge may become a sink, if the ground that it drained into is raised.
+
+Both commands hold all the heights in memory. These surveys have 5 cm of noise, a level lake of a
+million cells and the usual tiles, and were filled to 0.3 m:
+
+| Survey | `sinks` | `fill` | Cells raised |
+|-|-|-|-|
+| Hillside, 16 million cells | 2.5 s, 0.5 GB | 7 s, 0.9 GB | 9% |
+| Level plain, 16 million cells | 6 s, 0.5 GB | 28 s, 1.9 GB | 98% |
+| Hillside, 100 million cells | 16 s, 3.2 GB | 49 s, 5.4 GB | 9% |
+
+Ground that's all deep pits is slow to fill too: 16 million random heights took 30 s. Tiles of 16 to
+1024 made little difference. With tiles of 1, filling the smaller hillside took 33 s and 2.7 GB, and
+the plain took 90 s and 5.5 GB.
 
 ## The files
 A store is a folder. `tiles` has a page for each tile, and `catalog` has the grid's shape, the
@@ -80,6 +120,15 @@ every culvert has its cell's total. src/rules.stet spells that out for the cells
   store was right, the totals in it are the true ones from before and after the edit.
 - The course of a ditch or a bank runs from end to end with no gap, not even at a corner.
 
+**Depths and fills** (src/routes.stet and src/filling.stet spell out the terms)
+- The depth that's measured for each sink is the lowest high point of its routes, less its height.
+- If the store was right, a fill commits just the surface that's described above, for any size of tile,
+  and a fill that commits nothing and reports no failure had nothing to raise. So it never lowers the
+  ground, or moves a pond or the edge, and no surface that drains is lower anywhere.
+- After a fill, the sinks away from the edge are exactly the ponds, and the store is right.
+- A second fill to the same depth raises nothing. A fill is refused for its heights only if no
+  surface within the limit would drain.
+
 **The log and recovery**
 - The log holds just the catalogs from before and after the edit, and its new pages. It leaves out no
   tile that the edit changed. No page is written, and no edit is reported as committed, until the log
@@ -106,12 +155,16 @@ every culvert has its cell's total. src/rules.stet spells that out for the cells
   the one that was last written, which checksums check on every read. The claims about one command,
   its log and the model of the file are proved separately, and not as one claim over a store's life.
 - They don't say that a command finishes, that it never panics, or that a good request is accepted.
-- They share the table of directions, and the step from a cell to its neighbor, with the code.
+- They share the table of directions, the step from a cell to its neighbor and the test for a cell on
+  the edge with the code.
 
 ## What's only tested, or checked as it runs
 - That the heights and culverts are the ones you asked for is tested, from reading a grid or an edit's
   steps to working out a course and its grade. So are the counts in a report, the finding that an edit
   changes nothing, all that's printed, and the part of `check` that looks at culverts.
+- Which sinks are listed, in what order and beside which depth is tested, and so is reading DEPTH.
+  Depths and fills are also tested against a plain model on random terrains, and the ponds that a
+  fill leaves on a noisy survey of 16 million cells.
 - That `create` leaves a whole store or none, and lists its pages' checksums, is tested.
 - Directions, totals and lists of culverts are also tested against a plain model on random terrains
   and edits, and against a rebuilt store of nine million cells.

@@ -122,9 +122,9 @@ every culvert has its cell's total. src/rules.stet spells that out for the cells
 
 **Depths and fills** (src/routes.stet and src/filling.stet spell out the terms)
 - The depth that's measured for each sink is the lowest high point of its routes, less its height.
-- If the store was right, a fill commits just the surface that's described above, for any size of tile,
-  and a fill that commits nothing and reports no failure had nothing to raise. So it never lowers the
-  ground, or moves a pond or the edge, and no surface that drains is lower anywhere.
+- If the store was right, a fill commits just the surface that's described above, for any size of tile.
+  So it never lowers the ground, or moves a pond or the edge, and no surface that drains is lower
+  anywhere.
 - After a fill, the sinks away from the edge are exactly the ponds, and the store is right.
 - A second fill to the same depth raises nothing. A fill is refused for its heights only if no
   surface within the limit would drain.

@@ -1,8 +1,10 @@
 # Notes
 
 ## Open questions
-- Is a DEPTH such as -0.0004, which rounds to 0, negative? For now it is, so `fill` exits with 2 and
-  changes nothing. `-0` counts as 0.
+- Should `culverts --total` count land once if it drains through several culverts? The ticket speaks of
+  adding up the list, but where one culvert is below another, or two share a cell, that counts land
+  twice and can come to more than the survey. For now it counts once, as rule 3 asks, so the first
+  figure can be less than the sum of the list.
 
 ## Rules that must always hold
 1. Water goes to the steepest lower neighbor, with ties settled the same way every time. A cell with
@@ -20,6 +22,9 @@
 11. A fill never lowers the ground, and never moves a pond or the edge.
 12. After a fill, the sinks away from the edge are exactly the ponds, and every total is true.
 13. Filling again with the same DEPTH changes nothing, so I can repeat it after a crash.
+14. The two figures of `culverts --total` are for the same ground and the same culverts as the list
+    above them.
+15. Asking for the total changes nothing in the store.
 
 ## Other rules that a user would notice
 - A culvert is a named cell, whose total is the land that drains through it. It doesn't move water by
@@ -39,6 +44,9 @@
 - Two sinks at the same height are no way out for each other, since neither is lower. Both are
   measured to the rim around the two, however low the ridge between them.
 - `sinks --min` takes any whole number, and lists every sink if that's 1 or less.
+- A DEPTH of -0.0004 is negative, though it rounds to 0, so it's a wrong command line. `-0` counts as 0.
+- `culverts --total` reads the pages along the culverts' courses. If one is damaged, it prints nothing,
+  not even the list.
 - Hectares take the grid's `cellsize` to be in meters. A store that was made with one under 0.01 still
   answers and takes edits, though `create` would refuse its export.
 - A ditch or a bank is one cell wide, and each of its cells shares a side with the next. Two points in
@@ -72,6 +80,7 @@
   is damaged until the log is taken away. The earliest logs are matched by their number alone, and
   only with a catalog that has no fingerprint. An earlier program can't read this one's logs.
 - A store from before catalogs listed their pages' checksums gets the list with its next edit, which
-  first checks the whole store as `check` does. Until then, only those two can notice an older copy of
-  a page, and only if it disagrees with a neighboring tile or a culvert. One that doesn't is kept as
-  the true page. Afterward, the earlier program can't open the store.
+  first checks the whole store as `check` does. Until then, so does `culverts --total`, for rule 14.
+  Only those three can notice an older copy of a page, and only if it disagrees with a neighboring tile
+  or a culvert. One that doesn't is kept as the true page. After that edit, the earlier program can't
+  open the store.

@@ -65,6 +65,19 @@ pub fn Model.areas(self) -> List<Int> {
   areas
 }
 
+// Follows a drop of rain from every cell, and counts those that come to any of the `culverts`.
+pub fn Model.land_through(self, culverts: [Int]) -> Int {
+  List.filled_by(@heights.size, at => at).count(start => {
+    var at = start
+    while not culverts.has(at) {
+      (next, _) = @receiver(at) else return false
+      at = next
+    }
+
+    true
+  })
+}
+
 fn Model.neighbors(self, at: Int) -> List<Int> {
   compass.filter_map(((east, south, _)) => {
     (column, row) = (at % @columns + east, at / @columns + south)

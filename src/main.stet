@@ -6,6 +6,7 @@ import system
 import ./ascii_grid { Header }
 import ./audit
 import ./catalog { Catalog }
+import ./catchment
 import ./depths { Depth }
 import ./editing { Request }
 import ./failures { Damaged, InDoubt, Refused, ReportLost }
@@ -25,7 +26,7 @@ type Command =
   | apply(store: cli.File, steps: cli.File?)  // commit an edit, and report what it did
   | fill(store: cli.File, depth: FillDepth)  // fill the sinks that are at most DEPTH meters deep
   | last(store: cli.File)  // print the last edit's report again
-  | culverts(store: cli.File)  // list the culverts, and the land that each drains
+  | culverts(store: cli.File, Culverts)  // list the land that each culvert drains (--total for all)
   | sinks(store: cli.File, Sinks)  // list the sinks, with their depths and the land that they drain
   | cell(store: cli.File, cell: Cell)  // show the cell at COLUMN,ROW
   | export(store: cli.File, layer: Layer)  // print heights, directions or areas as a grid
@@ -47,6 +48,10 @@ FillDepth is Shown, FromText {
     if number < 0.0 { return none }  // This comes first, since -0.0004 would round to 0.
     FillDepth { millimeters: try Depth.of(try meters.to_height(number)) }
   }
+}
+
+data Culverts {
+  total: Bool,  // also print how much land drains through any of them, and how much doesn't
 }
 
 data Sinks {
@@ -117,6 +122,16 @@ fn show(path: Path, describe: fn(Catalog) -> Text) {
   io.write_stdout(text)
 }
 
+// The list and its total come from one opening of the store, so no edit can come between them.
+fn show_culverts_with_total(path: Path) {
+  (contents, totals) = {
+    terrain = store.open(path)
+    (terrain.catalog, catchment.measure(terrain))
+  }
+
+  io.write_stdout(report.all_culverts(contents) + report.totals(totals, contents.placement))
+}
+
 // This closes the store first too, but prints a line at a time, since there can be millions.
 fn show_sinks(path: Path, min_area: Int) {
   (found, placement) = {
@@ -161,7 +176,8 @@ fn run(command: Command) {
     :apply(folder, steps) => apply(folder.path(), steps?.path())
     :fill(folder, depth) => edit_and_report(folder.path(), :fill(depth.millimeters))
     :last(folder) => show(folder.path(), report.last_edit)
-    :culverts(folder) => show(folder.path(), report.all_culverts)
+    :culverts(folder, options) if options.total => show_culverts_with_total(folder.path())
+    :culverts(folder, _) => show(folder.path(), report.all_culverts)
     :sinks(folder, options) => show_sinks(folder.path(), options.min)
     :cell(folder, cell) => show_cell(folder.path(), cell)
     :export(folder, layer) => export(folder.path(), layer)

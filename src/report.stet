@@ -2,6 +2,7 @@
 import ./ascii_grid { Placement }
 import ./audit { Sinks }
 import ./catalog { Catalog }
+import ./catchment { Totals }
 import ./culverts { Culvert, Effect }
 import ./layout { Cell }
 import ./meters
@@ -57,6 +58,11 @@ fn culvert(name: Str, site: Culvert, placement: Placement) -> Text {
 pub fn all_culverts(contents: Catalog) -> Text {
   entries = contents.culverts.entry_list().sorted_by(entry => entry.key[..])
   entries.map(entry => "{culvert(entry.key, entry.value, contents.placement)}\n").join("")
+}
+
+pub fn totals(found: Totals, placement: Placement) -> Text {
+  "through culverts: {land(found.through_culverts, placement)}\n"
+    + "elsewhere: {land(found.elsewhere, placement)}\n"
 }
 
 pub fn unchanged(contents: Catalog) -> Text {

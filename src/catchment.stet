@@ -2,6 +2,7 @@
 //
 // Their totals can't just be added up, since the land above one culvert is also above each that's
 // downstream of it. So only the last on each course counts, and only once for its cell.
+import ./audit
 import ./failures { Damaged }
 import ./grid { Grid }
 import ./layout { Cell, TileId }
@@ -12,6 +13,9 @@ import ./store { Store }
 pub data Totals { through_culverts: Int, elsewhere: Int }
 
 pub fn measure(terrain: Store) -> Totals {
+  // An older store lists no checksums, so only a full check can tie its pages to its culverts.
+  if terrain.catalog.page_checksums.is_empty() { _ = audit.check(terrain) }
+
   culverts = terrain.catalog.culverts
   sites = Set.of(culverts.values().map(culvert => culvert.cell))
   var tracer = Tracer { terrain, sites, tiles: Map() }, counted = Set<Cell>(), through_culverts = 0

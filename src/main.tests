@@ -980,3 +980,69 @@ test "a total that overlaps an edit is all from before it or all from after it" 
     check_concurrent(first, second, reads: ["culverts s --total"])
   })
 }
+
+test "a bad page on a culvert's course stops the total, but not the plain list" with scenarios {
+  with_tool(() => {
+    _ = output_of("create s --tile 2", input: river)
+    _ = output_of("apply s", input: "culvert head 0,0")
+    revert_last_page()
+    expect run_command("culverts s --total") == damaged(stale)
+    flip_bit("tiles", stamp_size + river_page_size)
+    expect run_command("culverts s --total") == damaged("tile 1 fails its checksum")
+    expect output_of("culverts s") == "head at 0,0 drains 1 cell (0.0001 ha)\n"
+  })
+}
+
+test "a course that loops or leaves the grid behind a good checksum is damage" with scenarios {
+  with_store(() => {
+    _ = output_of("apply s", input: "culvert corner 0,0")
+    slot = each(0, 3)
+    forge((edit tile) => tile.cells[slot].direction = :north)
+    expect run_command("culverts s --total") == damaged("the course from 0,0 reaches no sink")
+  })
+}
+
+test "culverts that claim more land than there is are damage" with scenarios {
+  with_store(() => {
+    _ = output_of("apply s", input: three_culverts)
+    var contents = catalog.decode(saved("catalog")) else panic("the catalog is damaged")
+    for _, edit culvert in contents.culverts { culvert.area = 12 }
+    write_file("s/catalog", catalog.encode(contents))
+    expect run_command("culverts s --total")
+      == damaged("the culverts drain more cells than the grid has")
+  })
+}
+
+test "a total reads an older store through its log, and leaves it as it is" with scenarios {
+  with_tool(() => {
+    write_older_store()
+    if each(false, true) { write_file("s/log", from_hex(log_without_previous)) }
+    before = files_of("s")
+    expect output_of("culverts s --total")
+      == "through culverts: 0 cells (0.0000 ha)\nelsewhere: 6 cells (0.0006 ha)\n"
+    expect files_of("s") == before
+  })
+}
+
+fn remove_page_checksums() {
+  remove_fingerprint("s")
+  contents = catalog.decode(saved("catalog")) else panic("the catalog is damaged")
+  write_file("s/catalog", catalog.encode(Catalog { ..contents, page_checksums: [] }))
+}
+
+test "an older store's total doesn't follow a course through an older page" with scenarios {
+  with_tool(() => {
+    _ = output_of("create s --tile 2", input: river)
+    _ = output_of("apply s", input: "culvert head 0,0\nculvert ford 3,0\nset 1,0 0")
+    cut = saved("tiles")
+    _ = output_of("apply s", input: "set 1,0 5")
+    remove_page_checksums()
+    expect output_of("culverts s --total")
+      .ends_with("through culverts: 4 cells (0.0004 ha)\nelsewhere: 2 cells (0.0002 ha)\n")
+
+    // On this page, the water from head never gets to ford.
+    (pages, end) = (saved("tiles"), stamp_size + river_page_size)
+    write_file("s/tiles", concat([pages[..stamp_size], cut[stamp_size..end], pages[end..]]))
+    expect run_command("culverts s --total") == damaged("cell 1,0 has a total of 3, but 2 reach it")
+  })
+}

@@ -124,6 +124,14 @@ fn show(path: Path, describe: fn(Catalog) -> Text) {
 
 // The list and its total come from one opening of the store, so no edit can come between them.
 fn show_culverts_with_total(path: Path) {
+  claim store.open.calls.size <= 1
+  claim before report.all_culverts(contents) {
+    any catchment.measure(terrain) returned _ { identical(terrain.catalog, contents) }
+  }
+
+  // It writes no file.
+  claim never uses files except [files.read, io.Folder.lock, io.Folder.sync]
+
   (contents, totals) = {
     terrain = store.open(path)
     (terrain.catalog, catchment.measure(terrain))

@@ -1,6 +1,6 @@
 // Rules 1 to 3 of NOTES.md, stated for a whole terrain. The engine never holds one, so nothing here
 // runs. It's what the claims about creating and editing a store are written in.
-part proofs/counting, proofs/changing
+part proofs/counting, proofs/changing, proofs/catching
 
 import ./flow
 import ./grid { Grid }
@@ -113,6 +113,16 @@ spec fn Terrain.elevation(self, cell: Cell) -> Int {
 // A fresh count of the land upstream, which reads no total.
 pub spec fn Terrain.upstream(self, cell: Cell) -> Int {
   @layout.cells().sum(source => Int(@drains_through(source, cell)))
+}
+
+// Whether the rain on `from` passes through any of the sites.
+pub spec fn Terrain.reaches(self, from: Cell, sites: Set<Cell>) -> Bool {
+  any site in sites { @drains_through(from, site) }
+}
+
+// A fresh count of the land that drains through some site, however many of them it passes.
+pub spec fn Terrain.land_through(self, sites: Set<Cell>) -> Int {
+  @layout.cells().sum(source => Int(@reaches(source, sites)))
 }
 
 pub spec fn Terrain.has_true_totals(self) -> Bool {

@@ -14,14 +14,6 @@ pub spec fn Terrain.is_last_site(self, cell: Cell, sites: Set<Cell>) -> Bool {
 proof fn reaches_here_or_below(terrain: Terrain, cell: Cell, sites: Set<Cell>) {
   require terrain.runs_downhill()
   claim terrain.reaches(cell, sites) == (sites.has(cell) or terrain.has_site_below(cell, sites))
-
-  water_only_falls(terrain, cell)
-  prove terrain.has_site_below(cell, sites)
-      == (terrain.receiver(cell) is some(next) and terrain.reaches(next, sites)) by {
-    unfold terrain.has_site_below(cell, sites)
-  }
-
-  prove terrain.drains_through(cell, cell)
 }
 
 pub proof fn site_is_next_or_further(terrain: Terrain, cell: Cell, sites: Set<Cell>) {
@@ -31,10 +23,6 @@ pub proof fn site_is_next_or_further(terrain: Terrain, cell: Cell, sites: Set<Ce
       and (sites.has(next) or terrain.has_site_below(next, sites)))
 
   if terrain.receiver(cell) is some(next) { reaches_here_or_below(terrain, next, sites) }
-  prove terrain.has_site_below(cell, sites)
-      == (terrain.receiver(cell) is some(next) and terrain.reaches(next, sites)) by {
-    unfold terrain.has_site_below(cell, sites)
-  }
 }
 
 // A course that has any site has just one last site.
@@ -47,11 +35,7 @@ proof fn passes_one_last_site(terrain: Terrain, source: Cell, sites: Set<Cell>) 
   first_step(terrain, source, cell => terrain.is_last_site(cell, sites))
   water_only_falls(terrain, source)
   reaches_here_or_below(terrain, source, sites)
-  site_is_next_or_further(terrain, source, sites)
-  if terrain.receiver(source) is some(next) {
-    reaches_here_or_below(terrain, next, sites)
-    passes_one_last_site(terrain, next, sites)
-  }
+  if terrain.receiver(source) is some(next) { passes_one_last_site(terrain, next, sites) }
 }
 
 pub spec fn Terrain.sum_of_totals(self, chosen: Set<Cell>) -> Int {
@@ -85,6 +69,4 @@ pub proof fn last_sites_add_up(terrain: Terrain, sites: Set<Cell>, last_sites: S
   }
 
   weigh_upstream(terrain, cell => terrain.is_last_site(cell, sites))
-  prove terrain.sum_of_totals(last_sites)
-    == cells.sum(cell => if terrain.is_last_site(cell, sites) { terrain.upstream(cell) } else { 0 })
 }

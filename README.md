@@ -37,7 +37,7 @@ Now dig a shallow pit that swallows the western stream, find it, and fill it:
 | `apply STORE [STEPS]` | Commits the steps as one edit, and lists the affected culverts |
 | `fill STORE DEPTH` | Fills the sinks that are at most DEPTH meters deep, as one edit |
 | `last STORE` | Prints the last edit's report again |
-| `culverts STORE` | Lists every culvert, and the land that it drains |
+| `culverts STORE [--total]` | Lists every culvert, and the land that it drains. `--total` adds the land that drains through any of them, and the rest of the survey |
 | `sinks STORE [--min N]` | Lists the sinks that drain at least N cells (1 by default), with their depths. The largest comes first, and ties go by row and then by column |
 | `cell STORE CELL` | Shows one cell |
 | `export STORE LAYER` | Prints `heights`, `directions` or `areas` as an Esri ASCII grid. Directions are 1 for east, doubling clockwise to 128, and 0 for a sink |
@@ -62,6 +62,23 @@ The exit code is 1 if the request was refused, 2 for a wrong command line, 3 for
 if a file couldn't be read or written. After any of those, `apply` or `fill` has committed nothing.
 After 5 or a crash it may have. Until another edit is committed, `last` tells, and sending the same
 edit again changes nothing more, though it's refused if a culvert that it removes is already gone.
+
+## The culverts' total
+`culverts --total` counts each cell once, however many culverts its water passes through. So the total
+is less than the sum of the list if two culverts share a cell, or one is below another, as here:
+
+    $ echo 'culvert head 1,1' | drainage apply tmp/site > /dev/null
+    $ drainage culverts tmp/site --total
+    east at 3,3 drains 2 cells (0.0200 ha)
+    head at 1,1 drains 5 cells (0.0500 ha)
+    west at 1,3 drains 20 cells (0.2000 ha)
+    through culverts: 20 cells (0.2000 ha)
+    elsewhere: 0 cells (0.0000 ha)
+
+It reads just the tiles on the culverts' courses, except in an older store (see NOTES.md), and keeps
+about 2 bytes for each of their cells. On 100 million cells, 100 culverts took 0.2 s. With every cell
+on some culvert's course, it took 5 s and 0.2 GB. With tiles of 1, 16 million such cells took 16 s and
+1.5 GB.
 
 ## Sinks and fills
 Take every route from a sink, through any of the eight neighbors, that ends at a lower cell or on the
@@ -120,6 +137,12 @@ every culvert has its cell's total. src/rules.stet spells that out for the cells
   store was right, the totals in it are the true ones from before and after the edit.
 - The course of a ditch or a bank runs from end to end with no gap, not even at a corner.
 
+**The culverts' total**
+- If the store is right, the first figure is the number of cells whose water passes through at least
+  one culvert, and the second is the number whose water passes through none, for any size of tile.
+- The list comes from the catalog that the figures were worked out from, in one opening of the store,
+  and no file is written.
+
 **Depths and fills** (src/routes.stet and src/filling.stet spell out the terms)
 - The depth that's measured for each sink is the lowest high point of its routes, less its height.
 - If the store was right, a fill commits just the surface that's described above, for any size of tile.
@@ -165,6 +188,9 @@ every culvert has its cell's total. src/rules.stet spells that out for the cells
 - Which sinks are listed, in what order and beside which depth is tested, and so is reading DEPTH.
   Depths and fills are also tested against a plain model on random terrains, and the ponds that a
   fill leaves on a noisy survey of 16 million cells.
+- The culverts' total is also tested against a plain model on random terrains, and on a plane of 16
+  million cells. That it's no more than the survey, even in a store that isn't right, is checked on
+  every call.
 - That `create` leaves a whole store or none, and lists its pages' checksums, is tested.
 - Directions, totals and lists of culverts are also tested against a plain model on random terrains
   and edits, and against a rebuilt store of nine million cells.
@@ -174,9 +200,11 @@ every culvert has its cell's total. src/rules.stet spells that out for the cells
 - Opening a store checks that its log belongs with its catalog, and that `tiles` has the catalog's
   fingerprint. That this tells stores and their copies apart is tested, on random mixes of their
   files, with older stores and with edits that a power cut ended at each point. Until an older store's
-  next edit, `culverts` and `last` would still answer from another's catalog with the same edit number.
-- A page is checked only when it's read, and `culverts` and `last` read none. So they give the
-  catalog's totals beside a damaged or older page of that same store.
+  next edit, plain `culverts` and `last` would still answer from another's catalog with the same edit
+  number.
+- A page is checked only when it's read, and plain `culverts` and `last` read none. So they give the
+  catalog's totals beside a damaged or older page of that same store. So does `culverts --total`, if
+  that page is on no culvert's course.
 - That older copies of pages are reported is tested, on random mixes of them. A checksum has 32 bits,
   so about one damaged or older page in four billion would pass. If the catalog and the stamp go back
   along with the pages that a command reads, that looks like a restored backup, and isn't reported.

@@ -109,9 +109,9 @@ the plain took 90 s and 5.5 GB.
 ## The files
 A store is a folder. `tiles` has a page for each tile, and `catalog` has the grid's shape, the
 culverts and each page's checksum. An edit saves its new pages and catalog in `log`, which commits
-it, and then copies them into place and removes the log. Since the log holds results and not amounts,
-replaying it twice is harmless. `tiles` is stamped with its catalog's fingerprint, so a mix of two
-copies' files is reported as damage. To back up a store, copy the whole folder while no edit is
+it. A *checkpoint* then copies them into place and removes the log. Since the log holds results and not
+amounts, replaying it twice is harmless. `tiles` is stamped with its catalog's fingerprint, so a mix of
+two copies' files is reported as damage. To back up a store, copy the whole folder while no edit is
 running. To restore one, replace the whole folder, so that no log is left behind.
 
 A store takes 13 bytes a cell, and 8 a tile. On 100 million cells, `create` took 11 s and 114 MB of
@@ -145,12 +145,11 @@ every culvert has its cell's total. src/rules.stet spells that out for the cells
 
 **Depths and fills** (src/routes.stet and src/filling.stet spell out the terms)
 - The depth that's measured for each sink is the lowest high point of its routes, less its height.
-- If the store was right, a fill commits just the surface that's described above, for any size of tile.
-  So it never lowers the ground, or moves a pond or the edge, and no surface that drains is lower
-  anywhere.
-- After a fill, the sinks away from the edge are exactly the ponds, and the store is right.
-- A second fill to the same depth raises nothing. A fill is refused for its heights only if no
-  surface within the limit would drain.
+- If the store was right, a fill commits just the heights that "Sinks and fills" describes, for any
+  size of tile. It never lowers the ground, moves a pond or the edge, or raises a cell more than it must.
+- After such a fill, the sinks away from the edge are exactly the ponds, and the store is still right.
+- A second fill to the same depth raises nothing.
+- A fill is refused as too high only if it can't be done without passing 1,000,000 m.
 
 **The log and recovery**
 - The log holds just the catalogs from before and after the edit, and its new pages. It leaves out no
@@ -159,10 +158,11 @@ every culvert has its cell's total. src/rules.stet spells that out for the cells
 - A checkpoint reads nothing. It writes every page in the log and no other, each in a place that no
   other page shares, and only once the new stamp is synced. It removes the log only after it has
   synced them and saved the log's catalog.
-- If a crash leaves a log, a reader takes its catalog and pages, and an editor makes that checkpoint
-  before it goes on.
-- On a model of the file's bytes (src/replay.stet), those writes leave each page as the log has it, or
-  else as it was, however many earlier tries were cut short or torn. Replaying again changes nothing.
+- A command that opens a store never ignores a log that a crash left. A reader answers from the log's
+  catalog and pages, and an edit first finishes its checkpoint.
+- A checkpoint that finishes leaves the log's pages in place and the others as they were, however many
+  earlier tries were cut short. Replaying it again changes nothing. This is proved on a model of the
+  file's bytes (src/replay.stet).
 
 **Damage**
 - A catalog or a log reads back as it was written, and so does a page whose totals are at most the
@@ -174,10 +174,12 @@ every culvert has its cell's total. src/rules.stet spells that out for the cells
 - `create` begins no store whose `cellsize` is under 0.01. That it accepts the rest is only tested.
 
 ## Where the proofs stop
-- They can't see the disk. Those about directions and totals suppose that each tile which is read is
-  the one that was last written, which checksums check on every read. The claims about one command,
-  its log and the model of the file are proved separately, and not as one claim over a store's life.
-- They don't say that a command finishes, that it never panics, or that a good request is accepted.
+- They can't see the disk. Those about directions, totals, depths and fills suppose that each tile which
+  is read is the one that was last written. That's checked on every read, except in an older store that
+  lists no checksums.
+- One command, its log and the model of the file are proved separately, and not over a store's life.
+- They don't say that a command finishes or gets its turn, that it never panics, or that a good request
+  is accepted. Nor do they say that a sound store is never called damaged, as after a crash.
 - They share the table of directions, the step from a cell to its neighbor and the test for a cell on
   the edge with the code.
 
@@ -199,9 +201,9 @@ every culvert has its cell's total. src/rules.stet spells that out for the cells
   The disk is assumed to honor a sync, and not to harm the bytes beside a write that's cut short.
 - Opening a store checks that its log belongs with its catalog, and that `tiles` has the catalog's
   fingerprint. That this tells stores and their copies apart is tested, on random mixes of their
-  files, with older stores and with edits that a power cut ended at each point. Until an older store's
-  next edit, plain `culverts` and `last` would still answer from another's catalog with the same edit
-  number.
+  files, with older stores and with edits that a power cut ended at each point.
+- An older store has no fingerprint until its next edit. Until then, any command may answer from another
+  store's catalog with the same edit number, and plain `culverts` and `last` will.
 - A page is checked only when it's read, and plain `culverts` and `last` read none. So they give the
   catalog's totals beside a damaged or older page of that same store. So does `culverts --total`, if
   that page is on no culvert's course.

@@ -57,3 +57,46 @@ Two more aren't written down:
 - Kills during and after the saving of a 2.4 GB log, on 182 million cells. Recovery was right.
 - Grids of 16,777,216 by 1 and 1 by 16,777,216, and eight surveys of 16 million cells with tiles of 64
   and 1024. The times were in line with README.md.
+
+## 2027-01-09, at b38a1d6
+A second review of the same code, which looked where the first didn't. No new bug was found. The bug
+and the gaps above still stand.
+
+### More gaps for the owner to decide
+None breaks a written rule, but each was seen, and could hurt a user. The worst comes first.
+1. **Editing a hard-linked copy ruins the original.** After `cp -al site trial`, an edit of `trial`
+   succeeded with no warning. Then `check`, `culverts` and `export` all called `site` damaged, and its old
+   pages were gone. Should an edit refuse such a store, or README.md say that a backup can't be links?
+2. **Input that ends early at a line break is committed too,** so a final line break wouldn't close gap 1
+   above. An `export` that met a damaged page was piped through `awk` into `apply`, which placed 192 of
+   the 512 culverts, with exit 0.
+3. **One bad byte in the 12-byte stamp shuts the whole store.** That's reported, as it should be, but even
+   `export` refuses, though every page and the catalog are sound. Should there be a way to salvage them?
+4. **Names that look the same can be two culverts.** `west` with a zero-width space after it, as pasted
+   text may have, placed a second culvert and didn't move the first. So did `café` in its two Unicode forms.
+5. **A comment runs on past a Unicode line break.** In `set 0,0 20 # note`, U+2028, `set 1,1 3`, the second
+   step was dropped and the first committed. NEL, a form feed and a vertical tab do the same.
+
+Smaller things:
+- A `set` for each of 16 million cells took 36 s and 2.7 GB. That's 170 bytes a cell, and README.md's
+  figure for an edit, which counts only its tiles, is 55.
+- Half a square meter rounds either way. At `cellsize 0.5`, 2 cells and 6 cells are both 0.0001 ha.
+- Any folder with a subfolder named `tiles` "already holds a store", which `check` calls damaged.
+
+### What was tried
+- 4,403 runs of the built program with an error or a signal injected at a real system call, in turn
+  through `create`, `apply`, `fill`, recovery and two readers. Each left the store as it was before or
+  after, and a retry put it right. No `apply` or `fill` that exited with 4 had committed.
+- A bit flipped at every byte of a small store, and a cut at every length, with and without a log. Every
+  answer was right or was reported as damage.
+- Four editors and two readers at once for a minute, with 11,090 edits and 2,394 kills. No edit was lost or
+  doubled, and the totals matched a rebuilt store. Also 150 races of four `create`s, some bad or killed.
+- Paths that aren't UTF-8 or have odd characters. Input from pipes, sockets and terminals that don't
+  block, arriving 7 bytes at a time, and output to a slow pipe that doesn't block.
+- 60,000 heights in five notations, with headers and hectares, against exact fractions.
+- Fractal, whole-meter, furrowed, conical and corridor surveys of up to 16 million cells, with tiles of 64
+  to 1024, and five fills that were exported and rebuilt. A million culverts, a thousand crossing
+  ditches, and a ditch of four million cells. Nothing took over 40 s.
+
+Not tried: other users' permissions, a real read-only disk, and a store that two machines share.
+`stet doc io.lock` warns that on NFS or SMB a folder's lock may keep out only the one machine.

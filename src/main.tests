@@ -1,8 +1,9 @@
 // These tests run the real main on a simulated machine.
 import codec
+import file_details
 import server/scenarios {
   CommandResult, check_all_or_nothing, check_concurrent, start_command, read_file, read_file_bytes,
-  remove_file, run_command, set_disk_fault, power_loss, write_file,
+  main_host, remove_file, run_command, set_disk_fault, power_loss, write_file,
 }
 import ./catalog
 import ./checksum
@@ -1044,5 +1045,62 @@ test "an older store's total doesn't follow a course through an older page" with
     (pages, end) = (saved("tiles"), stamp_size + river_page_size)
     write_file("s/tiles", concat([pages[..stamp_size], cut[stamp_size..end], pages[end..]]))
     expect run_command("culverts s --total") == damaged("cell 1,0 has a total of 3, but 2 reach it")
+  })
+}
+
+const ditch = "ditch 3,2 11 2,2 10.5"
+
+const ditch_report = """
+  edit 2: 2 heights changed, 5 cells diverted, 2 culverts affected
+  east at 3,3 drains 2 cells (0.0200 ha), was 8
+  west at 1,3 drains 20 cells (0.2000 ha), was 12
+
+  """
+
+// The store "s" has a culvert in each valley, as edit 1.
+fn with_two_culverts(scene: fn()) {
+  with_store(() => {
+    _ = output_of("apply s", input: "culvert west 1,3\nculvert east 3,3")
+    scene()
+  })
+}
+
+// Does what `cp -al s trial` does.
+fn link_trial() {
+  main_host().run_function(() => {
+    io.make_folders("trial")
+    for name in io.list_names("s") { file_details.make_hard_link("s/{name}", "trial/{name}") }
+  })
+}
+
+fn linked(folder: Str) -> CommandResult {
+  failure(1, "{folder}/tiles is hard-linked to another file, so an edit needs a real copy")
+}
+
+test "neither a store nor its linked copy takes an edit until the link is gone" with scenarios {
+  with_two_culverts(() => {
+    link_trial()
+    before = files_of("s")
+    for folder in ["trial", "s"] {
+      expect run_command("apply {folder}", input: ditch) == linked(folder)
+      expect run_command("fill {folder} 0") == linked(folder)
+      expect files_of("s") == before and files_of("trial") == before
+      expect output_of("check {folder}") == "ok: 20 cells (0.2000 ha) in 2 sinks\n"
+    }
+
+    main_host().run_function(() => io.remove_tree("trial"))
+    expect output_of("apply s", input: ditch) == ditch_report
+  })
+}
+
+test "a linked store's leftover log is read, but isn't finished" with scenarios {
+  with_two_culverts(() => {
+    leave_in_log(ditch)
+    link_trial()
+    before = files_of("s")
+    folder = each("s", "trial")
+    expect run_command(each("apply {folder}", "fill {folder} 0")) == linked(folder)
+    expect files_of("s") == before and files_of("trial") == before
+    expect output_of("last {folder}") == ditch_report
   })
 }

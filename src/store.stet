@@ -3,6 +3,7 @@
 // An edit is committed when its log is saved. A checkpoint then copies the log into the other two
 // files, and removes it. If a crash leaves the log behind, readers look there first, and the next
 // editor makes the checkpoint again.
+import file_details
 import file_trees
 import io
 import ./catalog { Catalog }
@@ -323,6 +324,9 @@ pub type Editor { pub readonly terrain: Store, folder: io.Folder }
 pub fn open_to_edit(path: Path) -> Editor {
   claim before io.File.write_at(_, _, _) { io.Folder.save(path: log_name) returned _ }
 
+  // Not even recovery writes to tiles that another folder has too.
+  claim before save_log(_, _) { has_seen_one_link() }
+
   // Recovery is a checkpoint of the record that it found, and no edit begins until that's done.
   claim before checkpoint(_, _, record) { is_logged(record) and found_log(record) }
   claim never uses files except [
@@ -370,6 +374,7 @@ pub fn Editor.commit(take self, take next: Catalog, tiles: Map<TileId, Tile>) ->
     record.holds(next, tiles) and record.follows(@terrain.catalog)
   }
 
+  claim before save_log(_, _) { has_seen_one_link() }
   claim before checkpoint(_, _, record) { is_logged(record) }
   claim if succeeds and result is none { checkpoint returned _ }
   claim never uses files except [save_log, checkpoint]
@@ -382,6 +387,10 @@ pub fn Editor.commit(take self, take next: Catalog, tiles: Map<TileId, Tile>) ->
   save_log(@folder, record) catch cause { fail InDoubt { cause } }
   checkpoint(@folder, @terrain.pages, record) catch error { return error }
   none
+}
+
+spec fn has_seen_one_link() -> Bool {
+  last file_details.metadata_of<io.File>(_) returned found and found.links <= 1
 }
 
 spec fn is_logged(record: redo.Record) -> Bool {

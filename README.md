@@ -111,8 +111,11 @@ A store is a folder. `tiles` has a page for each tile, and `catalog` has the gri
 culverts and each page's checksum. An edit saves its new pages and catalog in `log`, which commits
 it. A *checkpoint* then copies them into place and removes the log. Since the log holds results and not
 amounts, replaying it twice is harmless. `tiles` is stamped with its catalog's fingerprint, so a mix of
-two copies' files is reported as damage. To back up a store, copy the whole folder while no edit is
-running. To restore one, replace the whole folder, so that no log is left behind.
+two copies' files is reported as damage.
+
+To back up a store, copy the whole folder while no edit is running. Make a real copy: pages are
+written in place, so after `cp -al`, `apply` and `fill` refuse both folders until one of the links to
+`tiles` is gone. To restore a store, replace the whole folder, so that no log is left behind.
 
 A store takes 13 bytes a cell, and 8 a tile. On 100 million cells, `create` took 11 s and 114 MB of
 memory, a ditch of 700 cells took 0.01 s, and a million new heights took 1.4 s. An edit holds the

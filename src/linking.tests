@@ -3,11 +3,13 @@
 import file_details
 import io
 import system { FakeDisk }
+import ./catalog { Catalog }
 import ./editing
 import ./failures { Damaged, Refused }
 import ./fixtures
 import ./model
 import ./script
+import ./store
 
 with Fs, Disk, FileInfo, FileControl = FakeDisk.new()
 
@@ -77,4 +79,14 @@ test "an edit changes no file of another folder, however the two are linked" (
       :fill(site) => site.expect_edit_is_private(:fill(100_000))
     }
   }
+}
+
+test "an edit isn't committed to tiles that were linked while it was worked out" {
+  fixtures.create_store(Site.a.path(), model.rough(4, 4, 2, 0, 1), 2)
+  editor = store.open_to_edit(Site.a.path())
+  Site.b.become_copy(:a, Links { tiles: true, catalog: true, log: true })
+  before = Site.b.files()
+  next = Catalog { ..editor.terrain.catalog, edits: 1 }
+  expect editor.commit(next, Map()) fails Refused { .. }
+  expect Site.a.files() == before and Site.b.files() == before
 }

@@ -517,8 +517,12 @@ fn copy_file(name: Str, from: Str, to: Str) {
   write_file("{to}/{name}", read_file_bytes("{from}/{name}") else panic("{from} has no {name}"))
 }
 
+// This goes through io, since `read_file_bytes` finds a linked file under only one of its names.
 fn files_of(folder: Str) -> List<List<u8>?> {
-  ["tiles", "catalog", "log"].map(name => read_file_bytes("{folder}/{name}"))
+  main_host().run_function(() => ["tiles", "catalog", "log"].map(name => {
+    path: Path = "./{folder}/{name}"
+    if io.exists(path) { some(io.read(path)) } else { none }
+  }))
 }
 
 // Makes the store "a", copies it to "b", and tries another design in each.

@@ -351,6 +351,7 @@ pub fn open_to_edit(path: Path) -> Editor {
   lock = folder.lock()
   var current = read_catalog(folder)
   pages = PageFile { file: folder.open_to_write(tiles_name, create: false), layout: current.layout }
+  refuse_if_linked(pages.file)
   if unfinished_edit(folder, current, pages) is some(record) {
     // If this log's own sync failed, only a new copy is sure to be on the disk.
     save_log(folder, record)
@@ -377,16 +378,27 @@ pub fn Editor.commit(take self, take next: Catalog, tiles: Map<TileId, Tile>) ->
   claim before save_log(_, _) { has_seen_one_link() }
   claim before checkpoint(_, _, record) { is_logged(record) }
   claim if succeeds and result is none { checkpoint returned _ }
-  claim never uses files except [save_log, checkpoint]
+  claim never uses files except [file_details.metadata_of, save_log, checkpoint]
 
   // No page is overwritten, and no success is reported, until the log is on the disk.
   claim before io.File.write_at(_, _, _) { io.Folder.save(path: log_name) returned _ }
   claim if succeeds { io.Folder.save(path: log_name) returned _ }
 
   record = redo.Record(@terrain.catalog, next, tiles)
+  refuse_if_linked(@terrain.pages.file)  // A backup may have linked it during a long edit.
   save_log(@folder, record) catch cause { fail InDoubt { cause } }
   checkpoint(@folder, @terrain.pages, record) catch error { return error }
   none
+}
+
+// Pages are written in place, so every other name for their file would get them too, with no
+// catalog to match. The catalog and the log are only ever replaced, so they may have links.
+fn refuse_if_linked(tiles: io.File) {
+  if file_details.metadata_of(tiles).links > 1 {
+    fail Refused {
+      reason: "{tiles.name} is hard-linked to another file, so an edit needs a real copy",
+    }
+  }
 }
 
 spec fn has_seen_one_link() -> Bool {

@@ -1,10 +1,7 @@
 # Notes
 
 ## Open questions
-- Should `culverts --total` count land once if it drains through several culverts? The ticket speaks of
-  adding up the list, but where one culvert is below another, or two share a cell, that counts land
-  twice and can come to more than the survey. For now it counts once, as rule 3 asks, so the first
-  figure can be less than the sum of the list.
+None.
 
 ## Rules that must always hold
 1. Water goes to the steepest lower neighbor, with ties settled the same way every time. A cell with

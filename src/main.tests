@@ -1108,3 +1108,40 @@ test "a linked store's leftover log is read, but isn't finished" with scenarios 
     expect output_of("last {folder}") == ditch_report
   })
 }
+
+// Starts a command while "s" is locked, does `meanwhile` as it waits, and then lets it go on.
+fn run_after_waiting(command: Str, meanwhile: fn()) -> CommandResult {
+  process = main_host().run_function(() => {
+    _lock = io.lock("s/")
+    waiting = start_command(command)
+    expect waiting.wait_for_exit(1s) is none
+    meanwhile()
+    waiting
+  })
+
+  exit_code = process.wait_for_exit(1m) else panic("the command never got its turn")
+  CommandResult { exit_code, stdout: process.stdout(), stderr: process.stderr() }
+}
+
+fn copy_store(from: Str, to: Str) {
+  for name in ["tiles", "catalog"] { copy_file(name, from, to) }
+}
+
+const moved = "s was moved, deleted or replaced while this command waited for it"
+
+test "an edit that was waiting goes neither to the old folder nor to its backup" with scenarios {
+  with_two_culverts(() => {
+    write_file("ditch", ditch)
+    copy_store(from: "s", to: "backup")
+    is_deleted = each(false, true)
+    result = run_after_waiting("apply s ditch", () => {
+      if is_deleted { io.remove_tree("s") } else { io.rename("s", "old") }
+      copy_store(from: "backup", to: "s")
+    })
+
+    expect result == failure(1, moved)
+    expect output_of("last s").starts_with("edit 1:")
+    expect is_deleted or output_of("last old").starts_with("edit 1:")
+    expect output_of("apply s ditch") == ditch_report
+  })
+}

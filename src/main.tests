@@ -1145,3 +1145,62 @@ test "an edit that was waiting goes neither to the old folder nor to its backup"
     expect output_of("apply s ditch") == ditch_report
   })
 }
+
+const readers: List<Text> = [
+  "check s", "culverts s", "culverts s --total", "last s", "cell s 1,3", "sinks s",
+  "export s heights",
+]
+
+const editors: List<Text> = ["apply s ditch", "fill s 1"]
+
+// What may be at a store's path once its folder has gone.
+type Successor = nothing | backup | link_to_backup | broken_link | empty_folder | plain_file
+
+fn Successor.take_over(self) {
+  match self {
+    :nothing => {}
+    :backup => copy_store(from: "backup", to: "s")
+    :link_to_backup => file_details.make_symlink("backup", "s")
+    :broken_link => file_details.make_symlink("nowhere", "s")
+    :empty_folder => io.make_folders("s")
+    :plain_file => io.save("s", "notes")
+  }
+}
+
+fn every_file() -> Map<Text, List<u8>> { main_host().edit_disk(disk => disk.files) }
+
+test "no command goes on with a folder that left its path while it waited" with scenarios {
+  with_two_culverts(() => {
+    write_file("ditch", ditch)
+    copy_store(from: "s", to: "backup")
+    leave_in_log("set 1,1 11.5")
+    var before = every_file()
+    result = run_after_waiting(each(readers + editors), () => {
+      if each(false, true) { io.remove_tree("s") } else { io.rename("s", "old") }
+      each(Successor.all).take_over()
+      before = every_file()
+    })
+
+    expect result == failure(1, moved) and every_file() == before
+  })
+}
+
+test "a create that was waiting makes no store in a folder that was moved aside" with scenarios {
+  with_tool(() => {
+    write_file("s/tiles.unfinished", "")
+    result = run_after_waiting("create s valleys.asc", () => io.rename("s", "old"))
+    expect result == failure(1, moved) and read_file("old/tiles") is none
+  })
+}
+
+test "a command goes on if its folder is back in place when its turn comes" with scenarios {
+  with_two_culverts(() => {
+    write_file("ditch", ditch)
+    result = run_after_waiting(each(readers + editors), () => {
+      io.rename("s", "old")
+      io.rename("old", "s")
+    })
+
+    expect result.exit_code == 0 and result.stderr == ""
+  })
+}

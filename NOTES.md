@@ -22,6 +22,7 @@ None.
 14. The two figures of `culverts --total` are for the same ground and the same culverts as the list
     above them.
 15. Asking for the total changes nothing in the store.
+16. An edit changes no store but the one that's at the path I gave when its turn comes.
 
 ## Other rules that a user would notice
 - A culvert is a named cell, whose total is the land that drains through it. It doesn't move water by
@@ -66,6 +67,9 @@ None.
 - Readers share a store, and an edit has it alone. Each waits its turn, with no time limit. An
   `export` holds up edits until it has been read to the end, so a script that runs `apply` while it's
   still reading an export of that store waits forever.
+- When its turn comes, a command is refused if its path no longer leads to the folder that it waited
+  for. That goes for `create` too, and for a symbolic link that was pointed elsewhere. A relative path
+  still leads there if the working folder moved along with the store.
 - Only `apply` and `fill` finish an edit that a crash left in the log. Other commands read through it.
 - A catalog counts only beside the `tiles` that it was saved with. Beside another store's, or those of
   a copy that has other edits, every command reports damage and changes nothing. That's so even if

@@ -115,7 +115,8 @@ two copies' files is reported as damage.
 
 To back up a store, copy the whole folder while no edit is running. Make a real copy: pages are
 written in place, so after `cp -al`, `apply` and `fill` refuse both folders until one of the links to
-`tiles` is gone. To restore a store, replace the whole folder, so that no log is left behind.
+`tiles` is gone. Restore a store only while no edit is running, and replace the whole folder, so that
+no log is left behind. A command that's still waiting for the old folder exits with 1.
 
 A store takes 13 bytes a cell, and 8 a tile. On 100 million cells, `create` took 11 s and 114 MB of
 memory, a ditch of 700 cells took 0.01 s, and a million new heights took 1.4 s. An edit holds the

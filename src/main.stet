@@ -19,6 +19,7 @@ import ./sinks
 import ./store
 import ./survey
 import ./tile { Ground }
+import ./turns
 
 // Keeps a terrain's downhill directions and upstream areas current as its ground changes.
 type Command =
@@ -65,6 +66,9 @@ Command is cli.Cli
 // Only these two change a store, and each claims that it leaves it right.
 claim never uses store.create except [create]
 claim never uses store.Editor.commit except [editing.apply]
+
+// No lock is taken without seeing that the folder is still the one at its path.
+claim never uses io.Folder.lock except [turns.lock]
 
 // Nothing goes round the store to write a file.
 claim never uses files except [

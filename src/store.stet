@@ -18,6 +18,7 @@ import ./redo
 import ./rules { Terrain }
 import ./slope { Height }
 import ./tile { Ground, Tile }
+import ./turns
 
 const tiles_name = "tiles"
 const catalog_name = "catalog"
@@ -33,7 +34,7 @@ pub fn create<E>(path: Path, contents: Catalog, fill: fn(edit NewPages) fails E)
 
   folder = io.Folder.open_or_create(path)
   refuse_if_store(folder)
-  _lock = folder.lock()
+  _lock = turns.lock(path, folder, shared: false)
   refuse_if_store(folder)  // Another import may have finished while this one waited.
   names = folder.list_names()
   if names.has(unfinished_name) {
@@ -99,7 +100,7 @@ pub fn open(path: Path) -> Store {
 
   refuse_unless_store(path)
   folder = io.Folder.open_to_read(path)
-  lock = folder.lock(shared: true)
+  lock = turns.lock(path, folder, shared: true)
   saved = read_catalog(folder)
   pages = PageFile { file: folder.open(tiles_name), layout: saved.layout }
   record = unfinished_edit(folder, saved, pages)
@@ -348,7 +349,7 @@ pub fn open_to_edit(path: Path) -> Editor {
 
   refuse_unless_store(path)
   folder = io.Folder.open_to_edit(path)
-  lock = folder.lock()
+  lock = turns.lock(path, folder, shared: false)
   var current = read_catalog(folder)
   pages = PageFile { file: folder.open_to_write(tiles_name, create: false), layout: current.layout }
   refuse_if_linked(pages.file)

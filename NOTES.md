@@ -23,6 +23,7 @@ None.
     above them.
 15. Asking for the total changes nothing in the store.
 16. An edit changes no store but the one that's at the path I gave when its turn comes.
+17. Readers that keep coming can't keep an edit out.
 
 ## Other rules that a user would notice
 - A culvert is a named cell, whose total is the land that drains through it. It doesn't move water by
@@ -67,6 +68,11 @@ None.
 - Readers share a store, and an edit has it alone. Each waits its turn, with no time limit. An
   `export` holds up edits until it has been read to the end, so a script that runs `apply` while it's
   still reading an export of that store waits forever.
+- Readers that come while an edit is next in line wait for it, and then go ahead of the edit after it.
+  Edits are in no fixed order among themselves. A command that's suspended as it waits, as by Ctrl-Z,
+  keeps its place, and so holds up others.
+- While an `export` is holding up an edit, new readers go ahead, and answer from before that edit.
+  Only this program's `export` lets them, and not an earlier program's, or `flock` on the folder.
 - When its turn comes, a command is refused if its path no longer leads to the folder that it waited
   for. That goes for `create` too, and for a symbolic link that was pointed elsewhere. A relative path
   still leads there if the working folder moved along with the store.

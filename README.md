@@ -63,6 +63,14 @@ if a file couldn't be read or written. After any of those, `apply` or `fill` has
 After 5 or a crash it may have. Until another edit is committed, `last` tells, and sending the same
 edit again changes nothing more, though it's refused if a culvert that it removes is already gone.
 
+## Taking turns
+Readers share a store, and an edit has it alone. An edit waits for the readers that came before it,
+and later ones wait for the edit. There's no time limit.
+
+An `export` keeps the store until it has been read to the end. The script that's reading it may run
+other readers on that store, so they go ahead of a waiting edit until the export ends. An `export` that
+goes ahead in this way holds its whole output in memory, and lets go of the store before it prints.
+
 ## The culverts' total
 `culverts --total` counts each cell once, however many culverts its water passes through. So the total
 is less than the sum of the list if two culverts share a cell, or one is below another, as here:

@@ -16,7 +16,7 @@ import ./new_pages
 import ./report
 import ./script
 import ./sinks
-import ./store
+import ./store { Store }
 import ./survey
 import ./tile { Ground }
 import ./turns
@@ -73,6 +73,7 @@ claim never uses io.Folder.lock except [turns.lock]
 // Nothing goes round the store to write a file.
 claim never uses files except [
   files.read,
+  system.Disk.lock,
   store.create,
   new_pages.NewPages.write,
   store.open,
@@ -103,6 +104,7 @@ fn create(path: Path, grid: Path?, tile_side: TileSide) {
 fn apply(path: Path, steps: Path?) {
   // The input is read before the store is locked, since it may be piped from a reader of the store.
   claim before io.Folder.lock(_, _, _) { io.Reader.read_all returned _ }
+  claim before turns.to_edit(_, _, _) { io.Reader.read_all returned _ }
 
   edit_and_report(path, :steps(script.parse(io.reader_or_stdin(steps).read_all())))
 }
@@ -121,8 +123,8 @@ fn edit_and_report(path: Path, request: Request) {
 }
 
 // The store is closed before anything is printed, so that a slow reader doesn't hold up an edit.
-fn show(path: Path, describe: fn(Catalog) -> Text) {
-  text = describe(store.open(path).catalog)
+fn show<E>(path: Path, describe: fn(Store) -> Text fails E) {
+  text = describe(store.open(path))
   io.write_stdout(text)
 }
 
@@ -134,7 +136,7 @@ fn show_culverts_with_total(path: Path) {
   }
 
   // It writes no file.
-  claim never uses files except [files.read, io.Folder.lock, io.Folder.sync]
+  claim never uses files except [files.read, io.Folder.lock, system.Disk.lock, io.Folder.sync]
 
   (contents, totals) = {
     terrain = store.open(path)
@@ -154,24 +156,32 @@ fn show_sinks(path: Path, min_area: Int) {
   io.with_stdout(print => for sink in found { print(report.sink(sink, placement)) })
 }
 
-fn show_cell(path: Path, cell: Cell) {
-  terrain = store.open(path)
+fn describe_cell(terrain: Store, cell: Cell) -> Text {
   if terrain.catalog.layout.refusal(cell) is some(reason) { fail Refused { reason } }
-  io.write_stdout(report.cell(cell, terrain.ground(cell), terrain.catalog.placement))
+  report.cell(cell, terrain.ground(cell), terrain.catalog.placement)
 }
 
-fn check(path: Path) {
-  terrain = store.open(path)
-  io.write_stdout(report.checked(audit.check(terrain), terrain.catalog.placement))
+fn check(terrain: Store) -> Text {
+  report.checked(audit.check(terrain), terrain.catalog.placement)
 }
 
+// This keeps the store while it prints, so that the grid needn't fit in memory, unless that would
+// hold up an edit that's already waiting.
 fn export(path: Path, layer: Layer) {
-  terrain = store.open(path)
+  var grid = List<u8>()
+  {
+    terrain = store.open(path)
+    if terrain.turn.try_to_linger() { return io.with_stdout(print => layer.write(terrain, print)) }
+    layer.write(terrain, piece => grid.extend(piece))
+  }
+
+  io.write_stdout(grid)
+}
+
+fn Layer.write<E>(self, terrain: Store, print: fn([u8]) fails E) {
   Catalog { layout, placement, .. } = terrain.catalog
-  io.with_stdout(print => {
-    print(Header { columns: layout.columns, rows: layout.rows, placement }.text())
-    terrain.each_row(cells => print(cells.map(ground => layer.text_of(ground)).join(" ") + "\n"))
-  })
+  print(Header { columns: layout.columns, rows: layout.rows, placement }.text())
+  terrain.each_row(cells => print(cells.map(ground => @text_of(ground)).join(" ") + "\n"))
 }
 
 fn Layer.text_of(self, ground: Ground) -> Text {
@@ -187,13 +197,13 @@ fn run(command: Command) {
     :create(folder, grid, options) => create(folder.path(), grid?.path(), options.tile)
     :apply(folder, steps) => apply(folder.path(), steps?.path())
     :fill(folder, depth) => edit_and_report(folder.path(), :fill(depth.millimeters))
-    :last(folder) => show(folder.path(), report.last_edit)
+    :last(folder) => show(folder.path(), terrain => report.last_edit(terrain.catalog))
     :culverts(folder, options) if options.total => show_culverts_with_total(folder.path())
-    :culverts(folder, _) => show(folder.path(), report.all_culverts)
+    :culverts(folder, _) => show(folder.path(), terrain => report.all_culverts(terrain.catalog))
     :sinks(folder, options) => show_sinks(folder.path(), options.min)
-    :cell(folder, cell) => show_cell(folder.path(), cell)
+    :cell(folder, cell) => show(folder.path(), terrain => describe_cell(terrain, cell))
     :export(folder, layer) => export(folder.path(), layer)
-    :check(folder) => check(folder.path())
+    :check(folder) => show(folder.path(), check)
   }
 }
 

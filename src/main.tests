@@ -1204,3 +1204,16 @@ test "a command goes on if its folder is back in place when its turn comes" with
     expect result.exit_code == 0 and result.stderr == ""
   })
 }
+
+test "every reader works on a read-only copy" with scenarios {
+  with_two_culverts(() => {
+    command = each(readers)
+    answer = output_of(command)
+    main_host().run_function(() => {
+      for name in ["tiles", "catalog"] { file_details.chmod("s/{name}", 0o444) }
+      file_details.chmod("s", 0o555)
+    })
+
+    expect output_of(command) == answer
+  })
+}

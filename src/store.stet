@@ -6,6 +6,7 @@
 import file_details
 import file_trees
 import io
+import system
 import ./catalog { Catalog }
 import ./checksum
 import ./failures { Damaged, InDoubt, Refused }
@@ -18,7 +19,7 @@ import ./redo
 import ./rules { Terrain }
 import ./slope { Height }
 import ./tile { Ground, Tile }
-import ./turns
+import ./turns { Turn }
 
 const tiles_name = "tiles"
 const catalog_name = "catalog"
@@ -79,13 +80,13 @@ pub type Store {
   pub readonly catalog: Catalog,
   pages: PageFile,
   logged: Map<TileId, List<u8>>,
-  lock: io.Lock,
+  pub readonly turn: Turn,
 }
   claim @pages.layout == @catalog.layout
 
 // This writes nothing, even after a crash, so it works on a full disk or a read-only copy.
 pub fn open(path: Path) -> Store {
-  claim never uses files except [files.read, io.Folder.lock, io.Folder.sync]
+  claim never uses files except [files.read, io.Folder.lock, system.Disk.lock, io.Folder.sync]
 
   // If there's a log, a reader sees the whole of its edit.
   claim if succeeds {
@@ -100,15 +101,15 @@ pub fn open(path: Path) -> Store {
 
   refuse_unless_store(path)
   folder = io.Folder.open_to_read(path)
-  lock = turns.lock(path, folder, shared: true)
+  turn = turns.to_read(path, folder, find_tiles(folder))
   saved = read_catalog(folder)
   pages = PageFile { file: folder.open(tiles_name), layout: saved.layout }
   record = unfinished_edit(folder, saved, pages)
-    else return Store { catalog: saved, pages, logged: Map(), lock }
+    else return Store { catalog: saved, pages, logged: Map(), turn }
 
   // The log's writer may have been killed before it made the log's name durable.
   folder.sync()
-  Store { catalog: record.catalog, pages, logged: record.pages, lock }
+  Store { catalog: record.catalog, pages, logged: record.pages, turn }
 }
 
 spec fn found_catalog(contents: Catalog) -> Bool {
@@ -122,6 +123,13 @@ spec fn found_log(record: redo.Record) -> Bool {
 fn refuse_unless_store(path: Path) {
   if not io.exists("{path}/{tiles_name}") {
     fail Refused { reason: "{path.display()} holds no store" }
+  }
+}
+
+// This is only for taking turns. What's wrong with the store is reported once the turn comes.
+fn find_tiles(folder: io.Folder) -> io.File? {
+  folder.open(tiles_name) catch io.Error { reason: :missing | :is_folder | :not_file | :link, .. } {
+    return none
   }
 }
 
@@ -335,6 +343,7 @@ pub fn open_to_edit(path: Path) -> Editor {
     io.Folder.open_to_edit,
     io.Folder.open_to_write,
     io.Folder.lock,
+    system.Disk.lock,
     save_log,
     checkpoint,
   ]
@@ -349,7 +358,7 @@ pub fn open_to_edit(path: Path) -> Editor {
 
   refuse_unless_store(path)
   folder = io.Folder.open_to_edit(path)
-  lock = turns.lock(path, folder, shared: false)
+  turn = turns.to_edit(path, folder, find_tiles(folder))
   var current = read_catalog(folder)
   pages = PageFile { file: folder.open_to_write(tiles_name, create: false), layout: current.layout }
   refuse_if_linked(pages.file)
@@ -363,7 +372,7 @@ pub fn open_to_edit(path: Path) -> Editor {
     compare_pages(pages, current, Map())
   }
 
-  Editor { terrain: Store { catalog: current, pages, logged: Map(), lock }, folder }
+  Editor { terrain: Store { catalog: current, pages, logged: Map(), turn }, folder }
 }
 
 // Commits the next catalog along with the tiles that changed. A failed checkpoint doesn't undo

@@ -1,5 +1,4 @@
 // Crowds a store with commands that take simulated time, and sees that each gets its turn.
-import io
 import system { FakeDisk }
 import tasks
 import ./editing
@@ -56,4 +55,63 @@ fn commit_edit() {
 
 test "an edit waits only for the readers that came before it" (crowd: [Regular; 4]) {
   expect_turn(crowd, reader => read_for(reader.stay), commit_edit, longest_stay(crowd) + 200ms)
+}
+
+// Does what a script does that runs another command halfway through reading an export.
+fn read_export(time: Tenths, meanwhile: fn()) {
+  {
+    terrain = store.open("s")
+    pause(1)
+    if terrain.turn.try_to_linger() {
+      pause(time)
+      return meanwhile()
+    }
+  }
+
+  pause(time)
+  meanwhile()
+}
+
+test "scripts that read inside an export all finish, and don't keep an edit out" (
+  crowd: [Regular; 4],
+) {
+  inner_export = each(false, true)
+  visit_time = longest_stay(crowd) + 300ms
+  expect_turn(
+    crowd,
+    script => read_export(script.stay, () => {
+      if inner_export {
+        read_export(1, () => {})
+      } else {
+        read_for(1)
+      }
+    }),
+    commit_edit,
+    visit_time + 500ms,
+  )
+}
+
+fn edit_for(time: Tenths) {
+  _editor = store.open_to_edit("s")
+  pause(time)
+}
+
+test "a reader waits for just one edit, though others keep coming" (crowd: [Regular; 3]) {
+  expect_turn(
+    crowd,
+    editor => edit_for(editor.stay),
+    () => read_for(1),
+    longest_stay(crowd) + 300ms,
+  )
+}
+
+test "an edit gets its turn among readers, though other edits are in line too" (
+  crowd: [Regular; 3],
+) {
+  expect_turn(
+    crowd,
+    reader => read_for(reader.stay),
+    () => { _ = tasks.map_index(3, _ => edit_for(1)) },
+    (longest_stay(crowd) + 300ms) * 3,
+  )
 }

@@ -1217,3 +1217,23 @@ test "every reader works on a read-only copy" with scenarios {
     expect output_of(command) == answer
   })
 }
+
+test "a store that has lost its tiles is damaged, until they're put back" with scenarios {
+  with_two_culverts(() => {
+    tiles = saved("tiles")
+    remove_file("s/tiles")
+    expect_every_command_refuses("s", "the tiles are missing")
+    write_file("s/tiles", tiles)
+    expect output_of("check s") == "ok: 20 cells (0.2000 ha) in 2 sinks\n"
+  })
+}
+
+test "any catalog with no tiles is damage, unless an import left it" with scenarios {
+  with_tool(() => {
+    write_file("site/catalog", "all that is left\n")
+    expect run_command("check site") == damaged("the tiles are missing")
+    expect run_command("create site valleys.asc") == failure(1, "site isn't empty")
+    write_file("site/tiles.unfinished", "unfinished\n")
+    expect run_command("check site") == failure(1, "site holds no store")
+  })
+}

@@ -1167,7 +1167,12 @@ fn Successor.take_over(self) {
   }
 }
 
-fn every_file() -> Map<Text, List<u8>> { main_host().edit_disk(disk => disk.files) }
+// The fake disk lists a removed file for a while, under a name that begins with a zero byte.
+fn every_file() -> Map<Text, List<u8>> {
+  var files = main_host().edit_disk(disk => disk.files)
+  files.retain((name, _) => not name.starts_with("\u{0}"))
+  files
+}
 
 test "no command goes on with a folder that left its path while it waited" with scenarios {
   with_two_culverts(() => {
@@ -1235,5 +1240,55 @@ test "any catalog with no tiles is damage, unless an import left it" with scenar
     expect run_command("create site valleys.asc") == failure(1, "site isn't empty")
     write_file("site/tiles.unfinished", "unfinished\n")
     expect run_command("check site") == failure(1, "site holds no store")
+  })
+}
+
+test "whichever files a folder has, it's a store, a damaged one or none" with scenarios {
+  with_two_culverts(() => {
+    write_file("ditch", ditch)
+    leave_in_log("set 1,1 11.5")
+    (has_tiles, has_catalog, is_import) = (each(false, true), each(false, true), each(false, true))
+    if not has_tiles { remove_file("s/tiles") }
+    if not has_catalog { remove_file("s/catalog") }
+    if each(false, true) { remove_file("s/log") }
+    if is_import { write_file("s/tiles.unfinished", "") }
+
+    exit_code = match (has_tiles, has_catalog, is_import) {
+      (true, true, _) => 0
+      (true, false, _) | (false, true, false) => 3
+      (false, true, true) | (false, false, _) => 1
+    }
+
+    before = every_file()
+    for command in readers + editors {
+      expect run_command(command).exit_code == exit_code
+      if exit_code != 0 { expect every_file() == before }
+    }
+  })
+}
+
+test "tiles that are lost while a command waits are damage too" with scenarios {
+  with_two_culverts(() => {
+    write_file("ditch", ditch)
+    expect run_after_waiting(each(readers + editors), () => io.remove("s/tiles"))
+      == damaged("the tiles are missing")
+  })
+}
+
+test "a folder that's named catalog isn't a store's" with scenarios {
+  with_tool(() => {
+    write_file("papers/catalog/spring", "mine")
+    expect run_command("check papers") == failure(1, "papers holds no store")
+    expect run_command("check valleys.asc") == failure(1, "valleys.asc holds no store")
+  })
+}
+
+test "a command that overlaps an import never finds damage" with scenarios {
+  with_tool(() => {
+    for name in ["catalog", "tiles.unfinished"] { write_file("s/{name}", "unfinished") }
+    write_file("short.asc", header)
+    create = each("create s valleys.asc", "create s short.asc")
+    (first, second) = each((create, "check s"), ("check s", create))
+    check_concurrent(first, second, reads: ["check s"])
   })
 }

@@ -64,6 +64,8 @@ None.
 - An edit whose checkpoint fails is still committed. It exits with 0, and warns on standard error.
 - While `tiles` has another hard link, `apply` and `fill` refuse the store, and don't finish a leftover
   log. They look when their turn comes, and again just before they commit. Readers still answer.
+- A folder with a `catalog` file and no `tiles` is a damaged store, whatever that file holds. With
+  `tiles.unfinished` beside it, it's what a `create` left, and holds no store.
 - `create` needs a folder that's missing, empty, or left by a `create` that didn't finish.
 - Readers share a store, and an edit has it alone. Each waits its turn, with no time limit. An
   `export` holds up edits until it has been read to the end, so a script that runs `apply` while it's

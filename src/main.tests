@@ -1246,11 +1246,10 @@ test "any catalog with no tiles is damage, unless an import left it" with scenar
 test "whichever files a folder has, it's a store, a damaged one or none" with scenarios {
   with_two_culverts(() => {
     write_file("ditch", ditch)
-    leave_in_log("set 1,1 11.5")
+    if each(false, true) { leave_in_log("set 1,1 11.5") }
     (has_tiles, has_catalog, is_import) = (each(false, true), each(false, true), each(false, true))
     if not has_tiles { remove_file("s/tiles") }
     if not has_catalog { remove_file("s/catalog") }
-    if each(false, true) { remove_file("s/log") }
     if is_import { write_file("s/tiles.unfinished", "") }
 
     exit_code = match (has_tiles, has_catalog, is_import) {

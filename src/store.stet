@@ -102,6 +102,7 @@ pub fn open(path: Path) -> Store {
   refuse_unless_store(path)
   folder = io.Folder.open_to_read(path)
   turn = turns.to_read(path, folder, find_tiles(folder))
+  report_lost_tiles(path, folder)
   saved = read_catalog(folder)
   pages = PageFile { file: folder.open(tiles_name), layout: saved.layout }
   record = unfinished_edit(folder, saved, pages)
@@ -120,10 +121,20 @@ spec fn found_log(record: redo.Record) -> Bool {
   any read_log returned some(found) { identical(found, record) }
 }
 
+// A catalog with no tiles is what's left of a store, unless an import has yet to rename them.
 fn refuse_unless_store(path: Path) {
-  if not io.exists("{path}/{tiles_name}") {
-    fail Refused { reason: "{path.display()} holds no store" }
-  }
+  is_store = io.exists("{path}/{tiles_name}")
+    or (file_details.metadata("{path}/{catalog_name}", follow: false)?.kind == :file
+      and not io.exists("{path}/{unfinished_name}"))
+  if not is_store { fail Refused { reason: "{path.display()} holds no store" } }
+}
+
+// This needs the folder's lock. Without it, an import that ends between two looks passes for
+// damage.
+fn report_lost_tiles(path: Path, folder: io.Folder) {
+  if folder.exists(tiles_name) { return }
+  refuse_unless_store(path)
+  fail Damaged { reason: "the tiles are missing" }
 }
 
 // This is only for taking turns. What's wrong with the store is reported once the turn comes.
@@ -359,6 +370,7 @@ pub fn open_to_edit(path: Path) -> Editor {
   refuse_unless_store(path)
   folder = io.Folder.open_to_edit(path)
   turn = turns.to_edit(path, folder, find_tiles(folder))
+  report_lost_tiles(path, folder)
   var current = read_catalog(folder)
   pages = PageFile { file: folder.open_to_write(tiles_name, create: false), layout: current.layout }
   refuse_if_linked(pages.file)

@@ -1291,3 +1291,39 @@ test "a command that overlaps an import never finds damage" with scenarios {
     check_concurrent(first, second, reads: ["check s"])
   })
 }
+
+test "half a millimeter goes away from zero, in a grid, a depth and a step" with scenarios {
+  with_tool(() => {
+    survey_text = grid_text([
+      "512.0065 512.0115 512.0165 512.0215",
+      "512.0015 511.5 512.001 511",
+      "513 513 513 513",
+    ])
+
+    expect output_of("create site", input: survey_text) == ""
+    expect output_of("export site heights") == grid_text([
+      "512.007 512.012 512.017 512.022",
+      "512.002 511.500 512.001 511.000",
+      "513.000 513.000 513.000 513.000",
+    ])
+
+    expect output_of("fill site 0.5005")
+      == "edit 1: 1 height changed, 4 cells diverted, 0 culverts affected\n"
+
+    steps = """
+      set 0,0 0.5005
+      set 1,0 -0.5005
+      set 2,0 5.005e-1
+      set 3,0 1.00049999999999999999
+      ditch 0,2 16.0005 3,2 16.0035
+      """
+
+    expect output_of("apply site", input: steps)
+      == "edit 2: 8 heights changed, 12 cells diverted, 0 culverts affected\n"
+    expect output_of("export site heights") == grid_text([
+      "0.501 -0.501 0.501 1.000",
+      "512.002 512.002 512.001 511.000",
+      "16.001 16.002 16.003 16.004",
+    ])
+  })
+}

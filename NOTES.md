@@ -24,6 +24,7 @@ None.
 15. Asking for the total changes nothing in the store.
 16. An edit changes no store but the one that's at the path I gave when its turn comes.
 17. Readers that keep coming can't keep an edit out.
+18. A height is rounded by its written value alone, the same way wherever I give it.
 
 ## Other rules that a user would notice
 - A culvert is a named cell, whose total is the land that drains through it. It doesn't move water by
@@ -33,8 +34,9 @@ None.
 - A cell counts itself in its total.
 - A cell has eight neighbors, with a diagonal √2 times as far. Of equally steep ones, the first
   clockwise from north wins. Water never leaves the grid.
-- Heights are rounded to the nearest millimeter, and lie within 1,000 km of the datum. A grid has at
-  most 16,777,216 columns and as many rows. Both limits keep the arithmetic exact in 64 bits.
+- Heights and DEPTH are rounded to the nearest millimeter, and exactly half goes away from zero.
+- Once rounded, a height lies within 1,000 km of the datum. A grid has at most 16,777,216 columns and
+  as many rows. Both limits keep the arithmetic exact in 64 bits.
 - A grid with a NODATA cell is refused. A cell is NODATA if it equals the header's `NODATA_value` as a
   32-bit float, or -9999 if the header has none. `export` writes none, so add one to read back ground
   that's really at -9999 m.

@@ -126,7 +126,8 @@ pub fn Reader.read_row(edit self) -> List<Height> {
       fail @words.refusal("a cell is NODATA, but every cell needs a height")
     }
 
-    heights.push(meters.to_height(value) else fail @words.refusal("expected {meters.expected}"))
+    height = meters.to_height(word, value)
+    heights.push(height else fail @words.refusal("expected {meters.expected}"))
     @words.advance()
   }
 

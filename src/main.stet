@@ -47,7 +47,7 @@ FillDepth is Shown, FromText {
   fn read(text: Str) -> FillDepth? {
     number = try text.to_float()
     if number < 0.0 { return none }  // This comes first, since -0.0004 would round to 0.
-    FillDepth { millimeters: try Depth.of(try meters.to_height(number)) }
+    FillDepth { millimeters: try Depth.of(try meters.parse(text)) }
   }
 }
 

@@ -175,7 +175,7 @@ fn export(path: Path, layer: Layer) {
     layer.write(terrain, piece => grid.extend(piece))
   }
 
-  io.write_stdout(grid)
+  io.with_stdout(print => print(grid))
 }
 
 fn Layer.write<E>(self, terrain: Store, print: fn([u8]) fails E) {

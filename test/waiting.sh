@@ -71,6 +71,10 @@ for command in 'cell site 1,1' 'check site' 'last site' 'sinks site' 'culverts s
   timeout 20 "$PROGRAM" $command > out
 done
 timeout 20 "$PROGRAM" export site heights | cmp - heights
+
+# Like any export, that one ends quietly if its pipe is closed.
+timeout 20 "$PROGRAM" export site heights 2> closed | head -n 1 > out
+[ ! -s closed ]
 [ ! -s report ]
 finish_export
 wait $editor

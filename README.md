@@ -71,6 +71,10 @@ An `export` keeps the store until it has been read to the end. The script that's
 other readers on that store, so they go ahead of a waiting edit until the export ends. An `export` that
 goes ahead in this way holds its whole output in memory, and lets go of the store before it prints.
 
+On 16 million cells, an edit waited under a second among three loops of `check` or `export`, and 3 s
+among twelve loops of mixed readers. An export of the heights that went ahead took 134 MB, where it
+usually takes 14.
+
 ## The culverts' total
 `culverts --total` counts each cell once, however many culverts its water passes through. So the total
 is less than the sum of the list if two culverts share a cell, or one is below another, as here:
@@ -205,6 +209,15 @@ every culvert has its cell's total. src/rules.stet spells that out for the cells
 - The culverts' total is also tested against a plain model on random terrains, and on a plane of 16
   million cells. That it's no more than the survey, even in a store that isn't right, is checked on
   every call.
+- Rounding is tested on random heights at and near a half, in many notations, as a grid's cell, a step
+  and DEPTH.
+- That `tiles` has no other hard link is checked before each edit or recovery is logged, and is tested on
+  random sets of linked copies. A link that's made after that, while the edit is written, isn't noticed.
+- That a command's folder is still at its path is checked when its turn comes, and not again.
+- That edits and readers get their turns is tested on random crowds in simulated time, and with real
+  readers and pipes.
+- Telling a store that has lost `tiles` from a folder that holds none is tested, with each set of a
+  store's files.
 - That `create` leaves a whole store or none, and lists its pages' checksums, is tested.
 - Directions, totals and lists of culverts are also tested against a plain model on random terrains
   and edits, and against a rebuilt store of nine million cells.

@@ -1,4 +1,4 @@
-// What a fill is, and rules 11 to 13 of NOTES.md. Nothing here runs.
+// What a fill is, and rules 10 and 11 of NOTES.md. Nothing here runs.
 import ./depths { Depth }
 import ./grid { Grid }
 import ./layout { Cell }
@@ -56,7 +56,7 @@ pub spec fn is_lower_neighbor(heights: Grid<Height>, cell: Cell, other: Cell) ->
     and heights.at(other) < heights.at(cell)
 }
 
-// Rule 12: away from the edge, the cells with no lower neighbor are exactly the ponds.
+// Rule 10: away from the edge, the cells with no lower neighbor are exactly the ponds.
 pub proof fn only_ponds_are_left(
   before: Grid<Height>,
   after: Grid<Height>,
@@ -88,7 +88,7 @@ pub proof fn sinks_have_no_lower_neighbor(terrain: Terrain, heights: Grid<Height
   }
 }
 
-// Rule 13. Raising the ground opens no way out, so every pond is still one.
+// Rule 11. Raising the ground opens no way out, so every pond is still one.
 pub proof fn filling_again_changes_nothing(
   before: Grid<Height>,
   once: Grid<Height>,

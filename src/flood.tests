@@ -16,7 +16,7 @@ fn filled(terrain: Model, max_depth: Int) -> Model {
   after
 }
 
-// The model says what the surface is. The rest is rules 11 to 13 of NOTES.md, which don't use it.
+// The model says what the surface is. The rest is rules 10 and 11 of NOTES.md, which don't use it.
 fn expect_good_fill(before: Model, max_depth: Int) {
   after = filled(before, max_depth)
   expect after == before.filled(max_depth)

@@ -159,7 +159,7 @@ every culvert has its cell's total. src/rules.stet spells that out for the cells
 - The list comes from the catalog that the figures were worked out from, in one opening of the store,
   and no file is written.
 
-**Depths and fills** (src/routes.stet and src/filling.stet spell out the terms)
+**Depths and fills** (src/routes.stet and src/fill_rules.stet spell out the terms)
 - The depth that's measured for each sink is the lowest high point of its routes, less its height.
 - If the store was right, a fill commits just the heights that "Sinks and fills" describes, for any
   size of tile. It never lowers the ground, moves a pond or the edge, or raises a cell more than it must.

@@ -32,18 +32,18 @@ pub fn measure(heights: Grid<Height>) -> Grid<Depth> {
     // The water only rises, and has covered every cell so far.
     invariant pools.heights == heights and pools.is_sound(level)
     invariant every later in at..order.size { level <= heights.values[order[later]] }
-    invariant every done in 0..at { pools.is_flooded(order[done]) }
+    invariant every done in 0..at { pools.is_submerged(order[done]) }
 
     proof pools.water_rises(level, heights.values[slot])
     spec level = heights.values[slot]
     prove every other in 0..heights.values.size {
-      if heights.values[other] < level { pools.is_flooded(other) }
+      if heights.values[other] < level { pools.is_submerged(other) }
     }
 
-    pools.flood(slot)
+    pools.submerge(slot)
   }
 
-  prove every slot in 0..heights.values.size { pools.is_flooded(slot) }
+  prove every slot in 0..heights.values.size { pools.is_submerged(slot) }
   prove every slot in 0..heights.values.size {
     if pools.roots[slot] == slot { has_depth(heights, pools.cell(slot), pools.depths[slot]) }
   } by {
@@ -80,10 +80,10 @@ fn floor(heights: Grid<Height>, slot: Size) -> Int {
 }
 
 // Lets the water cover a cell, once it has covered all that are lower.
-fn Pools.flood(edit self, slot: Size) {
+fn Pools.submerge(edit self, slot: Size) {
   proved require slot < @heights.values.size
-  proved require @is_sound(@heights.values[slot]) and @is_flooded_below(@heights.values[slot])
-  claim @has_grown_from(old self) and @is_sound(@heights.values[slot]) and @is_flooded(slot)
+  proved require @is_sound(@heights.values[slot]) and @is_submerged_below(@heights.values[slot])
+  claim @has_grown_from(old self) and @is_sound(@heights.values[slot]) and @is_submerged(slot)
 
   extent = @heights.extent
   (cell, level) = (extent.cell_at(slot), @heights.values[slot])
@@ -122,7 +122,7 @@ fn Pools.root(edit self, slot: Size) -> Size {
 
 // Runs two cells' pools together, now that the water has reached `level`.
 fn Pools.join(edit self, a: Size, b: Size, level: Height) {
-  proved require @is_sound(level) and @is_flooded_below(level)
+  proved require @is_sound(level) and @is_submerged_below(level)
   proved require a < @parents.size and b < @parents.size
   proved require are_linked(@heights, @cell(a), @cell(b), level)
   claim @has_grown_from(old self) and @is_sound(level) and @roots[a] == @roots[b]

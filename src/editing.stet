@@ -7,8 +7,8 @@ import ./depths { Depth }
 import ./draft { Draft }
 import ./earthwork { Point }
 import ./failures { Refused }
-import ./filling
-import ./flood
+import ./fill
+import ./fill_rules
 import ./grid { Grid }
 import ./layout { Cell, Layout, TileId }
 import ./rules { Terrain }
@@ -39,7 +39,7 @@ pub fn apply(path: Path, request: Request) -> Outcome {
       if request is :fill(max_depth)
           and store.reads_match(stored)
           and editor.terrain.catalog.is_right_with(stored) {
-        filling.is_filled_terrain(stored, stored.with_tiles(tiles), max_depth)
+        fill_rules.is_filled_terrain(stored, stored.with_tiles(tiles), max_depth)
       }
     }
   }
@@ -80,7 +80,7 @@ fn prepare(terrain: Store, request: Request) -> Change? {
         and request is :fill(max_depth)
         and store.reads_match(stored)
         and terrain.catalog.is_right_with(stored) {
-      filling.is_filled_terrain(
+      fill_rules.is_filled_terrain(
         stored,
         if result is some(change) { stored.with_tiles(change.tiles) } else { stored },
         max_depth,
@@ -162,7 +162,7 @@ fn plan_fill(terrain: Store, max_depth: Depth) -> Plan {
         and terrain.catalog.is_right_with(stored)
         and after.layout == stored.layout
         and after.has_heights(stored, result.heights) {
-      filling.is_filled_terrain(stored, after, max_depth)
+      fill_rules.is_filled_terrain(stored, after, max_depth)
     }
   }
 
@@ -170,7 +170,7 @@ fn plan_fill(terrain: Store, max_depth: Depth) -> Plan {
   Plan {
     layout: terrain.catalog.layout,
     culverts: terrain.catalog.culverts,
-    heights: flood.fill(before, max_depth).changes_from(before),
+    heights: fill.surface(before, max_depth).changes_from(before),
   }
 }
 

@@ -28,9 +28,9 @@ const log_name = "log"
 // An import writes its pages under this name. The store exists once they're renamed.
 const unfinished_name = "tiles.unfinished"
 
-// Makes a store, whose pages `fill` writes. A crash leaves a whole store or none.
-pub fn create<E>(path: Path, contents: Catalog, fill: fn(edit NewPages) fails E) {
-  // It never waits for a store's readers, since `fill` may be reading from one of them.
+// Makes a store, whose pages `write_pages` writes. A crash leaves a whole store or none.
+pub fn create<E>(path: Path, contents: Catalog, write_pages: fn(edit NewPages) fails E) {
+  // It never waits for a store's readers, since `write_pages` may be reading from one of them.
   claim before io.Folder.lock(_, _, _) { io.Folder.exists(path: tiles_name) returned false }
 
   folder = io.Folder.open_or_create(path)
@@ -46,7 +46,7 @@ pub fn create<E>(path: Path, contents: Catalog, fill: fn(edit NewPages) fails E)
 
   var pages =
     NewPages(PageFile { file: folder.open_to_write(unfinished_name), layout: contents.layout })
-  fill(edit pages) catch e {
+  write_pages(edit pages) catch e {
     discard_unfinished(folder)
     fail e
   }

@@ -10,7 +10,7 @@ import ./rules { Terrain }
 import ./slope { Direction, Height }
 import ./tile { Ground, Tile }
 
-// Fills `pages`, calling `next_row` once for each row of heights, from the north.
+// Writes every page, calling `next_row` once for each row of heights, from the north.
 pub fn build<E>(edit pages: NewPages, next_row: fn() -> List<Height> fails E) {
   proved require pages.written.tiles.is_empty()
 

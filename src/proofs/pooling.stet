@@ -58,7 +58,7 @@ spec fn are_as_deep(heights: Grid<Height>, a: Cell, b: Cell) -> Bool {
 }
 
 // Whether a cell shares a pool with each neighbor that's no higher.
-spec fn Pools.is_flooded(self, slot: Int) -> Bool {
+spec fn Pools.is_submerged(self, slot: Int) -> Bool {
   every other: Cell {
     if is_near(@cell(slot), other) and is_under(@heights, other, @heights.values[slot]) {
       @roots[@heights.extent.slot_of(other)] == @roots[slot]
@@ -66,9 +66,9 @@ spec fn Pools.is_flooded(self, slot: Int) -> Bool {
   }
 }
 
-spec fn Pools.is_flooded_below(self, level: Int) -> Bool {
+spec fn Pools.is_submerged_below(self, level: Int) -> Bool {
   every slot, height in @heights.values {
-    if height < level { @is_flooded(slot) }
+    if height < level { @is_submerged(slot) }
   }
 }
 
@@ -108,7 +108,7 @@ proof fn Pools.roots_are_linked(self, a: Size, b: Size, level: Int) {
 
 // A route that's under water stays in one pool, where nothing is lower than the root.
 proof fn Pools.root_has_no_way_out(self, root: Size, limit: Int) {
-  require @is_forest(), @is_flooded_below(limit + 1), root < @roots.size, @roots[root] == root
+  require @is_forest(), @is_submerged_below(limit + 1), root < @roots.size, @roots[root] == root
   require not @heights.extent.has_on_edge(@cell(root))
   claim not has_way_out(@heights, @cell(root), limit)
 
@@ -128,7 +128,7 @@ spec fn Pools.root_at(self, cell: Cell) -> Int {
 
 // What's known of a root when its pool meets one whose floor is no higher.
 proof fn Pools.root_spills(self, higher: Size, lower: Size, level: Height) {
-  require @is_forest(), @is_flooded_below(level), higher < @roots.size, lower < @roots.size
+  require @is_forest(), @is_submerged_below(level), higher < @roots.size, lower < @roots.size
   require @roots[higher] == higher, @roots[lower] == lower
   require are_linked(@heights, @cell(higher), @cell(lower), level)
   claim if floor(@heights, lower) < floor(@heights, higher) {
@@ -175,7 +175,7 @@ proof fn Pools.root_spills(self, higher: Size, lower: Size, level: Height) {
 
 proof fn Pools.last_root_is_on_edge(self, level: Int, root: Size) {
   require @is_sound(level), root < @roots.size, @roots[root] == root
-  require every slot in 0..@roots.size { @is_flooded(slot) }
+  require every slot in 0..@roots.size { @is_submerged(slot) }
   claim has_depth(@heights, @cell(root), 0)
 
   if not @heights.extent.has_on_edge(@cell(root)) {

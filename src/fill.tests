@@ -2,7 +2,7 @@ import ./fixtures { grid_of }
 import ./model { Model }
 
 fn raised_cells(heights: Grid<Height>, max_depth: Int) -> Map<Cell, Height> {
-  fill(heights, max_depth).changes_from(heights)
+  surface(heights, max_depth).changes_from(heights)
 }
 
 fn filled(terrain: Model, max_depth: Int) -> Model {

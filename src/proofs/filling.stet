@@ -1,22 +1,22 @@
-// The terms and lemmas in the proof of `flood.fill`.
-part of flood
+// The terms and lemmas in the proof of `fill.surface`.
+part of fill
 
-spec fn Flood.has_settled(self, cell: Cell) -> Bool {
+spec fn Filler.has_settled(self, cell: Cell) -> Bool {
   @is_settled.extent.has(cell) and @is_settled.at(cell)
 }
 
-spec fn Flood.has_unsettled(self, cell: Cell) -> Bool {
+spec fn Filler.has_unsettled(self, cell: Cell) -> Bool {
   @is_settled.extent.has(cell) and not @is_settled.at(cell)
 }
 
 // What holds once every shore that's lower than `reached` has been taken from the queue.
-spec fn Flood.is_sound(self, heights: Grid<Height>, max_depth: Depth, reached: Int) -> Bool {
+spec fn Filler.is_sound(self, heights: Grid<Height>, max_depth: Depth, reached: Int) -> Bool {
   @levels.extent == heights.extent and @has_queue(reached) and every cell: Cell {
     if heights.extent.has(cell) { @is_sound_at(heights, max_depth, reached, cell) }
   }
 }
 
-spec fn Flood.is_sound_at(
+spec fn Filler.is_sound_at(
   self,
   heights: Grid<Height>,
   max_depth: Depth,
@@ -32,7 +32,7 @@ spec fn Flood.is_sound_at(
   }) and (level == ground or (ground < level <= reached + 1 and @is_just_high_enough(cell)))
 }
 
-spec fn Flood.is_just_high_enough(self, cell: Cell) -> Bool {
+spec fn Filler.is_just_high_enough(self, cell: Cell) -> Bool {
   every other: Cell {
     if @has_settled(other) and is_lower_neighbor(@levels, cell, other) {
       @levels.at(cell) == @levels.at(other) + 1
@@ -40,7 +40,7 @@ spec fn Flood.is_just_high_enough(self, cell: Cell) -> Bool {
   }
 }
 
-spec fn Flood.has_queue(self, reached: Int) -> Bool {
+spec fn Filler.has_queue(self, reached: Int) -> Bool {
   @is_settled.extent == @levels.extent
     and is_heap(@shores.items(), is_lower)
     and every shore in @shores.items() {
@@ -49,7 +49,7 @@ spec fn Flood.has_queue(self, reached: Int) -> Bool {
 }
 
 // Whether each settled cell that has an unsettled neighbor is in the queue, or was just `taken`.
-spec fn Flood.has_every_shore(self, taken: Shore?) -> Bool {
+spec fn Filler.has_every_shore(self, taken: Shore?) -> Bool {
   @is_settled.extent == @levels.extent and every cell: Cell, other: Cell {
     if @has_settled(cell) and @has_unsettled(other) and is_near(cell, other) {
       taken?.cell == cell or any shore in @shores.items() { shore.cell == cell }
@@ -58,7 +58,7 @@ spec fn Flood.has_every_shore(self, taken: Shore?) -> Bool {
 }
 
 // Whether it's `before`, with one more cell settled and queued.
-spec fn Flood.differs_at(self, before: Flood, cell: Cell) -> Bool {
+spec fn Filler.differs_at(self, before: Filler, cell: Cell) -> Bool {
   extent = before.levels.extent
   extent.has(cell)
     and before.is_settled.extent == extent
@@ -78,9 +78,9 @@ spec fn Flood.differs_at(self, before: Flood, cell: Cell) -> Bool {
     and (is_heap(@shores.items(), is_lower) or not is_heap(before.shores.items(), is_lower))
 }
 
-proof fn Flood.stays_sound(
+proof fn Filler.stays_sound(
   self,
-  before: Flood,
+  before: Filler,
   heights: Grid<Height>,
   max_depth: Depth,
   shore: Shore,
@@ -105,8 +105,8 @@ proof fn Flood.stays_sound(
   }
 }
 
-// Any surface that drains has a way down from each cell, which is at least as high as the flood's.
-proof fn Flood.is_under_any_surface(
+// Any surface that drains has a way down from each cell, which is at least as high as the fill's.
+proof fn Filler.is_under_any_surface(
   self,
   heights: Grid<Height>,
   max_depth: Depth,
@@ -134,7 +134,7 @@ proof fn Flood.is_under_any_surface(
   }
 }
 
-proof fn Flood.settles_every_cell(
+proof fn Filler.settles_every_cell(
   self,
   heights: Grid<Height>,
   max_depth: Depth,
@@ -151,7 +151,7 @@ proof fn Flood.settles_every_cell(
   }
 }
 
-proof fn Flood.ends_as_the_fill(self, heights: Grid<Height>, max_depth: Depth, reached: Int) {
+proof fn Filler.ends_as_the_fill(self, heights: Grid<Height>, max_depth: Depth, reached: Int) {
   require @is_sound(heights, max_depth, reached), @has_every_shore(none), @shores.items().is_empty()
   claim is_fill(heights, @levels, max_depth)
 

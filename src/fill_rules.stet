@@ -1,4 +1,4 @@
-// What a fill is, and rules 10 and 11 of NOTES.md. Nothing here runs.
+// Rules 10 and 11 of NOTES.md, and the terms that `fill.surface` is proved in. Nothing here runs.
 import ./depths { Depth }
 import ./grid { Grid }
 import ./layout { Cell }

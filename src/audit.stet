@@ -10,21 +10,21 @@ import ./store { Store }
 import ./tile { Ground }
 
 // How many sinks there are, and what their totals add up to.
-pub data Sinks { count: Int = 0, area: Int = 0 }
+pub data SinkTally { count: Int = 0, area: Int = 0 }
 
-pub fn check(terrain: Store) -> Sinks {
+pub fn check(terrain: Store) -> SinkTally {
   // A terrain that passes keeps rules 1 to 3.
   claim every stored: Terrain {
-    if succeeds and is_read_from(terrain, stored) { stored.is_right() }
+    if succeeds and holds_whole_terrain(terrain, stored) { stored.is_right() }
   }
 
   layout = terrain.catalog.layout
-  var sinks = Sinks {}, rows_read: Size = 0
+  var sinks = SinkTally {}, rows_read: Size = 0
   var above = List<Ground>(), cells = List<Ground>()
   for number in 0..layout.tiles_down() {
     invariant rows_read == min(number * layout.tile_side, layout.rows)
     invariant every stored: Terrain {
-      if is_read_from(terrain, stored) { is_checked(stored, rows_read - 1, above, cells) }
+      if holds_whole_terrain(terrain, stored) { is_checked(stored, rows_read - 1, above, cells) }
     }
 
     band = terrain.band(number)
@@ -39,7 +39,7 @@ pub fn check(terrain: Store) -> Sinks {
 
   check_row(rows_read - 1, above, cells, [], edit sinks)
   prove every stored: Terrain {
-    if is_read_from(terrain, stored) { stored.is_right() }
+    if holds_whole_terrain(terrain, stored) { stored.is_right() }
   } by {
     rules.right_if_each_cell_is(stored)
   }
@@ -65,7 +65,7 @@ fn check_culverts(terrain: Store) {
   }
 }
 
-fn check_row(row: Int, above: [Ground], cells: [Ground], below: [Ground], edit sinks: Sinks) {
+fn check_row(row: Int, above: [Ground], cells: [Ground], below: [Ground], edit sinks: SinkTally) {
   // It passes the row just if all its cells are right.
   claim every stored: Terrain {
     if has_rows(stored, row, above, cells, below) {
@@ -145,7 +145,7 @@ fn is_opposite(a: Direction, b: Direction) -> Bool {
   a.east_step == -b.east_step and a.south_step == -b.south_step
 }
 
-spec fn is_read_from(terrain: Store, stored: Terrain) -> Bool {
+spec fn holds_whole_terrain(terrain: Store, stored: Terrain) -> Bool {
   stored.layout == terrain.catalog.layout and stored.is_whole() and store.reads_match(stored)
 }
 

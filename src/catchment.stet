@@ -25,7 +25,7 @@ pub fn measure(terrain: Store) -> Totals {
 
   // If the store is right, each cell is counted once, by whether its water comes to a culvert.
   claim every stored: Terrain {
-    if succeeds and is_read_from(terrain, stored) {
+    if succeeds and holds_right_terrain(terrain, stored) {
       result.through_culverts == cells.sum(source => Int(is_caught(stored, placed, source)))
         and result.elsewhere == cells.sum(source => Int(not is_caught(stored, placed, source)))
     }
@@ -56,7 +56,7 @@ pub fn measure(terrain: Store) -> Totals {
   for _, culvert in culverts {
     invariant tracer.sites == sites and tracer.terrain.catalog.layout == terrain.catalog.layout
     invariant every stored: Terrain {
-      if is_read_from(terrain, stored) {
+      if holds_right_terrain(terrain, stored) {
         tracer.is_true_of(stored)
           and through_culverts == stored.sum_of_totals(counted)
           and (every cell in counted { stored.is_last_site(cell, sites) })
@@ -71,14 +71,14 @@ pub fn measure(terrain: Store) -> Totals {
     counted.add(culvert.cell)
     through_culverts += culvert.area
     prove every stored: Terrain {
-      if is_read_from(terrain, stored) { through_culverts == stored.sum_of_totals(counted) }
+      if holds_right_terrain(terrain, stored) { through_culverts == stored.sum_of_totals(counted) }
     } by {
       rules.adding_one_total(stored, before, counted, culvert.cell)
     }
   }
 
   prove every stored: Terrain {
-    if is_read_from(terrain, stored) {
+    if holds_right_terrain(terrain, stored) {
       through_culverts == cells.sum(source => Int(is_caught(stored, placed, source)))
     }
   } by {
@@ -97,7 +97,7 @@ pub fn measure(terrain: Store) -> Totals {
   Totals { through_culverts, elsewhere }
 }
 
-spec fn is_read_from(terrain: Store, stored: Terrain) -> Bool {
+spec fn holds_right_terrain(terrain: Store, stored: Terrain) -> Bool {
   store.reads_match(stored) and terrain.catalog.is_right_with(stored)
 }
 

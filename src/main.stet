@@ -23,17 +23,26 @@ import ./turns
 
 // Keeps a terrain's downhill directions and upstream areas current as its ground changes.
 type Command =
-  | create(store: cli.File, grid: cli.File?, Create)  // make a store from an Esri ASCII grid
-  | apply(store: cli.File, steps: cli.File?)  // commit an edit, and report what it did
-  | fill(store: cli.File, depth: FillDepth)  // fill the sinks that are at most DEPTH meters deep
-  | last(store: cli.File)  // print the last edit's report again
-  | culverts(store: cli.File, Culverts)  // list the land that each culvert drains (--total for all)
-  | sinks(store: cli.File, Sinks)  // list the sinks, with their depths and the land that they drain
-  | cell(store: cli.File, cell: Cell)  // show the cell at COLUMN,ROW
-  | export(store: cli.File, layer: Layer)  // print heights, directions or areas as a grid
-  | check(store: cli.File)  // check every checksum, direction and total
+  // make a store from an Esri ASCII grid
+  | create(store: cli.File, grid: cli.File?, CreateOptions)
+  // commit an edit, and report what it did
+  | apply(store: cli.File, steps: cli.File?)
+  // fill the sinks that are at most DEPTH meters deep
+  | fill(store: cli.File, depth: FillDepth)
+  // print the last edit's report again
+  | last(store: cli.File)
+  // list the land that each culvert drains (--total for all)
+  | culverts(store: cli.File, CulvertsOptions)
+  // list the sinks, with their depths and the land that they drain
+  | sinks(store: cli.File, SinksOptions)
+  // show the cell at COLUMN,ROW
+  | cell(store: cli.File, cell: Cell)
+  // print heights, directions or areas as a grid
+  | export(store: cli.File, layer: Layer)
+  // check every checksum, direction and total
+  | check(store: cli.File)
 
-data Create {
+data CreateOptions {
   tile: TileSide = 64,  // make each tile N cells wide and high
 }
 
@@ -51,11 +60,11 @@ FillDepth is Shown, FromText {
   }
 }
 
-data Culverts {
+data CulvertsOptions {
   total: Bool,  // also print how much land drains through any of them, and how much doesn't
 }
 
-data Sinks {
+data SinksOptions {
   min: Int = 1,  // list only those that drain at least N cells
 }
 

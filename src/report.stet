@@ -1,6 +1,6 @@
 // What the commands print.
 import ./ascii_grid { Placement }
-import ./audit { Sinks }
+import ./audit { SinkTally }
 import ./catalog { Catalog }
 import ./catchment { Totals }
 import ./culverts { Culvert, Effect }
@@ -27,7 +27,7 @@ pub fn sink(found: Sink, placement: Placement) -> Text {
   "{found.cell}: {meters.text(found.height)} m, {depth}, drains {land(found.area, placement)}\n"
 }
 
-pub fn checked(sinks: Sinks, placement: Placement) -> Text {
+pub fn checked(sinks: SinkTally, placement: Placement) -> Text {
   "ok: {land(sinks.area, placement)} in {sinks.count.with_noun("sink", "sinks")}\n"
 }
 

@@ -2,8 +2,8 @@
 import codec
 import file_details
 import server/scenarios {
-  CommandResult, check_all_or_nothing, check_concurrent, start_command, read_file, read_file_bytes,
-  main_host, remove_file, run_command, set_disk_fault, power_loss, write_file,
+  CommandResult, check_all_or_nothing, check_concurrent, main_host, power_loss, read_file,
+  read_file_bytes, remove_file, run_command, set_disk_fault, start_command, write_file,
 }
 import system { FakeDisk }
 import ./catalog
@@ -12,38 +12,13 @@ import ./fixtures
 import ./page
 import ./page_file { stamp_size }
 import ./tile { Tile }
-
-const header = "ncols 5\nnrows 4\nxllcorner 100\nyllcorner 200\ncellsize 10\n"
-
-// Two valleys that run south, in columns 1 and 3.
-const valleys = header + """
-  19 16 19 17 19
-  17 14 17 15 17
-  15 12 15 13 15
-  13 10 13 11 13
-
-  """
-
-fn with_tool(scene: fn()) {
-  scenarios.run(main, autostart: false, files: [("valleys.asc", valleys)], scene)
+import ./end_to_end/harness {
+  copy_file, copy_store, damaged, editors, every_file, expect_every_command_refuses, failure,
+  files_of, leave_in_log, output_of, readers, run_after_waiting, saved, whole_state, with_tool,
 }
-
-// The store "s" has the valleys, in six tiles.
-fn with_store(scene: fn()) {
-  with_tool(() => {
-    expect output_of("create s valleys.asc --tile 2") == ""
-    scene()
-  })
-}
-
-fn output_of(command: Str, input: Str = "") -> Text {
-  result = run_command(command, input: input)
-  expect result.exit_code == 0 and result.stderr == ""
-  result.stdout
-}
-
-fn failure(exit_code: Int, message: Str) -> CommandResult {
-  CommandResult { exit_code, stderr: "drainage: {message}\n" }
+import ./end_to_end/samples {
+  breach, ditch, ditch_report, grid_text, header, river, river_page_size, three_culverts, valleys,
+  with_site, with_store, with_two_culverts,
 }
 
 test "a new store exports its heights, directions and areas" with scenarios {
@@ -121,17 +96,11 @@ test "cell shows a height, a direction and an area" with scenarios {
   })
 }
 
-fn saved(name: Str) -> List<u8> {
-  read_file_bytes("s/{name}") else panic("the store has no {name}")
-}
-
 fn flip_bit(name: Str, at: Int) {
   var contents = saved(name)
   contents[at] ^= 1
   write_file("s/{name}", contents)
 }
-
-fn damaged(reason: Str) -> CommandResult { failure(3, "the store is damaged: {reason}") }
 
 test "damaged files are reported, and good tiles can still be read" with scenarios {
   with_store(() => {
@@ -174,9 +143,6 @@ test "check finds a wrong total or direction behind a good checksum" with scenar
   })
 }
 
-// Cuts through the ridge, so that the top of the eastern valley drains into the western one.
-const breach = "set 2,2 12.5\nset 3,2 14.5\n"
-
 test "an edit reroutes the totals, and last repeats its report" with scenarios {
   with_store(() => {
     expect output_of("last s") == "no edits yet\n"
@@ -216,10 +182,6 @@ test "an edit whose report can't be printed says that it's committed" with scena
     expect output_of("last s").starts_with("edit 1:")
   })
 }
-
-const whole_state: List<Text> = [
-  "export s heights", "export s areas", "check s", "last s", "culverts s",
-]
 
 test "whatever fails, in an edit or its recovery, it happens once or not at all" with scenarios {
   with_store(() => {
@@ -264,8 +226,6 @@ test "a route has to stay on the grid, and keep moving" with scenarios {
       == failure(1, "line 1: two points in a row are both at 0,0")
   })
 }
-
-const three_culverts = "culvert west 1,3\nculvert east 3,3\nculvert head 1,1\n"
 
 test "an edit lists the culverts that gained or lost land, and no others" with scenarios {
   with_store(() => {
@@ -353,14 +313,6 @@ test "an edit whose checkpoint fails is still committed, and the next one builds
   })
 }
 
-// Commits an edit whose checkpoint fails, so that it stays in the log.
-fn leave_in_log(steps: Str) {
-  set_disk_fault(:error_after(2))
-  expect run_command("apply s", input: steps).exit_code == 0
-  set_disk_fault(:ok)
-  expect read_file_bytes("s/log") is not none
-}
-
 test "a log that was left behind isn't replayed over a copy that has other edits" with scenarios {
   with_store(() => {
     _ = output_of("create copy valleys.asc --tile 2")
@@ -406,9 +358,6 @@ test "a log is taken only by the version that its edit began with, or ends with"
     }
   })
 }
-
-const river = "ncols 6\nnrows 1\nxllcorner 0\nyllcorner 0\ncellsize 1\n6 5 4 3 2 1\n"
-const river_page_size = 30
 
 fn last_page() -> List<u8> { copy saved("tiles").last_items(river_page_size) }
 
@@ -514,18 +463,6 @@ test "a log from before logs had the previous catalog is still replayed" with sc
   })
 }
 
-fn copy_file(name: Str, from: Str, to: Str) {
-  write_file("{to}/{name}", read_file_bytes("{from}/{name}") else panic("{from} has no {name}"))
-}
-
-// This goes through io, since `read_file_bytes` finds a linked file under only one of its names.
-fn files_of(folder: Str) -> List<List<u8>?> {
-  main_host().run_function(() => ["tiles", "catalog", "log"].map(name => {
-    path: Path = "./{folder}/{name}"
-    if io.exists(path) { some(io.read(path)) } else { none }
-  }))
-}
-
 // Makes the store "a", copies it to "b", and tries another design in each.
 fn try_two_designs() {
   _ = output_of("create a valleys.asc")
@@ -536,17 +473,6 @@ fn try_two_designs() {
 }
 
 const mixed = "the tiles are out of step with the catalog"
-
-fn expect_every_command_refuses(folder: Str, reason: Str) {
-  before = files_of(folder)
-  for command in [
-    "culverts @", "last @", "cell @ 1,3", "export @ areas", "check @", "apply @", "sinks @",
-    "fill @ 1", "culverts @ --total",
-  ] {
-    expect run_command(command.replace("@", folder), input: "remove west") == damaged(reason)
-    expect files_of(folder) == before
-  }
-}
 
 test "a file from a copy that has other edits is reported by every command" with scenarios {
   with_tool(() => {
@@ -664,36 +590,6 @@ test "a store that the earlier program made from degrees answers as before" with
     expect output_of("culverts s") == "mouth at 1,0 drains 2 cells (0.0000 ha)\n"
     expect output_of("apply s", input: "set 1,0 3").ends_with("1 cell (0.0000 ha), was 2\n")
     expect output_of("export s areas").ends_with("cellsize 0.000277777778\n2 1\n")
-  })
-}
-
-fn grid_text(rows: [Str]) -> Text {
-  size = "ncols {rows[0].words().count()}\nnrows {rows.size}"
-  "{size}\nxllcorner 100\nyllcorner 200\ncellsize 10\n{rows.join("\n")}\n"
-}
-
-// The store "site" has a pit and a level ditch in its western valley, and a dam in its eastern one.
-fn with_site(scene: fn()) {
-  survey_text = grid_text([
-    "20 19 20 21 20 19 20",
-    "19 13.9 19 20 19 16 19",
-    "18 13.7 18 19 18 12 18",
-    "17 14 17 18 17 14.5 17",
-    "16 12 16 17 16 11.5 16",
-    "15 12 15 16 15 11 15",
-    "14 10 14 15 14 9 14",
-  ])
-
-  with_tool(() => {
-    expect output_of("create site --tile 2", input: survey_text) == ""
-    expect output_of("apply site", input: "culvert west 1,5\nculvert east 5,5\n") == """
-      edit 1: 0 heights changed, 0 cells diverted, 2 culverts affected
-      east at 5,5 drains 9 cells (0.0900 ha), new
-      west at 1,5 drains 1 cell (0.0100 ha), new
-
-      """
-
-    scene()
   })
 }
 
@@ -1053,23 +949,6 @@ test "an older store's total doesn't follow a course through an older page" with
   })
 }
 
-const ditch = "ditch 3,2 11 2,2 10.5"
-
-const ditch_report = """
-  edit 2: 2 heights changed, 5 cells diverted, 2 culverts affected
-  east at 3,3 drains 2 cells (0.0200 ha), was 8
-  west at 1,3 drains 20 cells (0.2000 ha), was 12
-
-  """
-
-// The store "s" has a culvert in each valley, as edit 1.
-fn with_two_culverts(scene: fn()) {
-  with_store(() => {
-    _ = output_of("apply s", input: "culvert west 1,3\nculvert east 3,3")
-    scene()
-  })
-}
-
 // Does what `cp -al s trial` does.
 fn link_trial() {
   main_host().run_function(() => {
@@ -1110,24 +989,6 @@ test "a linked store's leftover log is read, but isn't finished" with scenarios 
   })
 }
 
-// Starts a command while "s" is locked, does `meanwhile` as it waits, and then lets it go on.
-fn run_after_waiting(command: Str, meanwhile: fn()) -> CommandResult {
-  process = main_host().run_function(() => {
-    _lock = io.lock("s/")
-    waiting = start_command(command)
-    expect waiting.wait_for_exit(1s) is none
-    meanwhile()
-    waiting
-  })
-
-  exit_code = process.wait_for_exit(1m) else panic("the command never got its turn")
-  CommandResult { exit_code, stdout: process.stdout(), stderr: process.stderr() }
-}
-
-fn copy_store(from: Str, to: Str) {
-  for name in ["tiles", "catalog"] { copy_file(name, from, to) }
-}
-
 const moved = "s was moved, deleted or replaced while this command waited for it"
 
 test "an edit that was waiting goes neither to the old folder nor to its backup" with scenarios {
@@ -1147,13 +1008,6 @@ test "an edit that was waiting goes neither to the old folder nor to its backup"
   })
 }
 
-const readers: List<Text> = [
-  "check s", "culverts s", "culverts s --total", "last s", "cell s 1,3", "sinks s",
-  "export s heights",
-]
-
-const editors: List<Text> = ["apply s ditch", "fill s 1"]
-
 // What may be at a store's path once its folder has gone.
 type Successor = nothing | backup | link_to_backup | broken_link | empty_folder | plain_file
 
@@ -1166,13 +1020,6 @@ fn Successor.take_over(self) {
     :empty_folder => io.make_folders("s")
     :plain_file => io.save("s", "notes")
   }
-}
-
-// The fake disk lists a removed file for a while, under a name that begins with a zero byte.
-fn every_file() -> Map<Text, List<u8>> {
-  var files = main_host().edit_disk(disk => disk.files)
-  files.retain((name, _) => not name.starts_with("\u{0}"))
-  files
 }
 
 test "no command goes on with a folder that left its path while it waited" with scenarios {

@@ -13,8 +13,9 @@ import ./page
 import ./page_file { stamp_size }
 import ./tile { Tile }
 import ./end_to_end/harness {
-  copy_file, copy_store, damaged, editors, every_file, expect_every_command_refuses, failure,
-  files_of, leave_in_log, output_of, readers, run_after_waiting, saved, whole_state, with_tool,
+  change_catalog, copy_file, copy_store, damaged, every_command, every_file,
+  expect_every_command_refuses, failure, files_of, leave_in_log, output_of, readers,
+  run_after_waiting, saved, whole_state, with_tool,
 }
 import ./end_to_end/samples {
   breach, ditch, ditch_report, grid_text, header, river, river_page_size, three_culverts, valleys,
@@ -128,10 +129,7 @@ fn forge(change: fn(edit Tile)) {
   change(edit tile)
   forged = page.encode(0, tile)
   write_file("s/tiles", concat([pages[..stamp_size], forged, pages[end..]]))
-
-  var contents = catalog.decode(saved("catalog")) else panic("the catalog is damaged")
-  contents.page_checksums[0] = checksum.stored_in(forged)
-  write_file("s/catalog", catalog.encode(contents))
+  change_catalog((edit contents) => contents.page_checksums[0] = checksum.stored_in(forged))
 }
 
 test "check finds a wrong total or direction behind a good checksum" with scenarios {
@@ -266,12 +264,14 @@ test "an edit lists the culverts that it placed, moved or removed" with scenario
   })
 }
 
+fn place_culverts_with_wrong_totals() {
+  _ = output_of("apply s", input: three_culverts)
+  change_catalog((edit contents) => for _, edit culvert in contents.culverts { culvert.area = 12 })
+}
+
 test "check finds a culvert whose total is out of date" with scenarios {
   with_store(() => {
-    _ = output_of("apply s", input: three_culverts)
-    var contents = catalog.decode(saved("catalog")) else panic("the catalog is damaged")
-    for _, edit culvert in contents.culverts { culvert.area = 12 }
-    write_file("s/catalog", catalog.encode(contents))
+    place_culverts_with_wrong_totals()
     expect run_command("check s") == damaged("culvert east doesn't have its cell's total")
   })
 }
@@ -319,9 +319,7 @@ test "a log that was left behind isn't replayed over a copy that has other edits
     for name in ["s", "copy"] { _ = output_of("apply {name}", input: three_culverts) }
     _ = output_of("apply copy", input: breach)
     leave_in_log("set 0,0 30")
-    for name in ["tiles", "catalog"] {
-      write_file("s/{name}", read_file_bytes("copy/{name}") else panic("the copy has no {name}"))
-    }
+    copy_store(from: "copy", to: "s")
 
     refusal = damaged("the log is out of step with the catalog")
     expect run_command("culverts s") == refusal
@@ -467,7 +465,7 @@ test "a log from before logs had the previous catalog is still replayed" with sc
 fn try_two_designs() {
   _ = output_of("create a valleys.asc")
   _ = output_of("apply a", input: "culvert west 1,3\nculvert east 3,3\n")
-  for name in ["tiles", "catalog"] { copy_file(name, from: "a", to: "b") }
+  copy_store(from: "a", to: "b")
   _ = output_of("apply a", input: "ditch 3,2 11 2,2 10.5")
   _ = output_of("apply b", input: "set 0,0 30")
 }
@@ -906,10 +904,7 @@ test "a course that loops or leaves the grid behind a good checksum is damage" w
 
 test "culverts that claim more land than there is are damage" with scenarios {
   with_store(() => {
-    _ = output_of("apply s", input: three_culverts)
-    var contents = catalog.decode(saved("catalog")) else panic("the catalog is damaged")
-    for _, edit culvert in contents.culverts { culvert.area = 12 }
-    write_file("s/catalog", catalog.encode(contents))
+    place_culverts_with_wrong_totals()
     expect run_command("culverts s --total")
       == damaged("the culverts drain more cells than the grid has")
   })
@@ -928,8 +923,7 @@ test "a total reads an older store through its log, and leaves it as it is" with
 
 fn remove_page_checksums() {
   remove_fingerprint("s")
-  contents = catalog.decode(saved("catalog")) else panic("the catalog is damaged")
-  write_file("s/catalog", catalog.encode(Catalog { ..contents, page_checksums: [] }))
+  change_catalog((edit contents) => contents.page_checksums.clear())
 }
 
 test "an older store's total doesn't follow a course through an older page" with scenarios {
@@ -993,10 +987,10 @@ const moved = "s was moved, deleted or replaced while this command waited for it
 
 test "an edit that was waiting goes neither to the old folder nor to its backup" with scenarios {
   with_two_culverts(() => {
-    write_file("ditch", ditch)
+    write_file("steps", ditch)
     copy_store(from: "s", to: "backup")
     is_deleted = each(false, true)
-    result = run_after_waiting("apply s ditch", () => {
+    result = run_after_waiting("apply s steps", () => {
       if is_deleted { io.remove_tree("s") } else { io.rename("s", "old") }
       copy_store(from: "backup", to: "s")
     })
@@ -1004,7 +998,7 @@ test "an edit that was waiting goes neither to the old folder nor to its backup"
     expect result == failure(1, moved)
     expect output_of("last s").starts_with("edit 1:")
     expect is_deleted or output_of("last old").starts_with("edit 1:")
-    expect output_of("apply s ditch") == ditch_report
+    expect output_of("apply s steps") == ditch_report
   })
 }
 
@@ -1024,11 +1018,11 @@ fn Successor.take_over(self) {
 
 test "no command goes on with a folder that left its path while it waited" with scenarios {
   with_two_culverts(() => {
-    write_file("ditch", ditch)
+    write_file("steps", ditch)
     copy_store(from: "s", to: "backup")
     leave_in_log("set 1,1 11.5")
     var before = every_file()
-    result = run_after_waiting(each(readers + editors), () => {
+    result = run_after_waiting(each(every_command("s")), () => {
       if each(false, true) { io.remove_tree("s") } else { io.rename("s", "old") }
       each(Successor.all).take_over()
       before = every_file()
@@ -1048,8 +1042,8 @@ test "a create that was waiting makes no store in a folder that was moved aside"
 
 test "a command goes on if its folder is back in place when its turn comes" with scenarios {
   with_two_culverts(() => {
-    write_file("ditch", ditch)
-    result = run_after_waiting(each(readers + editors), () => {
+    write_file("steps", ditch)
+    result = run_after_waiting(each(every_command("s")), () => {
       io.rename("s", "old")
       io.rename("old", "s")
     })
@@ -1060,7 +1054,7 @@ test "a command goes on if its folder is back in place when its turn comes" with
 
 test "every reader works on a read-only copy" with scenarios {
   with_two_culverts(() => {
-    command = each(readers)
+    command = each(readers("s"))
     answer = output_of(command)
     main_host().run_function(() => {
       for name in ["tiles", "catalog"] { file_details.chmod("s/{name}", 0o444) }
@@ -1093,7 +1087,7 @@ test "any catalog with no tiles is damage, unless an import left it" with scenar
 
 test "whichever files a folder has, it's a store, a damaged one or none" with scenarios {
   with_two_culverts(() => {
-    write_file("ditch", ditch)
+    write_file("steps", ditch)
     if each(false, true) { leave_in_log("set 1,1 11.5") }
     (has_tiles, has_catalog, is_import) = (each(false, true), each(false, true), each(false, true))
     if not has_tiles { remove_file("s/tiles") }
@@ -1107,7 +1101,7 @@ test "whichever files a folder has, it's a store, a damaged one or none" with sc
     }
 
     before = every_file()
-    for command in readers + editors {
+    for command in every_command("s") {
       expect run_command(command).exit_code == exit_code
       if exit_code != 0 { expect every_file() == before }
     }
@@ -1116,8 +1110,8 @@ test "whichever files a folder has, it's a store, a damaged one or none" with sc
 
 test "tiles that are lost while a command waits are damage too" with scenarios {
   with_two_culverts(() => {
-    write_file("ditch", ditch)
-    expect run_after_waiting(each(readers + editors), () => io.remove("s/tiles"))
+    write_file("steps", ditch)
+    expect run_after_waiting(each(every_command("s")), () => io.remove("s/tiles"))
       == damaged("the tiles are missing")
   })
 }

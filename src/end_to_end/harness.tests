@@ -4,6 +4,7 @@ import io
 import server/scenarios {
   CommandResult, main_host, read_file_bytes, run_command, set_disk_fault, start_command, write_file,
 }
+import /src/catalog { Catalog }
 import /src/main
 import ./samples { valleys }
 
@@ -23,24 +24,35 @@ pub fn failure(exit_code: Int, message: Str) -> CommandResult {
 
 pub fn damaged(reason: Str) -> CommandResult { failure(3, "the store is damaged: {reason}") }
 
-pub const readers: List<Text> = [
-  "check s", "culverts s", "culverts s --total", "last s", "cell s 1,3", "sinks s",
-  "export s heights",
-]
+// Every command that only reads a store.
+pub fn readers(folder: Str) -> List<Text> {
+  [
+    "check {folder}",
+    "culverts {folder}",
+    "culverts {folder} --total",
+    "last {folder}",
+    "cell {folder} 1,3",
+    "sinks {folder}",
+    "export {folder} heights",
+    "export {folder} areas",
+  ]
+}
 
-pub const editors: List<Text> = ["apply s ditch", "fill s 1"]
+// Every command that opens a store. `apply` takes its steps from the file "steps".
+pub fn every_command(folder: Str) -> List<Text> {
+  readers(folder) + ["apply {folder} steps", "fill {folder} 1"]
+}
 
+// Between them, these print all that the store "s" holds.
 pub const whole_state: List<Text> = [
   "export s heights", "export s areas", "check s", "last s", "culverts s",
 ]
 
 pub fn expect_every_command_refuses(folder: Str, reason: Str) {
   before = files_of(folder)
-  for command in [
-    "culverts @", "last @", "cell @ 1,3", "export @ areas", "check @", "apply @", "sinks @",
-    "fill @ 1", "culverts @ --total",
-  ] {
-    expect run_command(command.replace("@", folder), input: "remove west") == damaged(reason)
+  write_file("steps", "remove west")
+  for command in every_command(folder) {
+    expect run_command(command) == damaged(reason)
     expect files_of(folder) == before
   }
 }
@@ -67,6 +79,7 @@ pub fn run_after_waiting(command: Str, meanwhile: fn()) -> CommandResult {
   CommandResult { exit_code, stdout: process.stdout(), stderr: process.stderr() }
 }
 
+// Returns a file of the store "s".
 pub fn saved(name: Str) -> List<u8> {
   read_file_bytes("s/{name}") else panic("the store has no {name}")
 }
@@ -92,4 +105,11 @@ pub fn copy_file(name: Str, from: Str, to: Str) {
 
 pub fn copy_store(from: Str, to: Str) {
   for name in ["tiles", "catalog"] { copy_file(name, from, to) }
+}
+
+// Changes the catalog of the store "s" as a bug might, and gives it a good checksum.
+pub fn change_catalog(change: fn(edit Catalog)) {
+  var contents = catalog.decode(saved("catalog")) else panic("the catalog is damaged")
+  change(edit contents)
+  write_file("s/catalog", catalog.encode(contents))
 }

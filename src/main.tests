@@ -5,7 +5,6 @@ import server/scenarios {
   CommandResult, check_all_or_nothing, check_concurrent, main_host, power_loss, read_file,
   read_file_bytes, remove_file, run_command, set_disk_fault, start_command, write_file,
 }
-import system { FakeDisk }
 import ./catalog
 import ./checksum
 import ./fixtures
@@ -22,78 +21,10 @@ import ./end_to_end/samples {
   with_site, with_store, with_two_culverts,
 }
 
-test "a new store exports its heights, directions and areas" with scenarios {
-  with_store(() => {
-    expect output_of("export s heights")
-      .starts_with(header + "19.000 16.000 19.000 17.000 19.000\n")
-    expect output_of("export s directions")
-      == header + "2 4 8 4 8\n2 4 8 4 8\n2 4 8 4 8\n1 0 16 0 16\n"
-    expect output_of("export s areas") == header + "1 1 1 1 1\n1 4 1 3 1\n1 7 1 5 1\n1 12 1 8 1\n"
-  })
-}
-
-test "exported heights make the same store, whatever its tiles" with scenarios {
-  with_store(() => {
-    expect output_of("create copy", input: output_of("export s heights")) == ""
-    expect output_of("export copy areas") == output_of("export s areas")
-  })
-}
-
-test "create overwrites neither a store nor other files" with scenarios {
-  with_store(() => {
-    expect run_command("create s valleys.asc") == failure(1, "s already holds a store")
-    write_file("papers/catalog", "mine")
-    expect run_command("create papers valleys.asc") == failure(1, "papers isn't empty")
-    expect read_file("papers/catalog") == "mine"
-  })
-}
-
-test "of two imports into one folder, the second is refused" with scenarios {
-  with_tool(
-    () => check_concurrent(
-      "create s valleys.asc --tile 2",
-      "create s valleys.asc --tile 3",
-      reads: ["export s areas"],
-    )
-  )
-}
-
-test "a bad grid leaves no store behind" with scenarios {
-  with_tool(() => {
-    expect run_command("create s --tile 2", input: valleys + "7\n")
-      == failure(1, "line 10: the grid has more cells than its header says")
-    expect run_command("export s areas") == failure(1, "s holds no store")
-    expect read_file("s/tiles.unfinished") is none
-    expect output_of("create s valleys.asc") == ""
-  })
-}
-
-test "a header that promises far too many cells is refused like any short grid" with scenarios {
-  with_tool(() => {
-    grid = valleys.replace("ncols 5\nnrows 4", "ncols 16777216\nnrows 16777216")
-    expect run_command("create s --tile 1", input: grid)
-      == failure(1, "line 9: the grid ends before its last cell")
-  })
-}
-
 test "a wrong command line and a missing file have their own exit codes" with scenarios {
   with_tool(() => {
     expect run_command("create s valleys.asc --tile 0").exit_code == 2
     expect run_command("create s nowhere.asc") == failure(4, "nowhere.asc: no such file or folder")
-  })
-}
-
-test "whatever fails, create leaves a whole store or none" with scenarios {
-  with_tool(() => check_all_or_nothing("create s valleys.asc --tile 3", reads: ["export s areas"]))
-}
-
-test "cell shows a height, a direction and an area" with scenarios {
-  with_store(() => {
-    expect output_of("cell s 4,0") == "4,0: 19.000 m, runs southwest, drains 1 cell (0.0100 ha)\n"
-    expect output_of("cell s 1,3") == "1,3: 10.000 m, is a sink, drains 12 cells (0.1200 ha)\n"
-    expect run_command("cell s 5,0")
-      == failure(1, "5,0 is off the grid, which runs from 0,0 to 4,3")
-    expect run_command("cell s 5").exit_code == 2
   })
 }
 
@@ -539,40 +470,6 @@ test "a log that has only its number isn't replayed over a store with a fingerpr
     for steps in ["set 0,0 7", "culvert west 5,0"] { _ = output_of("apply s", input: steps) }
     write_file("s/log", from_hex(log_without_previous))
     expect_every_command_refuses("s", "the log is out of step with the catalog")
-  })
-}
-
-fn valleys_at(x: Str, y: Str, cell_size: Str) -> Text {
-  valleys.replace(header, "ncols 5\nnrows 4\nxllcorner {x}\nyllcorner {y}\ncellsize {cell_size}\n")
-}
-
-const in_degrees = "cellsize is under 0.01, so the grid may be in degrees, and has to be in meters"
-
-test "a survey in degrees is refused, and leaves no store in the way of one in meters"
-    with scenarios {
-  with_tool(() => {
-    write_file("degrees.asc", valleys_at("-122.5", "47.25", "0.000277777778"))
-    expect run_command("create site degrees.asc") == failure(1, in_degrees)
-    expect run_command("culverts site") == failure(1, "site holds no store")
-
-    write_file("meters.asc", valleys_at("537830", "5233050", "30"))
-    expect output_of("create site meters.asc") == ""
-    expect output_of("apply site", input: "culvert west 1,3\nculvert east 3,3") == """
-      edit 1: 0 heights changed, 0 cells diverted, 2 culverts affected
-      east at 3,3 drains 8 cells (0.7200 ha), new
-      west at 1,3 drains 12 cells (1.0800 ha), new
-
-      """
-  })
-}
-
-test "the smallest cell is exactly a centimeter" with scenarios {
-  with_tool(() => {
-    grid =
-      each(valleys_at("100", "200", "0.00999"), valleys_at("-122.5", "47.25", "8.333333333333e-03"))
-    expect run_command("create site", input: grid) == failure(1, in_degrees)
-    expect output_of("create site", input: valleys_at("100", "200", "0.01")) == ""
-    expect output_of("check site") == "ok: 20 cells (0.0000 ha) in 2 sinks\n"
   })
 }
 
@@ -1134,100 +1031,7 @@ test "a command that overlaps an import never finds damage" with scenarios {
   })
 }
 
-test "half a millimeter goes away from zero, in a grid, a depth and a step" with scenarios {
-  with_tool(() => {
-    survey_text = grid_text([
-      "512.0065 512.0115 512.0165 512.0215",
-      "512.0015 511.5 512.001 511",
-      "513 513 513 513",
-    ])
-
-    expect output_of("create site", input: survey_text) == ""
-    expect output_of("export site heights") == grid_text([
-      "512.007 512.012 512.017 512.022",
-      "512.002 511.500 512.001 511.000",
-      "513.000 513.000 513.000 513.000",
-    ])
-
-    expect output_of("fill site 0.5005")
-      == "edit 1: 1 height changed, 4 cells diverted, 0 culverts affected\n"
-
-    steps = """
-      set 0,0 0.5005
-      set 1,0 -0.5005
-      set 2,0 5.005e-1
-      set 3,0 1.00049999999999999999
-      ditch 0,2 16.0005 3,2 16.0035
-      """
-
-    expect output_of("apply site", input: steps)
-      == "edit 2: 8 heights changed, 12 cells diverted, 0 culverts affected\n"
-    expect output_of("export site heights") == grid_text([
-      "0.501 -0.501 0.501 1.000",
-      "512.002 512.002 512.001 511.000",
-      "16.001 16.002 16.003 16.004",
-    ])
-  })
-}
-
-// What may follow a whole number of millimeters, and how many more it then rounds to.
-table Remainder | digits: Str                  | adds: Int {
-  nothing       | ""                           | 0
-  little        | "00000000000000000000000001" | 0
-  nearly_half   | "49999999999999999999999999" | 0
-  half          | "5"                          | 1
-  padded_half   | "50000000000000000000000000" | 1
-  over_half     | "50000000000000000000000001" | 1
-  nearly_one    | "99999999999999999999999999" | 1
-}
-
-type UpTo40 = Int where 0 <= it <= 40
-type Millimeters = Int where 0 <= it <= 1_000_000_000
-
-// The digits get `zeros` in front, as the exponent does, and the last `places` follow the point.
-data Notation { zeros: UpTo40, places: UpTo40, has_plus: Bool, is_capital: Bool, is_terse: Bool }
-
-fn Notation.sign(self, is_negative: Bool) -> Str {
-  if is_negative { "-" } else if @has_plus { "+" } else { "" }
-}
-
-fn Notation.write(self, is_negative: Bool, millimeters: Int, rest: Remainder) -> Text {
-  padding = "0".repeat(@zeros)
-  digits = "{padding}{millimeters}{rest.digits}".pad_start(@places, '0')
-  point = if @places == 0 and @is_terse { "" } else { "." }
-  number =
-    "{@sign(is_negative)}{digits[..digits.size - @places]}{point}{digits.last_bytes(@places)}"
-  exponent = @places - 3 - rest.digits.size
-  if exponent == 0 and @is_terse { return number }
-  "{number}{if @is_capital { "E" } else { "e" }}{@sign(exponent < 0)}{padding}{exponent.abs()}"
-}
-
-// The marker for a hole is out of every height's way.
-fn height_in_grid(word: Str) -> Int? {
-  io.save("grid", "ncols 1 nrows 1 xllcorner 0 yllcorner 0 cellsize 1 nodata_value nan {word}")
-  var reader = ascii_grid.Reader(io.reader("grid"))
-  (reader.read_row() catch Refused(_) { return none })[0]
-}
-
-fn height_in_step(word: Str) -> Int? {
-  lines = script.parse("set 0,0 {word}") catch _ { return none }
-  :set(point) = lines[0].step else panic("that's another step")
-  point.height
-}
-
-test "a height is rounded by its written value, wherever and however it's written" (
-  is_negative: Bool,
-  millimeters: Millimeters,
-  notation: Notation,
-) with Fs, Disk, FileInfo, FileControl = FakeDisk.new() {
-  for rest in Remainder.all {
-    word = notation.write(is_negative, millimeters, rest)
-    size = millimeters + rest.adds
-    height: Int? = if size > 1_000_000_000 { none } else if is_negative { -size } else { size }
-    expect height_in_grid(word) == height and height_in_step(word) == height
-
-    is_below_zero = is_negative and (millimeters, rest) != (0, :nothing)
-    expect FillDepth.read(word).map(depth => Int(depth.millimeters))
-      == if is_below_zero { none } else { height }
-  }
+// For end_to_end/rounding.tests, which can't see `FillDepth`.
+pub fn depth_in_argument(word: Str) -> Int? {
+  FillDepth.read(word).map(depth => Int(depth.millimeters))
 }

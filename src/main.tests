@@ -2,8 +2,8 @@
 import codec
 import file_details
 import server/scenarios {
-  CommandResult, check_all_or_nothing, check_concurrent, main_host, power_loss, read_file,
-  read_file_bytes, remove_file, run_command, set_disk_fault, start_command, write_file,
+  CommandResult, check_all_or_nothing, check_concurrent, main_host, read_file, read_file_bytes,
+  remove_file, run_command, write_file,
 }
 import ./catalog
 import ./checksum
@@ -17,8 +17,8 @@ import ./end_to_end/harness {
   run_after_waiting, saved, whole_state, with_tool,
 }
 import ./end_to_end/samples {
-  breach, ditch, ditch_report, grid_text, header, river, river_page_size, three_culverts, valleys,
-  with_site, with_store, with_two_culverts,
+  breach, ditch, ditch_report, grid_text, header, river, river_page_size, site_state,
+  three_culverts, valleys, with_site, with_store, with_two_culverts,
 }
 
 test "a wrong command line and a missing file have their own exit codes" with scenarios {
@@ -72,129 +72,6 @@ test "check finds a wrong total or direction behind a good checksum" with scenar
   })
 }
 
-test "an edit reroutes the totals, and last repeats its report" with scenarios {
-  with_store(() => {
-    expect output_of("last s") == "no edits yet\n"
-    summary = "edit 1: 2 heights changed, 3 cells diverted, 0 culverts affected\n"
-    expect output_of("apply s", input: breach) == summary
-    expect output_of("last s") == summary
-    expect output_of("cell s 1,3").contains("15 cells")
-    expect output_of("check s") == "ok: 20 cells (0.2000 ha) in 2 sinks\n"
-  })
-}
-
-test "an edit that's sent twice is committed once" with scenarios {
-  with_store(() => {
-    _ = output_of("apply s", input: breach)
-    expect output_of("apply s", input: breach)
-      == "nothing to change, so the store stays at edit 1\n"
-  })
-}
-
-test "one bad step refuses the whole edit" with scenarios {
-  with_store(() => {
-    before = saved("tiles")
-    expect run_command("apply s", input: breach + "set 0,-1 5\n")
-      == failure(1, "line 3: 0,-1 is off the grid, which runs from 0,0 to 4,3")
-    expect saved("tiles") == before and output_of("last s") == "no edits yet\n"
-    expect run_command("apply nowhere", input: breach) == failure(1, "nowhere holds no store")
-  })
-}
-
-test "an edit whose report can't be printed says that it's committed" with scenarios {
-  with_store(() => {
-    write_file("breach", breach)
-    process = start_command("apply s breach")
-    process.close_output()
-    expect process.wait_for_exit(1m) == 5
-    expect process.stderr().starts_with("drainage: the edit is committed, but its report was lost")
-    expect output_of("last s").starts_with("edit 1:")
-  })
-}
-
-test "whatever fails, in an edit or its recovery, it happens once or not at all" with scenarios {
-  with_store(() => {
-    _ = output_of("apply s", input: three_culverts)
-    check_all_or_nothing("apply s", input: breach + "culvert new 1,2\n", reads: whole_state)
-  })
-}
-
-test "a command that overlaps an edit runs as if before it or after it" with scenarios {
-  with_store(() => {
-    write_file("breach", breach)
-    write_file("dam", "set 1,2 30\nset 2,2 31\n")
-    (first, second) = each(
-      ("apply s breach", "apply s dam"),
-      ("apply s breach", "export s areas"),
-      ("export s areas", "apply s breach"),
-      ("apply s breach", "sinks s"),
-      ("sinks s", "apply s breach"),
-    )
-    check_concurrent(first, second, reads: whole_state)
-  })
-}
-
-fn exported_heights() -> Text {
-  output_of("export s heights").trim_prefix(header).replace(".000", "")
-}
-
-test "a ditch only digs, a bank only fills, and each step builds on the last" with scenarios {
-  with_store(() => {
-    steps = "bank 0,1 16 4,1 16\nditch 3,0 18 3,2 12 1,2 10\n"
-    expect output_of("apply s", input: steps).starts_with("edit 1: 4 heights changed")
-    expect exported_heights() == "19 16 19 17 19\n17 16 17 15 17\n15 10 11 12 15\n13 10 13 11 13\n"
-    expect output_of("apply s", input: steps).starts_with("nothing to change")
-  })
-}
-
-test "a route has to stay on the grid, and keep moving" with scenarios {
-  with_store(() => {
-    expect run_command("apply s", input: "bank 0,0 1 9223372036854775807,0 1")
-      == failure(1, "line 1: 9223372036854775807,0 is off the grid, which runs from 0,0 to 4,3")
-    expect run_command("apply s", input: "ditch 0,0 2 0,0 1")
-      == failure(1, "line 1: two points in a row are both at 0,0")
-  })
-}
-
-test "an edit lists the culverts that gained or lost land, and no others" with scenarios {
-  with_store(() => {
-    _ = output_of("apply s", input: three_culverts)
-    expect output_of("apply s", input: breach) == """
-      edit 2: 2 heights changed, 3 cells diverted, 2 culverts affected
-      east at 3,3 drains 5 cells (0.0500 ha), was 8
-      west at 1,3 drains 15 cells (0.1500 ha), was 12
-
-      """
-
-    expect output_of("culverts s") == """
-      east at 3,3 drains 5 cells (0.0500 ha)
-      head at 1,1 drains 4 cells (0.0400 ha)
-      west at 1,3 drains 15 cells (0.1500 ha)
-
-      """
-  })
-}
-
-test "an edit lists the culverts that it placed, moved or removed" with scenarios {
-  with_store(() => {
-    _ = output_of("apply s", input: three_culverts)
-    expect output_of(
-      "apply s",
-      input: "remove east\nculvert head 1,2\nculvert bäck 0,0\nculvert west 1,3",
-    ) == """
-      edit 2: 0 heights changed, 0 cells diverted, 3 culverts affected
-      bäck at 0,0 drains 1 cell (0.0100 ha), new
-      east is removed
-      head at 1,2 drains 7 cells (0.0700 ha), was 4 at 1,1
-
-      """
-
-    expect run_command("apply s", input: "remove east")
-      == failure(1, "line 1: there's no culvert named east")
-    expect run_command("apply s", input: "culvert far 0,4").exit_code == 1
-  })
-}
-
 fn place_culverts_with_wrong_totals() {
   _ = output_of("apply s", input: three_culverts)
   change_catalog((edit contents) => for _, edit culvert in contents.culverts { culvert.area = 12 })
@@ -210,37 +87,6 @@ test "check finds a culvert whose total is out of date" with scenarios {
 test "the help says what export can print" with scenarios {
   with_tool(() => {
     expect output_of("--help").contains("heights, directions or areas")
-  })
-}
-
-test "an edit whose log can't be saved says that it's in doubt, and can be sent again"
-    with scenarios {
-  with_store(() => {
-    set_disk_fault(:error_after(each(0, 1)))
-    result = run_command("apply s", input: breach)
-    expect result.exit_code == 5 and result.stdout == ""
-    expect result.stderr.contains("the edit may or may not be committed")
-
-    set_disk_fault(:ok)
-    _ = output_of("apply s", input: breach)
-    power_loss()
-    expect output_of("last s").starts_with("edit 1:")
-      and output_of("cell s 1,3").contains("15 cells")
-  })
-}
-
-test "an edit whose checkpoint fails is still committed, and the next one builds on it"
-    with scenarios {
-  with_store(() => {
-    set_disk_fault(:error_after(each(2..6)))
-    result = run_command("apply s", input: breach)
-    expect result.exit_code == 0 and result.stdout.starts_with("edit 1:")
-    expect result.stderr.contains("the edit is committed, but")
-
-    set_disk_fault(:ok)
-    expect output_of("apply s", input: "culvert west 1,3").contains("west at 1,3 drains 15 cells")
-    power_loss()
-    expect output_of("check s").starts_with("ok") and read_file_bytes("s/log") is none
   })
 }
 
@@ -637,17 +483,6 @@ test "a fill isn't a step of apply, and needs a store" with scenarios {
   })
 }
 
-const site_state: List<Text> = [
-  "export site heights",
-  "export site areas",
-  "last site",
-  "sinks site",
-]
-
-test "whatever fails, a fill happens once or not at all" with scenarios {
-  with_site(() => check_all_or_nothing("fill site 0.3", reads: site_state))
-}
-
 test "a command that overlaps a fill runs as if before it or after it" with scenarios {
   with_site(() => {
     write_file("dam", "set 1,3 15\n")
@@ -659,15 +494,6 @@ test "a command that overlaps a fill runs as if before it or after it" with scen
       ("sinks site", "fill site 0.3"),
     )
     check_concurrent(first, second, reads: site_state)
-  })
-}
-
-test "a fill finishes the edit in the log first, and fills the pit that it dug" with scenarios {
-  with_store(() => {
-    leave_in_log("set 1,1 11.5")
-    expect output_of("sinks s").contains("1,1: 11.500 m, 0.500 m deep")
-    expect output_of("fill s 0.5").starts_with("edit 2: 1 height changed")
-    expect output_of("cell s 1,1").starts_with("1,1: 12.001 m") and read_file_bytes("s/log") is none
   })
 }
 
@@ -748,23 +574,6 @@ test "each figure's hectares come from its own cells" with scenarios {
 test "the help gives --total" with scenarios {
   with_tool(() => {
     expect output_of(each("--help", "culverts --help")).contains("--total")
-  })
-}
-
-test "a total reads through the log, and leaves that there" with scenarios {
-  with_store(() => {
-    _ = output_of("apply s", input: "culvert west 1,3")
-    leave_in_log(breach + "culvert head 3,1")
-    before = files_of("s")
-    expect output_of("culverts s --total") == """
-      head at 3,1 drains 3 cells (0.0300 ha)
-      west at 1,3 drains 15 cells (0.1500 ha)
-      through culverts: 15 cells (0.1500 ha)
-      elsewhere: 5 cells (0.0500 ha)
-
-      """
-
-    expect files_of("s") == before
   })
 }
 

@@ -74,3 +74,11 @@ pub fn with_site(scene: fn()) {
     scene()
   })
 }
+
+// Between them, these print all that a fill changes in "site".
+pub const site_state: List<Text> = [
+  "export site heights",
+  "export site areas",
+  "last site",
+  "sinks site",
+]

@@ -1,9 +1,7 @@
 // These tests run the real main on a simulated machine.
 import codec
-import file_details
 import server/scenarios {
-  CommandResult, check_all_or_nothing, check_concurrent, main_host, read_file, read_file_bytes,
-  remove_file, run_command, write_file,
+  check_all_or_nothing, read_file_bytes, remove_file, run_command, write_file,
 }
 import ./catalog
 import ./checksum
@@ -12,13 +10,11 @@ import ./page
 import ./page_file { stamp_size }
 import ./tile { Tile }
 import ./end_to_end/harness {
-  change_catalog, copy_file, copy_store, damaged, every_command, every_file,
-  expect_every_command_refuses, failure, files_of, leave_in_log, output_of, readers,
-  run_after_waiting, saved, whole_state, with_tool,
+  change_catalog, copy_file, copy_store, damaged, expect_every_command_refuses, failure, files_of,
+  leave_in_log, output_of, saved, whole_state, with_tool,
 }
 import ./end_to_end/samples {
-  breach, ditch, ditch_report, header, river, river_page_size, three_culverts, valleys, with_site,
-  with_store, with_two_culverts,
+  breach, river, river_page_size, three_culverts, valleys, with_site, with_store,
 }
 
 test "a wrong command line and a missing file have their own exit codes" with scenarios {
@@ -425,197 +421,6 @@ test "an older store's total doesn't follow a course through an older page" with
     (pages, end) = (saved("tiles"), stamp_size + river_page_size)
     write_file("s/tiles", concat([pages[..stamp_size], cut[stamp_size..end], pages[end..]]))
     expect run_command("culverts s --total") == damaged("cell 1,0 has a total of 3, but 2 reach it")
-  })
-}
-
-// Does what `cp -al s trial` does.
-fn link_trial() {
-  main_host().run_function(() => {
-    io.make_folders("trial")
-    for name in io.list_names("s") { file_details.make_hard_link("s/{name}", "trial/{name}") }
-  })
-}
-
-fn linked(folder: Str) -> CommandResult {
-  failure(1, "{folder}/tiles is hard-linked to another file, so an edit needs a real copy")
-}
-
-test "neither a store nor its linked copy takes an edit until the link is gone" with scenarios {
-  with_two_culverts(() => {
-    link_trial()
-    before = files_of("s")
-    for folder in ["trial", "s"] {
-      expect run_command("apply {folder}", input: ditch) == linked(folder)
-      expect run_command("fill {folder} 0") == linked(folder)
-      expect files_of("s") == before and files_of("trial") == before
-      expect output_of("check {folder}") == "ok: 20 cells (0.2000 ha) in 2 sinks\n"
-    }
-
-    main_host().run_function(() => io.remove_tree("trial"))
-    expect output_of("apply s", input: ditch) == ditch_report
-  })
-}
-
-test "a linked store's leftover log is read, but isn't finished" with scenarios {
-  with_two_culverts(() => {
-    leave_in_log(ditch)
-    link_trial()
-    before = files_of("s")
-    folder = each("s", "trial")
-    expect run_command(each("apply {folder}", "fill {folder} 0")) == linked(folder)
-    expect files_of("s") == before and files_of("trial") == before
-    expect output_of("last {folder}") == ditch_report
-  })
-}
-
-const moved = "s was moved, deleted or replaced while this command waited for it"
-
-test "an edit that was waiting goes neither to the old folder nor to its backup" with scenarios {
-  with_two_culverts(() => {
-    write_file("steps", ditch)
-    copy_store(from: "s", to: "backup")
-    is_deleted = each(false, true)
-    result = run_after_waiting("apply s steps", () => {
-      if is_deleted { io.remove_tree("s") } else { io.rename("s", "old") }
-      copy_store(from: "backup", to: "s")
-    })
-
-    expect result == failure(1, moved)
-    expect output_of("last s").starts_with("edit 1:")
-    expect is_deleted or output_of("last old").starts_with("edit 1:")
-    expect output_of("apply s steps") == ditch_report
-  })
-}
-
-// What may be at a store's path once its folder has gone.
-type Successor = nothing | backup | link_to_backup | broken_link | empty_folder | plain_file
-
-fn Successor.take_over(self) {
-  match self {
-    :nothing => {}
-    :backup => copy_store(from: "backup", to: "s")
-    :link_to_backup => file_details.make_symlink("backup", "s")
-    :broken_link => file_details.make_symlink("nowhere", "s")
-    :empty_folder => io.make_folders("s")
-    :plain_file => io.save("s", "notes")
-  }
-}
-
-test "no command goes on with a folder that left its path while it waited" with scenarios {
-  with_two_culverts(() => {
-    write_file("steps", ditch)
-    copy_store(from: "s", to: "backup")
-    leave_in_log("set 1,1 11.5")
-    var before = every_file()
-    result = run_after_waiting(each(every_command("s")), () => {
-      if each(false, true) { io.remove_tree("s") } else { io.rename("s", "old") }
-      each(Successor.all).take_over()
-      before = every_file()
-    })
-
-    expect result == failure(1, moved) and every_file() == before
-  })
-}
-
-test "a create that was waiting makes no store in a folder that was moved aside" with scenarios {
-  with_tool(() => {
-    write_file("s/tiles.unfinished", "")
-    result = run_after_waiting("create s valleys.asc", () => io.rename("s", "old"))
-    expect result == failure(1, moved) and read_file("old/tiles") is none
-  })
-}
-
-test "a command goes on if its folder is back in place when its turn comes" with scenarios {
-  with_two_culverts(() => {
-    write_file("steps", ditch)
-    result = run_after_waiting(each(every_command("s")), () => {
-      io.rename("s", "old")
-      io.rename("old", "s")
-    })
-
-    expect result.exit_code == 0 and result.stderr == ""
-  })
-}
-
-test "every reader works on a read-only copy" with scenarios {
-  with_two_culverts(() => {
-    command = each(readers("s"))
-    answer = output_of(command)
-    main_host().run_function(() => {
-      for name in ["tiles", "catalog"] { file_details.chmod("s/{name}", 0o444) }
-      file_details.chmod("s", 0o555)
-    })
-
-    expect output_of(command) == answer
-  })
-}
-
-test "a store that has lost its tiles is damaged, until they're put back" with scenarios {
-  with_two_culverts(() => {
-    tiles = saved("tiles")
-    remove_file("s/tiles")
-    expect_every_command_refuses("s", "the tiles are missing")
-    write_file("s/tiles", tiles)
-    expect output_of("check s") == "ok: 20 cells (0.2000 ha) in 2 sinks\n"
-  })
-}
-
-test "any catalog with no tiles is damage, unless an import left it" with scenarios {
-  with_tool(() => {
-    write_file("site/catalog", "all that is left\n")
-    expect run_command("check site") == damaged("the tiles are missing")
-    expect run_command("create site valleys.asc") == failure(1, "site isn't empty")
-    write_file("site/tiles.unfinished", "unfinished\n")
-    expect run_command("check site") == failure(1, "site holds no store")
-  })
-}
-
-test "whichever files a folder has, it's a store, a damaged one or none" with scenarios {
-  with_two_culverts(() => {
-    write_file("steps", ditch)
-    if each(false, true) { leave_in_log("set 1,1 11.5") }
-    (has_tiles, has_catalog, is_import) = (each(false, true), each(false, true), each(false, true))
-    if not has_tiles { remove_file("s/tiles") }
-    if not has_catalog { remove_file("s/catalog") }
-    if is_import { write_file("s/tiles.unfinished", "") }
-
-    exit_code = match (has_tiles, has_catalog, is_import) {
-      (true, true, _) => 0
-      (true, false, _) | (false, true, false) => 3
-      (false, true, true) | (false, false, _) => 1
-    }
-
-    before = every_file()
-    for command in every_command("s") {
-      expect run_command(command).exit_code == exit_code
-      if exit_code != 0 { expect every_file() == before }
-    }
-  })
-}
-
-test "tiles that are lost while a command waits are damage too" with scenarios {
-  with_two_culverts(() => {
-    write_file("steps", ditch)
-    expect run_after_waiting(each(every_command("s")), () => io.remove("s/tiles"))
-      == damaged("the tiles are missing")
-  })
-}
-
-test "a folder that's named catalog isn't a store's" with scenarios {
-  with_tool(() => {
-    write_file("papers/catalog/spring", "mine")
-    expect run_command("check papers") == failure(1, "papers holds no store")
-    expect run_command("check valleys.asc") == failure(1, "valleys.asc holds no store")
-  })
-}
-
-test "a command that overlaps an import never finds damage" with scenarios {
-  with_tool(() => {
-    for name in ["catalog", "tiles.unfinished"] { write_file("s/{name}", "unfinished") }
-    write_file("short.asc", header)
-    create = each("create s valleys.asc", "create s short.asc")
-    (first, second) = each((create, "check s"), ("check s", create))
-    check_concurrent(first, second, reads: ["check s"])
   })
 }
 

@@ -24,6 +24,10 @@ pub fn failure(exit_code: Int, message: Str) -> CommandResult {
 
 pub fn damaged(reason: Str) -> CommandResult { failure(3, "the store is damaged: {reason}") }
 
+// Two kinds of damage that several subjects meet.
+pub const stale = "tile 2 isn't the copy that was last written"
+pub const mixed = "the tiles are out of step with the catalog"
+
 // Every command that only reads a store.
 pub fn readers(folder: Str) -> List<Text> {
   [

@@ -1,5 +1,6 @@
 // The surveys, edits and stores that the tests in this folder begin with.
-import ./harness { output_of, with_tool }
+import server/scenarios { write_file }
+import ./harness { copy_store, output_of, saved, with_tool }
 
 pub const header = "ncols 5\nnrows 4\nxllcorner 100\nyllcorner 200\ncellsize 10\n"
 
@@ -45,6 +46,12 @@ pub const ditch_report = """
 pub const river = "ncols 6\nnrows 1\nxllcorner 0\nyllcorner 0\ncellsize 1\n6 5 4 3 2 1\n"
 pub const river_page_size = 30
 
+// For a store "s" that has the river in tiles of 2.
+pub fn replace_last_page(with_page: [u8]) {
+  pages = saved("tiles")
+  write_file("s/tiles", concat([pages[..pages.size - river_page_size], with_page]))
+}
+
 pub fn grid_text(rows: [Str]) -> Text {
   size = "ncols {rows[0].words().count()}\nnrows {rows.size}"
   "{size}\nxllcorner 100\nyllcorner 200\ncellsize 10\n{rows.join("\n")}\n"
@@ -82,3 +89,12 @@ pub const site_state: List<Text> = [
   "last site",
   "sinks site",
 ]
+
+// Makes the store "a", copies it to "b", and tries another design in each.
+pub fn try_two_designs() {
+  _ = output_of("create a valleys.asc")
+  _ = output_of("apply a", input: "culvert west 1,3\nculvert east 3,3\n")
+  copy_store(from: "a", to: "b")
+  _ = output_of("apply a", input: "ditch 3,2 11 2,2 10.5")
+  _ = output_of("apply b", input: "set 0,0 30")
+}

@@ -1,3 +1,4 @@
+import ./drawing { GentleTilt, UpTo12 }
 import ./fixtures { grid_of }
 import ./model { Model }
 
@@ -6,14 +7,11 @@ fn expect_model_depths(terrain: Model) {
     == List.filled_by(terrain.heights.size, at => terrain.depth(at) else 0)
 }
 
-type UpTo12 = Int where 1 <= it <= 12
-type Tilt = Int where -1 <= it <= 1
-
 test "each depth is what a search of the routes from that cell finds" (
   columns: UpTo12,
   rows: UpTo12,
   levels: UpTo12,
-  tilt: Tilt,
+  tilt: GentleTilt,
   seed: u64,
 ) {
   expect_model_depths(model.rough(columns, rows, levels, tilt, seed))

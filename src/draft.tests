@@ -2,6 +2,7 @@ import random
 import system { FakeDisk }
 import ./audit
 import ./catalog { Catalog }
+import ./drawing { SteepTilt, UpTo12 }
 import ./fixtures { create_store, expect_agreement }
 import ./model { Model }
 
@@ -28,15 +29,12 @@ fn reshape_both(edit terrain: Model, changes: [(Int, Int, Int)]) -> List<TileId>
   tiles.keys().sorted()
 }
 
-type UpTo12 = Int where 1 <= it <= 12
-type Tilt = Int where -3 <= it <= 3
-
 test "after any edits, the store agrees with a fresh count" (
   columns: UpTo12,
   rows: UpTo12,
   tile_side: UpTo12,
   levels: UpTo12,
-  tilt: Tilt,
+  tilt: SteepTilt,
   seed: u64,
 ) {
   var terrain = model.rough(columns, rows, levels, tilt, seed), rng = random.new(seed)

@@ -1,6 +1,7 @@
 import random
 import system { FakeDisk }
 import ./culverts { Effect }
+import ./drawing { Shallow, SteepTilt, UpTo9, random_cell, random_set }
 import ./failures { Damaged }
 import ./fixtures
 import ./model { Model }
@@ -8,9 +9,6 @@ import ./page
 import ./page_file
 
 with Fs, Disk, FileInfo, FileControl = FakeDisk.new()
-
-type UpTo9 = Int where 1 <= it <= 9
-type Tilt = Int where -3 <= it <= 3
 
 const names: List<Text> = ["a", "b", "c", "d", "e", "f"]
 
@@ -33,7 +31,7 @@ test "each edit lists just the culverts that a fresh count finds changed" (
   columns: UpTo9,
   rows: UpTo9,
   tile_side: UpTo9,
-  tilt: Tilt,
+  tilt: SteepTilt,
   seed: u64,
 ) {
   var terrain = model.rough(columns, rows, 5, tilt, seed), rng = random.new(seed)
@@ -44,19 +42,15 @@ test "each edit lists just the culverts that a fresh count finds changed" (
     (before, heights_before) = (readings(terrain, places), copy terrain.heights)
     var text = ""
     for _ in 0..rng.below(8) {
-      (cell, which) =
-        (Cell { column: rng.below(columns), row: rng.below(rows) }, rng.below(names.size))
+      which = rng.below(names.size)
       match rng.below(6) {
         0 | 1 => {
+          cell = random_cell(terrain, edit rng)
           text += "culvert {names[which]} {cell}\n"
           places[which] = cell
         }
         2 => if places[which].take() is not none { text += "remove {names[which]}\n" }
-        else => {
-          edit height = terrain.heights[cell.row * columns + cell.column]
-          height += rng.below(13) - 6
-          text += "set {cell} {height}e-3\n"
-        }
+        else => text += random_set(edit terrain, edit rng)
       }
     }
 
@@ -70,18 +64,6 @@ test "each edit lists just the culverts that a fresh count finds changed" (
     fixtures.expect_agreement("s", terrain)
     expect names.map(name => store.open("s").catalog.culverts.get(name)) == after
   }
-}
-
-fn random_cell(terrain: Model, edit rng: random.Rng) -> Cell {
-  Cell { column: rng.below(terrain.columns), row: rng.below(terrain.rows) }
-}
-
-// Changes a height in the model, and returns the step that does the same.
-fn random_set(edit terrain: Model, edit rng: random.Rng) -> Text {
-  cell = random_cell(terrain, edit rng)
-  edit height = terrain.heights[cell.row * terrain.columns + cell.column]
-  height += rng.below(13) - 6
-  "set {cell} {height}e-3\n"
 }
 
 // Takes about half the pages back to one of `versions` of the file, and returns the tiles that
@@ -105,7 +87,7 @@ test "whichever pages go back to older copies, each answer is right or is report
   columns: UpTo9,
   rows: UpTo9,
   tile_side: UpTo9,
-  tilt: Tilt,
+  tilt: SteepTilt,
   seed: u64,
 ) {
   var terrain = model.rough(columns, rows, 5, tilt, seed), rng = random.new(seed)
@@ -149,7 +131,7 @@ test "ditches, banks and heights build on each other, and can be sent again" (
   columns: UpTo9,
   rows: UpTo9,
   tile_side: UpTo9,
-  tilt: Tilt,
+  tilt: SteepTilt,
   seed: u64,
 ) {
   var terrain = model.rough(columns, rows, 5, tilt, seed), rng = random.new(seed), text = ""
@@ -178,8 +160,6 @@ test "ditches, banks and heights build on each other, and can be sent again" (
   fixtures.expect_agreement("s", terrain)
   expect apply("s", :steps(script.parse(text))) is :unchanged(_)
 }
-
-type Shallow = Int where 0 <= it <= 4
 
 test "a fill leaves the model's surface and totals, whatever the tiles and the culverts" (
   columns: UpTo9,

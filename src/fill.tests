@@ -1,3 +1,4 @@
+import ./drawing { GentleTilt, Shallow, UpTo12 }
 import ./fixtures { grid_of }
 import ./model { Model }
 
@@ -29,15 +30,11 @@ fn expect_good_fill(before: Model, max_depth: Int) {
   expect raised_cells(grid_of(after), max_depth).is_empty()
 }
 
-type UpTo12 = Int where 1 <= it <= 12
-type Tilt = Int where -1 <= it <= 1
-type Shallow = Int where 0 <= it <= 5
-
 test "a fill is the least that leaves only the ponds, and a second one changes nothing" (
   columns: UpTo12,
   rows: UpTo12,
   levels: UpTo12,
-  tilt: Tilt,
+  tilt: GentleTilt,
   max_depth: Shallow,
   seed: u64,
 ) {

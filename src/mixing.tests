@@ -4,6 +4,7 @@ import io
 import random
 import system { FakeDisk }
 import ./audit
+import ./drawing { UpTo5, random_cell, random_set }
 import ./editing
 import ./failures { Damaged }
 import ./fixtures
@@ -13,8 +14,6 @@ import ./script
 import ./store
 
 with Fs, Disk, FileInfo, FileControl = FakeDisk.new()
-
-type UpTo5 = Int where 1 <= it <= 5
 
 // A copy of a store's folder, and the ground that it stands for.
 data Version { terrain: Model, tiles: List<u8>, catalog: List<u8>, log: List<u8>? }
@@ -36,13 +35,10 @@ fn surveyed(terrain: Model, tile_side: Int) -> Version {
   Version.of_folder(terrain)
 }
 
-// Returns a step that changes a height or places a culvert, and keeps the model up to date.
+// Returns a step that's sure to change the store, and keeps the model up to date.
 fn random_step(edit terrain: Model, edit rng: random.Rng) -> Text {
-  at = rng.below(terrain.heights.size)
-  cell = "{at % terrain.columns},{at / terrain.columns}"
-  if rng.below(3) == 0 { return "culvert c{rng.below(1 << 40)} {cell}" }
-  terrain.heights[at] += 1 + rng.below(6)
-  "set {cell} {terrain.heights[at]}e-3"
+  if rng.below(3) > 0 { return random_set(edit terrain, edit rng, least: 1) }
+  "culvert c{rng.below(1 << 40)} {random_cell(terrain, edit rng)}"
 }
 
 fn Version.edited(self, edit rng: random.Rng) -> Version {

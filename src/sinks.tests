@@ -1,11 +1,10 @@
 import system { FakeDisk }
+import ./drawing { GentleTilt, UpTo9 }
 import ./fixtures
 import ./model
 
 with Fs, Disk, FileInfo, FileControl = FakeDisk.new()
 
-type UpTo9 = Int where 1 <= it <= 9
-type Tilt = Int where -1 <= it <= 1
 type MinArea = Int where -1 <= it <= 6
 
 test "the list has the model's sinks, in order, whatever the tiles" (
@@ -13,7 +12,7 @@ test "the list has the model's sinks, in order, whatever the tiles" (
   rows: UpTo9,
   tile_side: UpTo9,
   levels: UpTo9,
-  tilt: Tilt,
+  tilt: GentleTilt,
   min_area: MinArea,
   seed: u64,
 ) {

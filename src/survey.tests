@@ -1,4 +1,5 @@
 import system { FakeDisk }
+import ./drawing { SteepTilt, UpTo12 }
 import ./fixtures
 import ./model { Model }
 
@@ -9,15 +10,12 @@ fn expect_built_right(terrain: Model, tile_side: Int) {
   fixtures.expect_agreement("s", terrain)
 }
 
-type UpTo12 = Int where 1 <= it <= 12
-type Tilt = Int where -3 <= it <= 3
-
 test "a new terrain agrees with the model" (
   columns: UpTo12,
   rows: UpTo12,
   tile_side: UpTo12,
   levels: UpTo12,
-  tilt: Tilt,
+  tilt: SteepTilt,
   seed: u64,
 ) {
   expect_built_right(model.rough(columns, rows, levels, tilt, seed), tile_side)

@@ -1,10 +1,8 @@
 import random
 import system { FakeDisk }
 import ./drawing { SteepTilt, UpTo9, random_cell, random_set }
-import ./editing
-import ./fixtures
+import ./fixtures { apply_steps }
 import ./model
-import ./script
 
 with Fs, Disk, FileInfo, FileControl = FakeDisk.new()
 
@@ -27,6 +25,6 @@ test "the totals are the model's as culverts are added and the ground changes, w
     cell = random_cell(terrain, edit rng)
     places.push(cell.row * columns + cell.column)
     steps = "culvert c{number} {cell}\n" + random_set(edit terrain, edit rng)
-    _ = editing.apply("s", :steps(script.parse(steps)))
+    _ = apply_steps("s", steps)
   }
 }

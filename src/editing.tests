@@ -3,7 +3,7 @@ import system { FakeDisk }
 import ./culverts { Effect }
 import ./drawing { Shallow, SteepTilt, UpTo9, random_cell, random_set }
 import ./failures { Damaged }
-import ./fixtures
+import ./fixtures { apply_steps }
 import ./model { Model }
 import ./page
 import ./page_file
@@ -56,7 +56,7 @@ test "each edit lists just the culverts that a fresh count finds changed" (
 
     after = readings(terrain, places)
     expected = effects_between(before, after)
-    match apply("s", :steps(script.parse(text))) {
+    match apply_steps("s", text) {
       :unchanged(_) => expect expected.is_empty() and terrain.heights == heights_before
       :committed(contents, _) => expect contents.last.effects == expected
     }
@@ -95,7 +95,7 @@ test "whichever pages go back to older copies, each answer is right or is report
   fixtures.create_store("s", terrain, tile_side)
   for _ in 0..3 {
     versions.push(io.read("s/tiles"))
-    _ = apply("s", :steps(script.parse(random_set(edit terrain, edit rng))))
+    _ = apply_steps("s", random_set(edit terrain, edit rng))
   }
 
   layout = Layout { columns, rows, tile_side }
@@ -104,7 +104,7 @@ test "whichever pages go back to older copies, each answer is right or is report
 
   // An edit goes ahead only if it needs none of those pages.
   (files_before, terrain_before) = (copy Fs.files, copy terrain)
-  _ = apply("s", :steps(script.parse(random_set(edit terrain, edit rng)))) catch Damaged(_) {
+  _ = apply_steps("s", random_set(edit terrain, edit rng)) catch Damaged(_) {
     expect not stale.is_empty() and Fs.files == files_before
     terrain = terrain_before
   }
@@ -156,9 +156,9 @@ test "ditches, banks and heights build on each other, and can be sent again" (
     }
   }
 
-  _ = apply("s", :steps(script.parse(text)))
+  _ = apply_steps("s", text)
   fixtures.expect_agreement("s", terrain)
-  expect apply("s", :steps(script.parse(text))) is :unchanged(_)
+  expect apply_steps("s", text) is :unchanged(_)
 }
 
 test "a fill leaves the model's surface and totals, whatever the tiles and the culverts" (
@@ -177,7 +177,7 @@ test "a fill leaves the model's surface and totals, whatever the tiles and the c
   }
 
   fixtures.create_store("s", terrain, tile_side)
-  _ = apply("s", :steps(script.parse(text)))
+  _ = apply_steps("s", text)
   filled = terrain.filled(max_depth)
   match apply("s", :fill(max_depth)) {
     :unchanged(_) => expect filled == terrain

@@ -1,25 +1,35 @@
-// Puts a model's terrain in a store, and compares the two.
+// Helpers for tests that call the engine directly. They make and edit stores, compare them with a
+// model, and rewrite their files in an earlier format.
 import ./ascii_grid { Origin, Placement }
 import ./catalog { Catalog }
+import ./editing
 import ./grid { Grid }
 import ./layout { Extent, Layout }
 import ./model { Model }
 import ./page_file
+import ./script
 import ./slope { Height }
 import ./store
 import ./survey
 import ./tile { Ground }
 
-pub fn create_store(path: Path, terrain: Model, tile_side: Int) {
+pub fn empty_catalog(layout: Layout) -> Catalog {
   origin = Origin { value: 0.0, is_center: false }
-  placement = Placement { x: origin, y: origin, cell_size: 1.0 }
+  Catalog { layout, placement: Placement { x: origin, y: origin, cell_size: 1.0 } }
+}
+
+pub fn create_store(path: Path, terrain: Model, tile_side: Int) {
   layout = Layout { columns: terrain.columns, rows: terrain.rows, tile_side }
   var rest = terrain.heights[..]
-  store.create(path, Catalog { layout, placement }, (edit pages) => survey.build(edit pages, () => {
+  store.create(path, empty_catalog(layout), (edit pages) => survey.build(edit pages, () => {
     row = rest[..layout.columns].map(height => Height(height))
     rest = rest[layout.columns..]
     row
   }))
+}
+
+pub fn apply_steps(path: Path, steps: Str) -> editing.Outcome {
+  editing.apply(path, :steps(script.parse(steps)))
 }
 
 pub fn grid_of(terrain: Model) -> Grid<Height> {

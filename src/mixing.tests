@@ -5,12 +5,10 @@ import random
 import system { FakeDisk }
 import ./audit
 import ./drawing { UpTo5, random_cell, random_set }
-import ./editing
 import ./failures { Damaged }
-import ./fixtures
+import ./fixtures { apply_steps }
 import ./model { Model }
 import ./redo
-import ./script
 import ./store
 
 with Fs, Disk, FileInfo, FileControl = FakeDisk.new()
@@ -44,8 +42,7 @@ fn random_step(edit terrain: Model, edit rng: random.Rng) -> Text {
 fn Version.edited(self, edit rng: random.Rng) -> Version {
   @restore()
   var terrain = @terrain
-  expect editing.apply("s", :steps(script.parse(random_step(edit terrain, edit rng))))
-    is :committed(_, _)
+  expect apply_steps("s", random_step(edit terrain, edit rng)) is :committed(_, _)
   Version.of_folder(terrain)
 }
 
@@ -68,7 +65,7 @@ fn expect_refused() {
 
 fn expect_edit_refused() {
   before = copy Fs.files
-  expect editing.apply("s", :steps(script.parse("culvert new 0,0"))) fails Damaged { .. }
+  expect apply_steps("s", "culvert new 0,0") fails Damaged { .. }
   expect Fs.files == before
 }
 
@@ -93,13 +90,13 @@ test "a catalog is taken with its own tiles, and never with other ground" (
 // Returns what a power cut leaves at each point of one edit, up to its end.
 fn Version.interrupted(self, edit rng: random.Rng) -> List<Version> {
   var terrain = @terrain, states = List<Version>(), cut_point = 0
-  lines = script.parse(random_step(edit terrain, edit rng))
+  step = random_step(edit terrain, edit rng)
   Disk.garbles_torn_writes = true
   loop {
     @restore()
     edits_before = store.open("s").catalog.edits
     Disk.power_loss_after = cut_point
-    is_finished = (editing.apply("s", :steps(lines)) is :committed(_, none)) catch _ { false }
+    is_finished = (apply_steps("s", step) is :committed(_, none)) catch _ { false }
     Disk.restart(rng.below(1000))
     is_committed = store.open("s").catalog.edits > edits_before
     var state = Version.of_folder(if is_committed { terrain } else { @terrain })

@@ -1,5 +1,5 @@
 import system { FakeDisk }
-import ./ascii_grid { Origin, Placement }
+import ./fixtures { empty_catalog }
 import ./layout { Layout }
 
 with Fs, Disk, FileInfo, FileControl = FakeDisk.new()
@@ -16,14 +16,8 @@ fn filled_tile(id: TileId, area: Int) -> Tile {
   }
 }
 
-fn empty_catalog() -> Catalog {
-  origin = Origin { value: 0.0, is_center: false }
-  placement = Placement { x: origin, y: origin, cell_size: 1.0 }
-  Catalog { layout: three_tiles, placement }
-}
-
 fn create_store() {
-  create("s", empty_catalog(), (edit pages) => {
+  create("s", empty_catalog(three_tiles), (edit pages) => {
     for id in 0..3 { pages.write(id, filled_tile(id, 100)) }
   })
 }
@@ -172,7 +166,7 @@ test "a page from an edit whose log was lost is refused, even if the stamp was l
 }
 
 test "a write that's lost while a store is created is noticed when the page is read back" {
-  expect create("s", empty_catalog(), (edit pages) => {
+  expect create("s", empty_catalog(three_tiles), (edit pages) => {
     pages.write(0, filled_tile(0, 1))
     older = pages.file.read(0)
     pages.write(0, filled_tile(0, 2))

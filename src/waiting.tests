@@ -1,10 +1,8 @@
 // Crowds a store with commands that take simulated time, and sees that each gets its turn.
 import system { FakeDisk }
 import tasks
-import ./editing
-import ./fixtures
+import ./fixtures { apply_steps }
 import ./model
-import ./script
 import ./store
 
 with Fs, Disk, FileInfo, FileControl = FakeDisk.new()
@@ -49,9 +47,7 @@ fn read_for(time: Tenths) {
   pause(time)
 }
 
-fn commit_edit() {
-  expect editing.apply("s", :steps(script.parse("set 0,0 -5"))) is :committed(_, none)
-}
+fn commit_edit() { expect apply_steps("s", "set 0,0 -5") is :committed(_, none) }
 
 test "an edit waits only for the readers that came before it" (crowd: [Regular; 4]) {
   expect_turn(crowd, reader => read_for(reader.stay), commit_edit, longest_stay(crowd) + 200ms)

@@ -14,11 +14,12 @@ pub data Summary { reshaped: Size = 0, diverted: Size = 0, effects: List<Effect>
 // `edits` is how many have been committed. The last one's summary is kept for a caller who never
 // saw it.
 //
-// `page_checksums` has the checksum of each tile's latest page, since an older copy passes its own.
-// It's empty in a store that hasn't been edited since before the list was added.
+// `page_checksums` has the checksum of each tile's latest page, since a stale page passes its own.
 //
 // `fingerprint` tells this version of the store from any other, which `edits` can't, since copies
-// give the same numbers to different edits. An older store has none until its next edit.
+// give the same numbers to different edits.
+//
+// The earlier formats lack one or both of those two. See formats.stet.
 pub data Catalog {
   layout: Layout,
   placement: Placement,
@@ -40,9 +41,6 @@ pub fn Catalog.fingerprinted(take self) -> Catalog {
   fingerprint = xxh.xxh64(bytes.encode(self))
   Catalog { ..self, fingerprint }
 }
-
-// What the file of pages that belongs with this catalog is stamped with.
-pub fn Catalog.stamp(self) -> u64 { @fingerprint else u64(@edits) }
 
 // Whether a store with this catalog and terrain keeps rules 1 to 3, and knows its culverts' totals.
 pub spec fn Catalog.is_right_with(self, terrain: Terrain) -> Bool {

@@ -5,6 +5,7 @@
 import ./audit
 import ./culverts { Culverts }
 import ./failures { Damaged }
+import ./formats
 import ./grid { Grid }
 import ./layout { Cell, TileId }
 import ./rules { Terrain }
@@ -37,8 +38,7 @@ pub fn measure(terrain: Store) -> Totals {
       and result.through_culverts + result.elsewhere == cells.size
   }
 
-  // An older store lists no checksums, so only a full check can tie its pages to its culverts.
-  if terrain.catalog.page_checksums.is_empty() { _ = audit.check(terrain) }
+  if formats.needs_full_check(terrain.catalog) { _ = audit.check(terrain) }
 
   culverts = terrain.catalog.culverts
   var tracer = Tracer {

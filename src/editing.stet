@@ -9,6 +9,7 @@ import ./earthwork { Point }
 import ./failures { Refused }
 import ./fill
 import ./fill_rules
+import ./formats
 import ./grid { Grid }
 import ./layout { Cell, Layout, TileId }
 import ./rules { Terrain }
@@ -143,10 +144,9 @@ fn update_totals(edit sites: Culverts, edit work: Draft) {
   }
 }
 
-// An older store's catalog lists none. A page of such a store may be out of date already, so
-// they're all checked before the list vouches for them.
+// The list that the edit builds on. A pre-list store gets its first one here.
 fn page_checksums_of(terrain: Store) -> List<u32> {
-  if not terrain.catalog.page_checksums.is_empty() { return terrain.catalog.page_checksums }
+  if not formats.needs_full_check(terrain.catalog) { return terrain.catalog.page_checksums }
   _ = audit.check(terrain)
   terrain.read_page_checksums()
 }

@@ -4,6 +4,7 @@ import io
 import ./catalog { Catalog }
 import ./checksum
 import ./failures { Damaged }
+import ./formats
 import ./layout { Layout, TileId }
 import ./page
 import ./tile { Tile }
@@ -69,5 +70,5 @@ pub fn PageFile.write_stamp(self, contents: Catalog) { @file.write_at(0, stamp_o
 pub fn stamp_of(contents: Catalog) -> List<u8> {
   claim result.size == stamp_size
 
-  checksum.seal(stamp_label, copy contents.stamp().le_bytes()[..])
+  checksum.seal(stamp_label, copy formats.stamp(contents).le_bytes()[..])
 }

@@ -6,12 +6,13 @@
 import bytes { Bytes }
 import ./catalog { Catalog }
 import ./checksum
+import ./formats
 import ./layout { TileId }
 import ./page
 import ./page_file
 import ./tile { Tile }
 
-// `previous` is the catalog that the edit began with. An earlier program's log has none.
+// `previous` is the catalog that the edit began with. The earliest logs have none.
 pub data Record { catalog: Catalog, pages: Map<TileId, List<u8>>, previous: Catalog? = none }
 
 pub Record is Bytes { is_saved = true }
@@ -100,10 +101,14 @@ pub fn decode(saved: [u8]) -> Record? {
 
 // Whether this is the edit after `saved`, or the one that made it. Replaying any other would mix up
 // two versions of the terrain. Copies of a store give the same numbers to different edits, so the
-// number alone only decides for a log that has nothing else to go by. The program that wrote such
-// logs can't have edited a catalog that has a fingerprint.
+// number alone only decides for a log that has nothing else to go by.
 pub fn Record.belongs_with(self, saved: Catalog) -> Bool {
-  may_follow = if @previous is none { saved.fingerprint is none } else { @previous == saved }
+  may_follow = if @previous is none {
+    formats.takes_log_by_number(saved)
+  } else {
+    @previous == saved
+  }
+
   is_next = @catalog.edits == saved.edits + 1 and may_follow
   @catalog.layout == saved.layout and (is_next or @catalog == saved)
 }

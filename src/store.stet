@@ -10,6 +10,7 @@ import system
 import ./catalog { Catalog }
 import ./checksum
 import ./failures { Damaged, InDoubt, Refused }
+import ./formats
 import ./grid { Grid }
 import ./layout { Cell, TileId }
 import ./new_pages { NewPages }
@@ -170,11 +171,12 @@ fn unfinished_edit(folder: io.Folder, saved: Catalog, pages: PageFile) -> redo.R
     if record is none {
       fail Damaged { reason: "the tiles' stamp fails its checksum" }
     }
-  } else if stamp != saved.stamp() and stamp != record?.catalog.stamp() {
+  } else if stamp != formats.stamp(saved)
+      and stamp != record.map(logged => formats.stamp(logged.catalog)) {
     fail Damaged { reason: out_of_step }
   }
 
-  if record is some(logged) and (stamp is none or saved.fingerprint is none) {
+  if record is some(logged) and (stamp is none or formats.needs_page_comparison(saved)) {
     compare_pages(pages, logged.catalog, logged.pages)
   }
 
@@ -225,15 +227,11 @@ pub fn Store.tile(self, id: TileId) -> Tile {
   // The tile comes from a page with a good checksum, which is the one that the catalog lists.
   claim if succeeds {
     any Store.page(_, asked) returned saved {
-      asked == id
-        and page.spells(saved, id, result)
-        and saved.size >= checksum.size
-        and (@catalog.page_checksums.is_empty()
-          or @catalog.page_checksums.get(id) == checksum.stored_in(saved))
+      asked == id and page.spells(saved, id, result) and formats.is_latest(@catalog, id, saved)
     }
   }
 
-  latest: u32? = if @catalog.page_checksums.is_empty() { none } else { @catalog.page_checksums[id] }
+  latest = formats.listed_checksum(@catalog, id)
   page_file.decode(@catalog.layout, id, @page(id), latest)
 }
 
@@ -379,8 +377,7 @@ pub fn open_to_edit(path: Path) -> Editor {
     save_log(folder, record)
     checkpoint(folder, pages, record)
     current = record.catalog
-  } else if current.fingerprint is none {
-    // The edit's fingerprint will vouch that these two files belong together.
+  } else if formats.needs_page_comparison(current) {
     compare_pages(pages, current, Map())
   }
 

@@ -83,7 +83,7 @@ fn revert_pages(layout: Layout, versions: [List<u8>], edit rng: random.Rng) -> L
   stale
 }
 
-test "whichever pages go back to older copies, each answer is right or is reported as damage" (
+test "whichever pages go stale, each answer is right or is reported as damage" (
   columns: UpTo9,
   rows: UpTo9,
   tile_side: UpTo9,

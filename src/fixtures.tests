@@ -47,7 +47,7 @@ pub fn expect_agreement(path: Path, terrain: Model) {
 }
 
 // Returns a store's tiles and catalog as the program saved them before it had fingerprints.
-pub fn without_fingerprint(tiles: [u8], saved: [u8]) -> (List<u8>, List<u8>) {
+pub fn as_pre_fingerprint(tiles: [u8], saved: [u8]) -> (List<u8>, List<u8>) {
   var contents = catalog.decode(saved) else panic("the catalog is damaged")
   contents.fingerprint = none
   (concat([page_file.stamp_of(contents), tiles[page_file.stamp_size..]]), catalog.encode(contents))

@@ -135,7 +135,7 @@ test "wherever two copies' edits are cut off, each is good, and no mix passes fo
     fixtures.expect_agreement("s", ours.terrain)
 
     // Copies that drew the very same edit haven't parted ways. A mix of theirs has the true
-    // catalog, and at worst an older copy of a page, which editing.tests tries.
+    // catalog, and at worst a stale page, which editing.tests tries.
     if our_states.last() == their_states.last() { continue }
     for theirs in their_states {
       for mix in [
@@ -150,19 +150,19 @@ test "wherever two copies' edits are cut off, each is good, and no mix passes fo
   }
 }
 
-fn Version.as_older(self) -> Version {
-  (tiles, catalog) = fixtures.without_fingerprint(@tiles, @catalog)
+fn Version.as_pre_fingerprint(self) -> Version {
+  (tiles, catalog) = fixtures.as_pre_fingerprint(@tiles, @catalog)
   Version { ..self, tiles, catalog }
 }
 
-// The first program's logs had neither a fingerprint nor the previous catalog.
-fn as_oldest_log(log: [u8]) -> List<u8> {
+// The earliest logs had neither a fingerprint nor the previous catalog.
+fn as_earliest_log(log: [u8]) -> List<u8> {
   var record = redo.decode(log) else panic("the log is damaged")
   (record.catalog.fingerprint, record.previous) = (none, none)
   redo.encode(record)
 }
 
-test "an older store opens, but isn't edited as a mix, or mixed with a newer one" (
+test "a pre-fingerprint store opens, but isn't edited as a mix, or mixed with a current one" (
   columns: UpTo5,
   rows: UpTo5,
   tile_side: UpTo5,
@@ -171,24 +171,24 @@ test "an older store opens, but isn't edited as a mix, or mixed with a newer one
   var rng = random.new(seed)
   versions = family(columns, rows, tile_side, edit rng)
   for ours in versions {
-    older = ours.as_older()
-    older.restore()
+    earlier = ours.as_pre_fingerprint()
+    earlier.restore()
     fixtures.expect_agreement("s", ours.terrain)
     for theirs in versions.filter(other => other.terrain != ours.terrain) {
-      Version { ..older, catalog: theirs.catalog }.restore()
+      Version { ..earlier, catalog: theirs.catalog }.restore()
       expect_refused()
-      Version { ..older, tiles: theirs.tiles }.restore()
+      Version { ..earlier, tiles: theirs.tiles }.restore()
       expect_refused()
 
       // Two shapes can have the same bytes, and then this is just their whole store.
-      if theirs.as_older().tiles == older.tiles { continue }
-      Version { ..older, catalog: theirs.as_older().catalog }.restore()
+      if theirs.as_pre_fingerprint().tiles == earlier.tiles { continue }
+      Version { ..earlier, catalog: theirs.as_pre_fingerprint().catalog }.restore()
       expect_edit_refused()
     }
   }
 }
 
-test "once an older store's next edit is committed, no older file passes for its own" (
+test "once a pre-fingerprint store's next edit is committed, no earlier file passes for its own" (
   columns: UpTo5,
   rows: UpTo5,
   tile_side: UpTo5,
@@ -196,15 +196,15 @@ test "once an older store's next edit is committed, no older file passes for its
 ) {
   var rng = random.new(seed)
   versions = family(columns, rows, tile_side, edit rng)
-  base = versions[rng.below(versions.size)].as_older()
+  base = versions[rng.below(versions.size)].as_pre_fingerprint()
   for ours in base.interrupted(edit rng).filter(state => state != base) {
     ours.restore()
     fixtures.expect_agreement("s", ours.terrain)
     for theirs in versions {
-      Version { ..ours, tiles: theirs.as_older().tiles }.restore()
+      Version { ..ours, tiles: theirs.as_pre_fingerprint().tiles }.restore()
       expect_whole_or_refused()
       if ours.log is some(log) {
-        Version { ..theirs, log: as_oldest_log(log) }.restore()
+        Version { ..theirs, log: as_earliest_log(log) }.restore()
         expect_refused()
       }
     }

@@ -100,7 +100,7 @@ test "a log that comes back after its checkpoint changes nothing" {
   }
 }
 
-test "an older log and a damaged one are refused, and kept" {
+test "an earlier edit's log and a damaged one are refused, and kept" {
   divert_without_checkpoint()
   log = io.read("s/log")
   expect divert() is none
@@ -139,7 +139,7 @@ test "a log isn't replayed onto tiles that missed the edit before it" {
   expect open_to_edit("s") fails Damaged { reason: "the tiles are out of step with the catalog" }
 }
 
-test "recovery mends an older copy of a page that's in the log, and not of any other" {
+test "recovery mends a stale page that's in the log, and no other" {
   create_store()
   backup = io.read("s/tiles")
   expect divert() is none

@@ -98,7 +98,7 @@ fn revert_last_page() {
   replace_last_page(older)
 }
 
-test "a page that goes back to an older copy is reported, and no edit builds on it" with scenarios {
+test "a stale page is reported, and no edit builds on it" with scenarios {
   with_tool(() => {
     _ = output_of("create s --tile 2", input: river)
     revert_last_page()

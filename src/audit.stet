@@ -6,28 +6,28 @@ import ./failures { Damaged }
 import ./layout { Cell }
 import ./rules { Terrain }
 import ./slope { Direction }
-import ./store { Store }
+import ./store { Store, reads_match }
 import ./tile { Ground }
 
 // How many sinks there are, and what their totals add up to.
 pub data SinkTally { count: Int = 0, area: Int = 0 }
 
-pub fn check(terrain: Store) -> SinkTally {
+pub fn check(store: Store) -> SinkTally {
   // A terrain that passes keeps rules 1 to 3.
-  claim every stored: Terrain {
-    if succeeds and holds_whole_terrain(terrain, stored) { stored.is_right() }
+  claim every terrain: Terrain {
+    if succeeds and holds_whole_terrain(store, terrain) { terrain.is_right() }
   }
 
-  layout = terrain.catalog.layout
+  layout = store.catalog.layout
   var sinks = SinkTally {}, rows_read: Size = 0
   var above = List<Ground>(), cells = List<Ground>()
   for number in 0..layout.tiles_down() {
     invariant rows_read == min(number * layout.tile_side, layout.rows)
-    invariant every stored: Terrain {
-      if holds_whole_terrain(terrain, stored) { is_checked(stored, rows_read - 1, above, cells) }
+    invariant every terrain: Terrain {
+      if holds_whole_terrain(store, terrain) { is_checked(terrain, rows_read - 1, above, cells) }
     }
 
-    band = terrain.band(number)
+    band = store.band(number)
     for at, below in band {
       invariant rows_read == number * layout.tile_side + at
 
@@ -38,25 +38,25 @@ pub fn check(terrain: Store) -> SinkTally {
   }
 
   check_row(rows_read - 1, above, cells, [], edit sinks)
-  prove every stored: Terrain {
-    if holds_whole_terrain(terrain, stored) { stored.is_right() }
+  prove every terrain: Terrain {
+    if holds_whole_terrain(store, terrain) { terrain.is_right() }
   } by {
-    rules.right_if_each_cell_is(stored)
+    rules.right_if_each_cell_is(terrain)
   }
 
-  if sinks.area != terrain.catalog.layout.cell_count() {
+  if sinks.area != store.catalog.layout.cell_count() {
     fail Damaged { reason: "the totals at the sinks don't add up to the number of cells" }
   }
 
-  check_culverts(terrain)
+  check_culverts(store)
   sinks
 }
 
-fn check_culverts(terrain: Store) {
-  layout = terrain.catalog.layout
-  for id, entries in terrain.catalog.culverts.entry_list()
+fn check_culverts(store: Store) {
+  layout = store.catalog.layout
+  for id, entries in store.catalog.culverts.entry_list()
       .group_by(entry => layout.tile_of(entry.value.cell)) {
-    tile = terrain.tile(id)
+    tile = store.tile(id)
     for entry in entries {
       if entry.value.area != tile.at(entry.value.cell).area {
         fail Damaged { reason: "culvert {entry.key} doesn't have its cell's total" }
@@ -67,18 +67,18 @@ fn check_culverts(terrain: Store) {
 
 fn check_row(row: Int, above: [Ground], cells: [Ground], below: [Ground], edit sinks: SinkTally) {
   // It passes the row just if all its cells are right.
-  claim every stored: Terrain {
-    if has_rows(stored, row, above, cells, below) {
+  claim every terrain: Terrain {
+    if has_rows(terrain, row, above, cells, below) {
       succeeds == every cell: Cell {
-        if cell.row == row { is_right_at(stored, cell) }
+        if cell.row == row { is_right_at(terrain, cell) }
       }
     }
   }
 
   for column, ground in cells {
-    invariant every stored: Terrain, cell: Cell {
-      if has_rows(stored, row, above, cells, below) and cell.row == row and cell.column < column {
-        is_right_at(stored, cell)
+    invariant every terrain: Terrain, cell: Cell {
+      if has_rows(terrain, row, above, cells, below) and cell.row == row and cell.column < column {
+        is_right_at(terrain, cell)
       }
     }
 
@@ -106,30 +106,30 @@ inline fn surroundings(
   cells: [Ground],
   below: [Ground],
 ) -> (slope.Neighbors, Int) {
-  claim every stored: Terrain {
-    if has_rows(stored, cell.row, above, cells, below) and stored.layout.has(cell) {
-      result.0 == stored.neighbors(cell) and stored.balance(cell) == stored.area(cell) - result.1
+  claim every terrain: Terrain {
+    if has_rows(terrain, cell.row, above, cells, below) and terrain.layout.has(cell) {
+      result.0 == terrain.neighbors(cell) and terrain.balance(cell) == terrain.area(cell) - result.1
     }
   } by {
-    if stored.is_whole() and stored.layout.has(cell) { rules.only_neighbors_feed(stored, cell) }
+    if terrain.is_whole() and terrain.layout.has(cell) { rules.only_neighbors_feed(terrain, cell) }
   }
 
   var neighbors: slope.Neighbors = [none; 8], inflow = 0
   for index in 0..8 {
-    invariant every stored: Terrain {
-      if has_rows(stored, cell.row, above, cells, below) and stored.layout.has(cell) {
-        inflow == Direction.all[..index].sum(way => stored.inflow_from(cell, way))
+    invariant every terrain: Terrain {
+      if has_rows(terrain, cell.row, above, cells, below) and terrain.layout.has(cell) {
+        inflow == Direction.all[..index].sum(way => terrain.inflow_from(cell, way))
           and every done in 0..index {
-            neighbors[done] == stored.height(cell.step(Direction.all[done]))
+            neighbors[done] == terrain.height(cell.step(Direction.all[done]))
           }
       }
     }
 
     way = Direction.all[index]
     line = if way.south_step < 0 { above } else if way.south_step > 0 { below } else { cells }
-    prove every stored: Terrain {
-      if has_rows(stored, cell.row, above, cells, below) and stored.layout.has(cell) {
-        stored.at(cell.step(way)) == line.get(cell.column + way.east_step)
+    prove every terrain: Terrain {
+      if has_rows(terrain, cell.row, above, cells, below) and terrain.layout.has(cell) {
+        terrain.at(cell.step(way)) == line.get(cell.column + way.east_step)
       }
     }
 
@@ -145,30 +145,30 @@ fn is_opposite(a: Direction, b: Direction) -> Bool {
   a.east_step == -b.east_step and a.south_step == -b.south_step
 }
 
-spec fn holds_whole_terrain(terrain: Store, stored: Terrain) -> Bool {
-  stored.layout == terrain.catalog.layout and stored.is_whole() and store.reads_match(stored)
+spec fn holds_whole_terrain(store: Store, terrain: Terrain) -> Bool {
+  terrain.layout == store.catalog.layout and terrain.is_whole() and reads_match(terrain)
 }
 
-spec fn is_right_at(stored: Terrain, cell: Cell) -> Bool {
-  not stored.layout.has(cell) or (stored.runs_downhill_at(cell) and stored.balance(cell) == 1)
+spec fn is_right_at(terrain: Terrain, cell: Cell) -> Bool {
+  not terrain.layout.has(cell) or (terrain.runs_downhill_at(cell) and terrain.balance(cell) == 1)
 }
 
 spec fn has_rows(
-  stored: Terrain,
+  terrain: Terrain,
   row: Int,
   above: [Ground],
   cells: [Ground],
   below: [Ground],
 ) -> Bool {
-  stored.is_whole()
-    and stored.has_row(row - 1, above)
-    and stored.has_row(row, cells)
-    and stored.has_row(row + 1, below)
+  terrain.is_whole()
+    and terrain.has_row(row - 1, above)
+    and terrain.has_row(row, cells)
+    and terrain.has_row(row + 1, below)
 }
 
 // Whether `cells` is that row, and those before it are right.
-spec fn is_checked(stored: Terrain, row: Int, above: [Ground], cells: [Ground]) -> Bool {
-  stored.has_row(row - 1, above) and stored.has_row(row, cells) and every cell: Cell {
-    if cell.row < row { is_right_at(stored, cell) }
+spec fn is_checked(terrain: Terrain, row: Int, above: [Ground], cells: [Ground]) -> Bool {
+  terrain.has_row(row - 1, above) and terrain.has_row(row, cells) and every cell: Cell {
+    if cell.row < row { is_right_at(terrain, cell) }
   }
 }

@@ -10,25 +10,25 @@ import ./grid { Grid }
 import ./layout { Cell, TileId }
 import ./rules { Terrain }
 import ./slope { Direction }
-import ./store { Store }
+import ./store { Store, reads_match }
 
 // The cells whose water passes through at least one culvert, and the rest of the survey.
 pub data Totals { through_culverts: Int, elsewhere: Int }
 
 // Whether the rain on `source` passes through any of the culverts.
-spec fn is_caught(stored: Terrain, culverts: Culverts, source: Cell) -> Bool {
-  any _, culvert in culverts { stored.drains_through(source, culvert.cell) }
+spec fn is_caught(terrain: Terrain, culverts: Culverts, source: Cell) -> Bool {
+  any _, culvert in culverts { terrain.drains_through(source, culvert.cell) }
 }
 
-pub fn measure(terrain: Store) -> Totals {
-  spec cells = terrain.catalog.layout.cells()
-  spec placed = terrain.catalog.culverts
+pub fn measure(store: Store) -> Totals {
+  spec cells = store.catalog.layout.cells()
+  spec placed = store.catalog.culverts
 
   // If the store is right, each cell is counted once, by whether its water comes to a culvert.
-  claim every stored: Terrain {
-    if succeeds and holds_right_terrain(terrain, stored) {
-      result.through_culverts == cells.sum(source => Int(is_caught(stored, placed, source)))
-        and result.elsewhere == cells.sum(source => Int(not is_caught(stored, placed, source)))
+  claim every terrain: Terrain {
+    if succeeds and holds_right_terrain(store, terrain) {
+      result.through_culverts == cells.sum(source => Int(is_caught(terrain, placed, source)))
+        and result.elsewhere == cells.sum(source => Int(not is_caught(terrain, placed, source)))
     }
   }
 
@@ -38,11 +38,11 @@ pub fn measure(terrain: Store) -> Totals {
       and result.through_culverts + result.elsewhere == cells.size
   }
 
-  if formats.needs_full_check(terrain.catalog) { _ = audit.check(terrain) }
+  if formats.needs_full_check(store.catalog) { _ = audit.check(store) }
 
-  culverts = terrain.catalog.culverts
+  culverts = store.catalog.culverts
   var tracer = Tracer {
-    terrain,
+    store,
     sites: Set.of(culverts.values().map(culvert => culvert.cell)),
     tiles: Map(),
   }
@@ -54,14 +54,14 @@ pub fn measure(terrain: Store) -> Totals {
   }
 
   for _, culvert in culverts {
-    invariant tracer.sites == sites and tracer.terrain.catalog.layout == terrain.catalog.layout
-    invariant every stored: Terrain {
-      if holds_right_terrain(terrain, stored) {
-        tracer.is_true_of(stored)
-          and through_culverts == stored.sum_of_totals(counted)
-          and (every cell in counted { stored.is_last_site(cell, sites) })
+    invariant tracer.sites == sites and tracer.store.catalog.layout == store.catalog.layout
+    invariant every terrain: Terrain {
+      if holds_right_terrain(store, terrain) {
+        tracer.is_true_of(terrain)
+          and through_culverts == terrain.sum_of_totals(counted)
+          and (every cell in counted { terrain.is_last_site(cell, sites) })
           and every name, done in culverts {
-            _rest.has(name) or counted.has(done.cell) or stored.has_site_below(done.cell, sites)
+            _rest.has(name) or counted.has(done.cell) or terrain.has_site_below(done.cell, sites)
           }
       }
     }
@@ -70,26 +70,26 @@ pub fn measure(terrain: Store) -> Totals {
     spec before = counted
     counted.add(culvert.cell)
     through_culverts += culvert.area
-    prove every stored: Terrain {
-      if holds_right_terrain(terrain, stored) { through_culverts == stored.sum_of_totals(counted) }
+    prove every terrain: Terrain {
+      if holds_right_terrain(store, terrain) { through_culverts == terrain.sum_of_totals(counted) }
     } by {
-      rules.adding_one_total(stored, before, counted, culvert.cell)
+      rules.adding_one_total(terrain, before, counted, culvert.cell)
     }
   }
 
-  prove every stored: Terrain {
-    if holds_right_terrain(terrain, stored) {
-      through_culverts == cells.sum(source => Int(is_caught(stored, placed, source)))
+  prove every terrain: Terrain {
+    if holds_right_terrain(store, terrain) {
+      through_culverts == cells.sum(source => Int(is_caught(terrain, placed, source)))
     }
   } by {
-    prove every cell in sites { counted.has(cell) or stored.has_site_below(cell, sites) }
-    rules.last_sites_add_up(stored, sites, counted)
+    prove every cell in sites { counted.has(cell) or terrain.has_site_below(cell, sites) }
+    rules.last_sites_add_up(terrain, sites, counted)
     prove every source in cells {
-      is_caught(stored, placed, source) == stored.reaches(source, sites)
+      is_caught(terrain, placed, source) == terrain.reaches(source, sites)
     }
   }
 
-  elsewhere = terrain.catalog.layout.cell_count() - through_culverts
+  elsewhere = store.catalog.layout.cell_count() - through_culverts
   if elsewhere < 0 {
     fail Damaged { reason: "the culverts drain more cells than the grid has" }
   }
@@ -97,51 +97,51 @@ pub fn measure(terrain: Store) -> Totals {
   Totals { through_culverts, elsewhere }
 }
 
-spec fn holds_right_terrain(terrain: Store, stored: Terrain) -> Bool {
-  store.reads_match(stored) and terrain.catalog.is_right_with(stored)
+spec fn holds_right_terrain(store: Store, terrain: Terrain) -> Bool {
+  reads_match(terrain) and store.catalog.is_right_with(terrain)
 }
 
 // Which way a cell runs, until its course has been followed, and then what was found there.
 type Mark = untraced(Direction) | traced(has_site_below: Bool)
 
 // Follows courses downhill, and reads no tile twice. `sites` are the cells that have a culvert.
-type Tracer { terrain: read Store, sites: Set<Cell>, tiles: Map<TileId, Grid<Mark>> }
+type Tracer { store: read Store, sites: Set<Cell>, tiles: Map<TileId, Grid<Mark>> }
 
-// Whether `stored` is a right terrain that bears out every mark.
-spec fn Tracer.is_true_of(self, stored: Terrain) -> Bool {
-  stored.is_right() and stored.layout == @terrain.catalog.layout and every id, marks in @tiles {
-    id < stored.tiles.size and marks.extent == stored.tiles[id].extent and every cell: Cell {
-      if marks.extent.has(cell) { marks.at(cell).is_true_at(stored, cell, @sites) }
+// Whether `terrain` is a right terrain that bears out every mark.
+spec fn Tracer.is_true_of(self, terrain: Terrain) -> Bool {
+  terrain.is_right() and terrain.layout == @store.catalog.layout and every id, marks in @tiles {
+    id < terrain.tiles.size and marks.extent == terrain.tiles[id].extent and every cell: Cell {
+      if marks.extent.has(cell) { marks.at(cell).is_true_at(terrain, cell, @sites) }
     }
   }
 }
 
-spec fn Mark.is_true_at(self, stored: Terrain, cell: Cell, sites: Set<Cell>) -> Bool {
+spec fn Mark.is_true_at(self, terrain: Terrain, cell: Cell, sites: Set<Cell>) -> Bool {
   match self {
-    :untraced(way) => stored.direction(cell) == way
-    :traced(has_site_below) => has_site_below == stored.has_site_below(cell, sites)
+    :untraced(way) => terrain.direction(cell) == way
+    :traced(has_site_below) => has_site_below == terrain.has_site_below(cell, sites)
   }
 }
 
 // Whether the water that leaves `start` goes on to a culvert. The cells on the way remember the
 // answer, so a stream that many culverts feed is followed just once.
 fn Tracer.has_site_below(edit self, start: Cell) -> Bool {
-  claim every stored: Terrain {
-    if succeeds and store.reads_match(stored) and (old self).is_true_of(stored) {
-      @is_true_of(stored) and result == stored.has_site_below(start, @sites)
+  claim every terrain: Terrain {
+    if succeeds and reads_match(terrain) and (old self).is_true_of(terrain) {
+      @is_true_of(terrain) and result == terrain.has_site_below(start, @sites)
     }
   }
 
-  layout = @terrain.catalog.layout
+  layout = @store.catalog.layout
   var course = List<Cell>(), cell = start, is_found = false
   while not is_found {
-    invariant every stored: Terrain {
-      if store.reads_match(stored) and (old self).is_true_of(stored) {
-        @is_true_of(stored)
-          and stored.has_site_below(start, @sites)
-            == (is_found or stored.has_site_below(cell, @sites))
+    invariant every terrain: Terrain {
+      if reads_match(terrain) and (old self).is_true_of(terrain) {
+        @is_true_of(terrain)
+          and terrain.has_site_below(start, @sites)
+            == (is_found or terrain.has_site_below(cell, @sites))
           and every passed in course {
-            stored.has_site_below(passed, @sites) == stored.has_site_below(start, @sites)
+            terrain.has_site_below(passed, @sites) == terrain.has_site_below(start, @sites)
           }
       }
     }
@@ -151,14 +151,14 @@ fn Tracer.has_site_below(edit self, start: Cell) -> Bool {
       fail Damaged { reason: "the course from {start} reaches no sink" }
     }
 
-    prove every stored: Terrain {
-      if stored.runs_downhill() {
-        stored.has_site_below(cell, @sites)
-          == (stored.receiver(cell) is some(next)
-            and (@sites.has(next) or stored.has_site_below(next, @sites)))
+    prove every terrain: Terrain {
+      if terrain.runs_downhill() {
+        terrain.has_site_below(cell, @sites)
+          == (terrain.receiver(cell) is some(next)
+            and (@sites.has(next) or terrain.has_site_below(next, @sites)))
       }
     } by {
-      rules.site_is_next_or_further(stored, cell, @sites)
+      rules.site_is_next_or_further(terrain, cell, @sites)
     }
 
     match @mark(cell) {
@@ -176,8 +176,8 @@ fn Tracer.has_site_below(edit self, start: Cell) -> Bool {
   }
 
   for passed in course {
-    invariant every stored: Terrain {
-      if store.reads_match(stored) and (old self).is_true_of(stored) { @is_true_of(stored) }
+    invariant every terrain: Terrain {
+      if reads_match(terrain) and (old self).is_true_of(terrain) { @is_true_of(terrain) }
     }
 
     @tiles[layout.tile_of(passed)].at(passed) = :traced(is_found)
@@ -187,21 +187,21 @@ fn Tracer.has_site_below(edit self, start: Cell) -> Bool {
 }
 
 fn Tracer.mark(edit self, cell: Cell) -> Mark {
-  claim every stored: Terrain {
-    if succeeds and store.reads_match(stored) and (old self).is_true_of(stored) {
-      @is_true_of(stored) and result.is_true_at(stored, cell, @sites)
+  claim every terrain: Terrain {
+    if succeeds and reads_match(terrain) and (old self).is_true_of(terrain) {
+      @is_true_of(terrain) and result.is_true_at(terrain, cell, @sites)
     }
   }
 
-  id = @terrain.catalog.layout.tile_of(cell)
+  id = @store.catalog.layout.tile_of(cell)
   if not @tiles.has(id) {
-    tile = @terrain.tile(id)
-    prove every stored: Terrain, other: Cell {
-      if store.reads_match(stored) and @is_true_of(stored) and tile.extent.has(other) {
-        stored.at(other) == tile.get(other)
+    tile = @store.tile(id)
+    prove every terrain: Terrain, other: Cell {
+      if reads_match(terrain) and @is_true_of(terrain) and tile.extent.has(other) {
+        terrain.at(other) == tile.get(other)
       }
     } by {
-      rules.tile_has_its_cells(stored, id, other)
+      rules.tile_has_its_cells(terrain, id, other)
     }
 
     @tiles[id] = Grid {

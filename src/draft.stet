@@ -1,6 +1,6 @@
 // An edit in the making. It holds the tiles that the edit has looked at, and writes nothing.
 //
-// Its claims hold for any terrain `stored` that has the tiles which were read from the store.
+// Its claims hold for any `terrain` that has the tiles which were read from the store.
 part proofs/drafting
 
 import ./flow { Parcel }
@@ -8,58 +8,58 @@ import ./layout { Cell, Layout, TileId }
 import ./router { Router }
 import ./rules { Terrain }
 import ./slope { Direction, Height }
-import ./store { Store }
+import ./store { Store, reads_match }
 import ./tile { Ground, Tile }
 
-pub type Draft { terrain: read Store, tiles: Map<TileId, Tile>, changed: Set<TileId> }
+pub type Draft { store: read Store, tiles: Map<TileId, Tile>, changed: Set<TileId> }
 
-// Whether this is a draft of changes to `stored`.
-pub spec fn Draft.is_over(self, stored: Terrain) -> Bool {
-  stored.is_whole() and stored.layout == @layout() and every id, tile in @tiles {
-    id < stored.tiles.size
-      and tile.extent == stored.tiles[id].extent
-      and (@changed.has(id) or tile == stored.tiles[id])
+// Whether this is a draft of changes to `terrain`.
+pub spec fn Draft.is_over(self, terrain: Terrain) -> Bool {
+  terrain.is_whole() and terrain.layout == @layout() and every id, tile in @tiles {
+    id < terrain.tiles.size
+      and tile.extent == terrain.tiles[id].extent
+      and (@changed.has(id) or tile == terrain.tiles[id])
   }
 }
 
 // The terrain as the draft has it so far.
-pub spec fn Draft.view(self, stored: Terrain) -> Terrain { stored.with_tiles(@tiles) }
+pub spec fn Draft.view(self, terrain: Terrain) -> Terrain { terrain.with_tiles(@tiles) }
 
-// Whether it was a draft over `stored`, and all that has been read since is from there too.
-pub spec fn Draft.has_followed(self, stored: Terrain) -> Bool {
-  @is_over(stored) and store.reads_match(stored)
+// Whether it was a draft over `terrain`, and all that has been read since is from there too.
+pub spec fn Draft.has_followed(self, terrain: Terrain) -> Bool {
+  @is_over(terrain) and reads_match(terrain)
 }
 
 // Whether it has done no more than read tiles since it was `before`.
-pub spec fn Draft.has_only_read(self, before: Draft, stored: Terrain) -> Bool {
-  @is_over(stored) and @view(stored) == before.view(stored)
+pub spec fn Draft.has_only_read(self, before: Draft, terrain: Terrain) -> Bool {
+  @is_over(terrain) and @view(terrain) == before.view(terrain)
 }
 
-pub fn Draft.new(terrain: Store) -> Draft {
-  claim every stored: Terrain {
-    if stored.is_whole() and stored.layout == terrain.catalog.layout {
-      result.is_over(stored) and result.view(stored) == stored
+pub fn Draft.new(store: Store) -> Draft {
+  claim every terrain: Terrain {
+    if terrain.is_whole() and terrain.layout == store.catalog.layout {
+      result.is_over(terrain) and result.view(terrain) == terrain
     }
   }
 
-  Draft { terrain, tiles: Map(), changed: Set() }
+  Draft { store, tiles: Map(), changed: Set() }
 }
 
-fn Draft.layout(self) -> Layout { @terrain.catalog.layout }
+fn Draft.layout(self) -> Layout { @store.catalog.layout }
 
 inline fn Draft.load(edit self, id: TileId) {
   claim if succeeds { @tiles.has(id) }
-  claim every stored: Terrain {
-    if succeeds and (old self).has_followed(stored) { @has_only_read(old self, stored) }
+  claim every terrain: Terrain {
+    if succeeds and (old self).has_followed(terrain) { @has_only_read(old self, terrain) }
   }
 
-  if not @tiles.has(id) { @tiles[id] = @terrain.tile(id) }
+  if not @tiles.has(id) { @tiles[id] = @store.tile(id) }
 }
 
 pub inline fn Draft.ground(edit self, cell: Cell) -> Ground {
-  claim every stored: Terrain {
-    if succeeds and (old self).has_followed(stored) {
-      @has_only_read(old self, stored) and @view(stored).at(cell) == result
+  claim every terrain: Terrain {
+    if succeeds and (old self).has_followed(terrain) {
+      @has_only_read(old self, terrain) and @view(terrain).at(cell) == result
     }
   }
 
@@ -70,20 +70,20 @@ pub inline fn Draft.ground(edit self, cell: Cell) -> Ground {
 
 // If this is false, the cell is as it was in the store.
 pub fn Draft.may_have_changed(self, cell: Cell) -> Bool {
-  claim every stored: Terrain {
-    if @is_over(stored) and not result { @view(stored).at(cell) == stored.at(cell) }
+  claim every terrain: Terrain {
+    if @is_over(terrain) and not result { @view(terrain).at(cell) == terrain.at(cell) }
   } by {
-    unfold @view(stored).at(cell)
-    unfold stored.at(cell)
+    unfold @view(terrain).at(cell)
+    unfold terrain.at(cell)
   }
 
   @changed.has(@layout().tile_of(cell))
 }
 
 fn Draft.put(edit self, cell: Cell, ground: Ground) {
-  claim every stored: Terrain {
-    if succeeds and (old self).has_followed(stored) {
-      @is_over(stored) and @view(stored).differs_at((old self).view(stored), cell, ground)
+  claim every terrain: Terrain {
+    if succeeds and (old self).has_followed(terrain) {
+      @is_over(terrain) and @view(terrain).differs_at((old self).view(terrain), cell, ground)
     }
   }
 
@@ -92,13 +92,13 @@ fn Draft.put(edit self, cell: Cell, ground: Ground) {
   spec loaded = self
   @changed.add(id)
   @tiles[id].at(cell) = ground
-  prove every stored: Terrain {
-    if loaded.is_over(stored) {
-      @is_over(stored) and @view(stored).differs_at(loaded.view(stored), cell, ground)
+  prove every terrain: Terrain {
+    if loaded.is_over(terrain) {
+      @is_over(terrain) and @view(terrain).differs_at(loaded.view(terrain), cell, ground)
     }
   } by {
-    prove @view(stored) == loaded.view(stored).with_tile(id, @tiles[id])
-    rules.with_one_cell_changed(loaded.view(stored), cell, ground, @tiles[id])
+    prove @view(terrain) == loaded.view(terrain).with_tile(id, @tiles[id])
+    rules.with_one_cell_changed(loaded.view(terrain), cell, ground, @tiles[id])
   }
 }
 
@@ -112,11 +112,11 @@ fn Draft.put(edit self, cell: Cell, ground: Ground) {
 // them.
 pub fn Draft.reshape(edit self, heights: Map<Cell, Height>) -> Size {
   // If the terrain was right, it's right again, with these heights and no other new ones.
-  claim every stored: Terrain {
-    if succeeds and (old self).has_followed(stored) and (old self).view(stored).is_right() {
-      @is_over(stored)
-        and @view(stored).is_right()
-        and @view(stored).has_heights((old self).view(stored), heights)
+  claim every terrain: Terrain {
+    if succeeds and (old self).has_followed(terrain) and (old self).view(terrain).is_right() {
+      @is_over(terrain)
+        and @view(terrain).is_right()
+        and @view(terrain).has_heights((old self).view(terrain), heights)
     }
   }
 
@@ -124,15 +124,17 @@ pub fn Draft.reshape(edit self, heights: Map<Cell, Height>) -> Size {
   spec raised = self
   var router = Router(@layout()), diverted = 0
   for reshaped, _ in heights {
-    invariant every stored: Terrain {
-      if (old self).has_followed(stored) {
-        @is_over(stored)
-          and is_turned(@view(stored), raised.view(stored))
+    invariant every terrain: Terrain {
+      if (old self).has_followed(terrain) {
+        @is_over(terrain)
+          and is_turned(@view(terrain), raised.view(terrain))
           and (every cell: Cell {
-            owed_balance(@view(stored), router, cell) == raised.view(stored).balance(cell)
+            owed_balance(@view(terrain), router, cell) == raised.view(terrain).balance(cell)
           })
           and every done: Cell {
-            if heights.has(done) and not _rest.has(done) { runs_downhill_near(@view(stored), done) }
+            if heights.has(done) and not _rest.has(done) {
+              runs_downhill_near(@view(terrain), done)
+            }
           }
       }
     }
@@ -142,40 +144,45 @@ pub fn Draft.reshape(edit self, heights: Map<Cell, Height>) -> Size {
 
   spec turned = self
   @deliver(edit router)
-  prove every stored: Terrain {
-    if (old self).has_followed(stored) and (old self).view(stored).is_right() {
-      @view(stored).is_right()
+  prove every terrain: Terrain {
+    if (old self).has_followed(terrain) and (old self).view(terrain).is_right() {
+      @view(terrain).is_right()
     }
   } by {
-    only_near_cells_turn((old self).view(stored), raised.view(stored), turned.view(stored), heights)
-    rules.same_shape_runs_downhill(turned.view(stored), @view(stored))
-    rules.balanced_totals_are_true((old self).view(stored))
-    rules.balanced_totals_are_true(@view(stored))
+    only_near_cells_turn(
+      (old self).view(terrain),
+      raised.view(terrain),
+      turned.view(terrain),
+      heights,
+    )
+    rules.same_shape_runs_downhill(turned.view(terrain), @view(terrain))
+    rules.balanced_totals_are_true((old self).view(terrain))
+    rules.balanced_totals_are_true(@view(terrain))
   }
 
   diverted
 }
 
 fn Draft.set_heights(edit self, heights: Map<Cell, Height>) {
-  claim every stored: Terrain {
-    if succeeds and (old self).has_followed(stored) {
-      @is_over(stored)
-        and @view(stored).has_heights((old self).view(stored), heights)
-        and has_flow_of(@view(stored), (old self).view(stored))
+  claim every terrain: Terrain {
+    if succeeds and (old self).has_followed(terrain) {
+      @is_over(terrain)
+        and @view(terrain).has_heights((old self).view(terrain), heights)
+        and has_flow_of(@view(terrain), (old self).view(terrain))
     }
   }
 
   for cell, height in heights {
-    invariant every stored: Terrain {
-      if (old self).has_followed(stored) {
-        @is_over(stored)
-          and has_flow_of(@view(stored), (old self).view(stored))
+    invariant every terrain: Terrain {
+      if (old self).has_followed(terrain) {
+        @is_over(terrain)
+          and has_flow_of(@view(terrain), (old self).view(terrain))
           and every other: Cell {
-            @view(stored).height(other)
+            @view(terrain).height(other)
               == if heights.has(other) and not _rest.has(other) {
                 heights.get(other)
               } else {
-                (old self).view(stored).height(other)
+                (old self).view(terrain).height(other)
               }
           }
       }
@@ -188,14 +195,14 @@ fn Draft.set_heights(edit self, heights: Map<Cell, Height>) {
 
 // Turns the cells whose directions depend on the height of `center`, and returns how many turned.
 fn Draft.turn_around(edit self, center: Cell, edit router: Router) -> Size {
-  claim every stored: Terrain {
-    if succeeds and (old self).has_followed(stored) {
-      @is_over(stored)
-        and is_turned(@view(stored), (old self).view(stored))
-        and runs_downhill_near(@view(stored), center)
+  claim every terrain: Terrain {
+    if succeeds and (old self).has_followed(terrain) {
+      @is_over(terrain)
+        and is_turned(@view(terrain), (old self).view(terrain))
+        and runs_downhill_near(@view(terrain), center)
         and every cell: Cell {
-          owed_balance(@view(stored), router, cell)
-            == owed_balance((old self).view(stored), old router, cell)
+          owed_balance(@view(terrain), router, cell)
+            == owed_balance((old self).view(terrain), old router, cell)
         }
     }
   }
@@ -203,17 +210,17 @@ fn Draft.turn_around(edit self, center: Cell, edit router: Router) -> Size {
   // The step of a sink stays on the cell itself. A cell that comes up again has already turned.
   var turned = 0
   for index, toward in Direction.all {
-    invariant every stored: Terrain {
-      if (old self).has_followed(stored) {
-        @is_over(stored)
-          and is_turned(@view(stored), (old self).view(stored))
+    invariant every terrain: Terrain {
+      if (old self).has_followed(terrain) {
+        @is_over(terrain)
+          and is_turned(@view(terrain), (old self).view(terrain))
           and (every cell: Cell {
-            owed_balance(@view(stored), router, cell)
-              == owed_balance((old self).view(stored), old router, cell)
+            owed_balance(@view(terrain), router, cell)
+              == owed_balance((old self).view(terrain), old router, cell)
           })
           and every cell: Cell {
             if rules.is_near(cell, center) and Int(rules.way_to(center, cell)) < index {
-              @view(stored).runs_downhill_at(cell)
+              @view(terrain).runs_downhill_at(cell)
             }
           }
       }
@@ -228,14 +235,14 @@ fn Draft.turn_around(edit self, center: Cell, edit router: Router) -> Size {
 
 // Points a cell downhill, and starts the parcels that move its total. Returns whether it turned.
 fn Draft.turn(edit self, cell: Cell, edit router: Router) -> Bool {
-  claim every stored: Terrain {
-    if succeeds and (old self).has_followed(stored) {
-      @is_over(stored)
-        and is_turned(@view(stored), (old self).view(stored))
-        and @view(stored).runs_downhill_at(cell)
+  claim every terrain: Terrain {
+    if succeeds and (old self).has_followed(terrain) {
+      @is_over(terrain)
+        and is_turned(@view(terrain), (old self).view(terrain))
+        and @view(terrain).runs_downhill_at(cell)
         and every other: Cell {
-          owed_balance(@view(stored), router, other)
-            == owed_balance((old self).view(stored), old router, other)
+          owed_balance(@view(terrain), router, other)
+            == owed_balance((old self).view(terrain), old router, other)
         }
     }
   }
@@ -245,12 +252,12 @@ fn Draft.turn(edit self, cell: Cell, edit router: Router) -> Bool {
   if now == was { return false }
 
   @put(cell, Ground { height, direction: now, area })
-  prove every stored: Terrain {
-    if (old self).has_followed(stored) {
-      is_turned(@view(stored), (old self).view(stored)) and @view(stored).runs_downhill_at(cell)
+  prove every terrain: Terrain {
+    if (old self).has_followed(terrain) {
+      is_turned(@view(terrain), (old self).view(terrain)) and @view(terrain).runs_downhill_at(cell)
     }
   } by {
-    turning_one_cell((old self).view(stored), @view(stored), cell, Ground {
+    turning_one_cell((old self).view(terrain), @view(terrain), cell, Ground {
       height,
       direction: now,
       area,
@@ -270,18 +277,18 @@ fn Draft.turn(edit self, cell: Cell, edit router: Router) -> Bool {
 
 fn Draft.neighbors(edit self, cell: Cell) -> slope.Neighbors {
   require @layout().has(cell)
-  claim every stored: Terrain {
-    if succeeds and (old self).has_followed(stored) {
-      @has_only_read(old self, stored) and result == @view(stored).neighbors(cell)
+  claim every terrain: Terrain {
+    if succeeds and (old self).has_followed(terrain) {
+      @has_only_read(old self, terrain) and result == @view(terrain).neighbors(cell)
     }
   }
 
   var neighbors: slope.Neighbors = [none; 8]
   for index in 0..8 {
-    invariant every stored: Terrain {
-      if (old self).has_followed(stored) {
-        @has_only_read(old self, stored) and every done in 0..index {
-          neighbors[done] == (old self).view(stored).height(cell.step(Direction.all[done]))
+    invariant every terrain: Terrain {
+      if (old self).has_followed(terrain) {
+        @has_only_read(old self, terrain) and every done in 0..index {
+          neighbors[done] == (old self).view(terrain).height(cell.step(Direction.all[done]))
         }
       }
     }
@@ -295,24 +302,24 @@ fn Draft.neighbors(edit self, cell: Cell) -> slope.Neighbors {
 
 // Carries every parcel to the end of its course.
 fn Draft.deliver(edit self, edit router: Router) {
-  claim every stored: Terrain {
-    if succeeds and (old self).has_followed(stored) {
-      @is_over(stored)
-        and @view(stored).has_shape_of((old self).view(stored))
+  claim every terrain: Terrain {
+    if succeeds and (old self).has_followed(terrain) {
+      @is_over(terrain)
+        and @view(terrain).has_shape_of((old self).view(terrain))
         and every cell: Cell {
-          @view(stored).balance(cell) == owed_balance((old self).view(stored), old router, cell)
+          @view(terrain).balance(cell) == owed_balance((old self).view(terrain), old router, cell)
         }
     }
   }
 
   while router.take_batch() is some((id, parcels)) {
-    invariant every stored: Terrain {
-      if (old self).has_followed(stored) {
-        @is_over(stored)
-          and @view(stored).has_shape_of((old self).view(stored))
+    invariant every terrain: Terrain {
+      if (old self).has_followed(terrain) {
+        @is_over(terrain)
+          and @view(terrain).has_shape_of((old self).view(terrain))
           and every cell: Cell {
-            owed_balance(@view(stored), router, cell)
-              == owed_balance((old self).view(stored), old router, cell)
+            owed_balance(@view(terrain), router, cell)
+              == owed_balance((old self).view(terrain), old router, cell)
           }
       }
     }
@@ -322,13 +329,13 @@ fn Draft.deliver(edit self, edit router: Router) {
 }
 
 fn Draft.carry(edit self, id: TileId, arriving: [Parcel]) -> List<Parcel> {
-  claim every stored: Terrain {
-    if succeeds and (old self).has_followed(stored) {
-      @is_over(stored)
-        and @view(stored).has_shape_of((old self).view(stored))
+  claim every terrain: Terrain {
+    if succeeds and (old self).has_followed(terrain) {
+      @is_over(terrain)
+        and @view(terrain).has_shape_of((old self).view(terrain))
         and every cell: Cell {
-          @view(stored).balance(cell) + flow.parcels_at(result, cell)
-            == (old self).view(stored).balance(cell) + flow.parcels_at(arriving, cell)
+          @view(terrain).balance(cell) + flow.parcels_at(result, cell)
+            == (old self).view(terrain).balance(cell) + flow.parcels_at(arriving, cell)
         }
     }
   }
@@ -337,16 +344,16 @@ fn Draft.carry(edit self, id: TileId, arriving: [Parcel]) -> List<Parcel> {
   spec loaded = self
   @changed.add(id)
   leaving = flow.carry(edit @tiles[id], arriving)
-  prove every stored: Terrain {
-    if loaded.is_over(stored) {
-      @is_over(stored) and @view(stored).has_shape_of(loaded.view(stored)) and every cell: Cell {
-        @view(stored).balance(cell) + flow.parcels_at(leaving, cell)
-          == loaded.view(stored).balance(cell) + flow.parcels_at(arriving, cell)
+  prove every terrain: Terrain {
+    if loaded.is_over(terrain) {
+      @is_over(terrain) and @view(terrain).has_shape_of(loaded.view(terrain)) and every cell: Cell {
+        @view(terrain).balance(cell) + flow.parcels_at(leaving, cell)
+          == loaded.view(terrain).balance(cell) + flow.parcels_at(arriving, cell)
       }
     }
   } by {
-    prove @view(stored) == loaded.view(stored).with_tile(id, @tiles[id])
-    rules.carrying_keeps_balance(loaded.view(stored), id, @tiles[id], arriving, leaving)
+    prove @view(terrain) == loaded.view(terrain).with_tile(id, @tiles[id])
+    rules.carrying_keeps_balance(loaded.view(terrain), id, @tiles[id], arriving, leaving)
   }
 
   leaving
@@ -354,8 +361,8 @@ fn Draft.carry(edit self, id: TileId, arriving: [Parcel]) -> List<Parcel> {
 
 pub fn Draft.into_changed_tiles(take self) -> Map<TileId, Tile> {
   // No change is left out.
-  claim every stored: Terrain {
-    if @is_over(stored) { stored.with_tiles(result) == @view(stored) }
+  claim every terrain: Terrain {
+    if @is_over(terrain) { terrain.with_tiles(result) == @view(terrain) }
   }
 
   var tiles = take @tiles

@@ -18,11 +18,11 @@ fn reshape_both(edit terrain: Model, changes: [(Int, Int, Int)]) -> List<TileId>
   }
 
   editor = store.open_to_edit("s")
-  var draft = Draft(editor.terrain), turned = 0
+  var draft = Draft(editor.store), turned = 0
   for at, code in terrain.codes() { turned += Int(code != codes_before[at]) }
   expect draft.reshape(heights) == turned
   tiles = draft.into_changed_tiles()
-  next = Catalog { ..editor.terrain.catalog, edits: editor.terrain.catalog.edits + 1 }
+  next = Catalog { ..editor.store.catalog, edits: editor.store.catalog.edits + 1 }
   expect editor.commit(next, tiles) is none
   expect_agreement("s", terrain)
   expect audit.check(store.open("s")).area == terrain.heights.size

@@ -15,7 +15,7 @@ import ./layout { Cell, Layout, TileId }
 import ./rules { Terrain }
 import ./script { Line, Step }
 import ./slope { Height }
-import ./store { Store }
+import ./store { Store, reads_match }
 import ./tile { Tile }
 
 pub type Request = steps(List<Line>) | fill(max_depth: Depth)
@@ -27,27 +27,27 @@ pub type Outcome = unchanged(Catalog) | committed(Catalog, checkpoint_error: io.
 pub fn apply(path: Path, request: Request) -> Outcome {
   // If the store was right, then so is all that's committed.
   claim before store.Editor.commit(editor, next, tiles) {
-    every stored: Terrain {
-      if store.reads_match(stored) and editor.terrain.catalog.is_right_with(stored) {
-        next.is_right_with(stored.with_tiles(tiles))
+    every terrain: Terrain {
+      if reads_match(terrain) and editor.store.catalog.is_right_with(terrain) {
+        next.is_right_with(terrain.with_tiles(tiles))
       }
     }
   }
 
   // A fill commits just the heights that it calls for.
   claim before store.Editor.commit(editor, _, tiles) {
-    every stored: Terrain {
+    every terrain: Terrain {
       if request is :fill(max_depth)
-          and store.reads_match(stored)
-          and editor.terrain.catalog.is_right_with(stored) {
-        fill_rules.is_filled_terrain(stored, stored.with_tiles(tiles), max_depth)
+          and reads_match(terrain)
+          and editor.store.catalog.is_right_with(terrain) {
+        fill_rules.is_filled_terrain(terrain, terrain.with_tiles(tiles), max_depth)
       }
     }
   }
 
   // The edit lists the culverts that differ, and reports the catalog that it committed, once.
   claim before store.Editor.commit(editor, next, _) {
-    next.last.effects == culverts.affected(editor.terrain.catalog.culverts, next.culverts)
+    next.last.effects == culverts.affected(editor.store.catalog.culverts, next.culverts)
   }
 
   claim store.Editor.commit.calls.size <= 1
@@ -57,7 +57,7 @@ pub fn apply(path: Path, request: Request) -> Outcome {
 
   editor = store.open_to_edit(path)
   Change { next, tiles } =
-    prepare(editor.terrain, request) else return :unchanged(editor.terrain.catalog)
+    prepare(editor.store, request) else return :unchanged(editor.store.catalog)
   :committed(next, editor.commit(next, tiles))
 }
 
@@ -65,40 +65,40 @@ pub fn apply(path: Path, request: Request) -> Outcome {
 data Change { next: Catalog, tiles: Map<TileId, Tile> }
 
 // Returns none if the request changes no height and no culvert.
-fn prepare(terrain: Store, request: Request) -> Change? {
-  claim every stored: Terrain {
+fn prepare(store: Store, request: Request) -> Change? {
+  claim every terrain: Terrain {
     if succeeds
         and result is some(change)
-        and store.reads_match(stored)
-        and terrain.catalog.is_right_with(stored) {
-      change.next.is_right_with(stored.with_tiles(change.tiles))
+        and reads_match(terrain)
+        and store.catalog.is_right_with(terrain) {
+      change.next.is_right_with(terrain.with_tiles(change.tiles))
     }
   }
 
   // A fill that changes nothing had nothing to raise.
-  claim every stored: Terrain {
+  claim every terrain: Terrain {
     if succeeds
         and request is :fill(max_depth)
-        and store.reads_match(stored)
-        and terrain.catalog.is_right_with(stored) {
+        and reads_match(terrain)
+        and store.catalog.is_right_with(terrain) {
       fill_rules.is_filled_terrain(
-        stored,
-        if result is some(change) { stored.with_tiles(change.tiles) } else { stored },
+        terrain,
+        if result is some(change) { terrain.with_tiles(change.tiles) } else { terrain },
         max_depth,
       )
     }
   }
 
   claim if succeeds and result is some(change) {
-    change.next.last.effects == culverts.affected(terrain.catalog.culverts, change.next.culverts)
+    change.next.last.effects == culverts.affected(store.catalog.culverts, change.next.culverts)
   }
 
-  before = terrain.catalog
-  page_checksums = page_checksums_of(terrain)
-  var work = Draft(terrain)
+  before = store.catalog
+  page_checksums = page_checksums_of(store)
+  var work = Draft(store)
   var plan = match request {
     :steps(lines) => plan_steps(before, lines, edit work)
-    :fill(max_depth) => plan_fill(terrain, max_depth)
+    :fill(max_depth) => plan_fill(store, max_depth)
   }
 
   diverted = work.reshape(plan.heights)
@@ -119,22 +119,22 @@ fn prepare(terrain: Store, request: Request) -> Change? {
 }
 
 fn update_totals(edit sites: Culverts, edit work: Draft) {
-  claim every stored: Terrain {
-    if succeeds and (old work).has_followed(stored) and culverts.are_current(old sites, stored) {
-      work.has_only_read(old work, stored) and culverts.are_current(sites, work.view(stored))
+  claim every terrain: Terrain {
+    if succeeds and (old work).has_followed(terrain) and culverts.are_current(old sites, terrain) {
+      work.has_only_read(old work, terrain) and culverts.are_current(sites, work.view(terrain))
     }
   }
 
   for _, edit culvert in sites {
-    invariant every stored: Terrain {
-      if (old work).has_followed(stored) and culverts.are_current(old sites, stored) {
-        work.has_only_read(old work, stored) and every other, site in sites {
-          stored.layout.has(site.cell)
+    invariant every terrain: Terrain {
+      if (old work).has_followed(terrain) and culverts.are_current(old sites, terrain) {
+        work.has_only_read(old work, terrain) and every other, site in sites {
+          terrain.layout.has(site.cell)
             and site.area
               == if _rest.has(other) {
-                stored.area(site.cell)
+                terrain.area(site.cell)
               } else {
-                work.view(stored).area(site.cell)
+                work.view(terrain).area(site.cell)
               }
         }
       }
@@ -145,53 +145,53 @@ fn update_totals(edit sites: Culverts, edit work: Draft) {
 }
 
 // The list that the edit builds on. A pre-list store gets its first one here.
-fn page_checksums_of(terrain: Store) -> List<u32> {
-  if not formats.needs_full_check(terrain.catalog) { return terrain.catalog.page_checksums }
-  _ = audit.check(terrain)
-  terrain.read_page_checksums()
+fn page_checksums_of(store: Store) -> List<u32> {
+  if not formats.needs_full_check(store.catalog) { return store.catalog.page_checksums }
+  _ = audit.check(store)
+  store.read_page_checksums()
 }
 
 // What the steps so far come to. The water is rerouted once, for all of them together.
 type Plan { layout: Layout, culverts: Culverts, heights: Map<Cell, Height> = Map() }
 
-fn plan_fill(terrain: Store, max_depth: Depth) -> Plan {
-  claim if succeeds { identical(result.culverts, terrain.catalog.culverts) }
-  claim every stored: Terrain, after: Terrain {
+fn plan_fill(store: Store, max_depth: Depth) -> Plan {
+  claim if succeeds { identical(result.culverts, store.catalog.culverts) }
+  claim every terrain: Terrain, after: Terrain {
     if succeeds
-        and store.reads_match(stored)
-        and terrain.catalog.is_right_with(stored)
-        and after.layout == stored.layout
-        and after.has_heights(stored, result.heights) {
-      fill_rules.is_filled_terrain(stored, after, max_depth)
+        and reads_match(terrain)
+        and store.catalog.is_right_with(terrain)
+        and after.layout == terrain.layout
+        and after.has_heights(terrain, result.heights) {
+      fill_rules.is_filled_terrain(terrain, after, max_depth)
     }
   }
 
-  before = terrain.heights()
+  before = store.heights()
   Plan {
-    layout: terrain.catalog.layout,
-    culverts: terrain.catalog.culverts,
+    layout: store.catalog.layout,
+    culverts: store.catalog.culverts,
     heights: fill.surface(before, max_depth).changes_from(before),
   }
 }
 
 // The plan has only the heights that differ, and its culverts have their totals from before it.
 fn plan_steps(before: Catalog, lines: [Line], edit work: Draft) -> Plan {
-  claim every stored: Terrain {
+  claim every terrain: Terrain {
     if succeeds
-        and (old work).has_followed(stored)
-        and culverts.are_current(before.culverts, (old work).view(stored)) {
-      work.has_only_read(old work, stored)
-        and culverts.are_current(result.culverts, work.view(stored))
+        and (old work).has_followed(terrain)
+        and culverts.are_current(before.culverts, (old work).view(terrain)) {
+      work.has_only_read(old work, terrain)
+        and culverts.are_current(result.culverts, work.view(terrain))
     }
   }
 
   var plan = Plan { layout: before.layout, culverts: before.culverts }
   for line in lines {
-    invariant every stored: Terrain {
-      if (old work).has_followed(stored)
-          and culverts.are_current(before.culverts, (old work).view(stored)) {
-        work.has_only_read(old work, stored)
-          and culverts.are_current(plan.culverts, work.view(stored))
+    invariant every terrain: Terrain {
+      if (old work).has_followed(terrain)
+          and culverts.are_current(before.culverts, (old work).view(terrain)) {
+        work.has_only_read(old work, terrain)
+          and culverts.are_current(plan.culverts, work.view(terrain))
       }
     }
 
@@ -205,8 +205,8 @@ fn plan_steps(before: Catalog, lines: [Line], edit work: Draft) -> Plan {
 }
 
 fn drop_unchanged(edit heights: Map<Cell, Height>, edit work: Draft) {
-  claim every stored: Terrain {
-    if succeeds and (old work).has_followed(stored) { work.has_only_read(old work, stored) }
+  claim every terrain: Terrain {
+    if succeeds and (old work).has_followed(terrain) { work.has_only_read(old work, terrain) }
   }
 
   var unchanged = List<Cell>()
@@ -218,11 +218,11 @@ fn drop_unchanged(edit heights: Map<Cell, Height>, edit work: Draft) {
 }
 
 fn Plan.add(edit self, step: Step, edit work: Draft) {
-  claim every stored: Terrain {
+  claim every terrain: Terrain {
     if succeeds
-        and (old work).has_followed(stored)
-        and culverts.are_current(old @culverts, (old work).view(stored)) {
-      work.has_only_read(old work, stored) and culverts.are_current(@culverts, work.view(stored))
+        and (old work).has_followed(terrain)
+        and culverts.are_current(old @culverts, (old work).view(terrain)) {
+      work.has_only_read(old work, terrain) and culverts.are_current(@culverts, work.view(terrain))
     }
   }
 
@@ -243,14 +243,14 @@ fn Plan.add(edit self, step: Step, edit work: Draft) {
 }
 
 fn Plan.build(edit self, kind: earthwork.Kind, route: [Point], edit work: Draft) {
-  claim every stored: Terrain {
-    if succeeds and (old work).has_followed(stored) { work.has_only_read(old work, stored) }
+  claim every terrain: Terrain {
+    if succeeds and (old work).has_followed(terrain) { work.has_only_read(old work, terrain) }
   }
 
   for point in route { @refuse_off_grid(point.cell) }
   for leg in 1..route.size {
-    invariant every stored: Terrain {
-      if (old work).has_followed(stored) { work.has_only_read(old work, stored) }
+    invariant every terrain: Terrain {
+      if (old work).has_followed(terrain) { work.has_only_read(old work, terrain) }
     }
 
     if route[leg - 1].cell == route[leg].cell {

@@ -86,7 +86,7 @@ test "an edit isn't committed to tiles that were linked while it was worked out"
   editor = store.open_to_edit(Site.a.path())
   Site.b.become_copy(:a, Links { tiles: true, catalog: true, log: true })
   before = Site.b.files()
-  next = Catalog { ..editor.terrain.catalog, edits: 1 }
+  next = Catalog { ..editor.store.catalog, edits: 1 }
   expect editor.commit(next, Map()) fails Refused { .. }
   expect Site.a.files() == before and Site.b.files() == before
 }

@@ -141,15 +141,15 @@ fn show<E>(path: Path, describe: fn(Store) -> Text fails E) {
 fn show_culverts_with_total(path: Path) {
   claim store.open.calls.size <= 1
   claim before report.all_culverts(contents) {
-    any catchment.measure(terrain) returned _ { identical(terrain.catalog, contents) }
+    any catchment.measure(store) returned _ { identical(store.catalog, contents) }
   }
 
   // It writes no file.
   claim never uses files except [files.read, io.Folder.lock, system.Disk.lock, io.Folder.sync]
 
   (contents, totals) = {
-    terrain = store.open(path)
-    (terrain.catalog, catchment.measure(terrain))
+    store = store.open(path)
+    (store.catalog, catchment.measure(store))
   }
 
   io.write_stdout(report.all_culverts(contents) + report.totals(totals, contents.placement))
@@ -158,39 +158,37 @@ fn show_culverts_with_total(path: Path) {
 // This closes the store first too, but prints a line at a time, since there can be millions.
 fn show_sinks(path: Path, min_area: Int) {
   (found, placement) = {
-    terrain = store.open(path)
-    (sinks.list(terrain, min_area), terrain.catalog.placement)
+    store = store.open(path)
+    (sinks.list(store, min_area), store.catalog.placement)
   }
 
   io.with_stdout(print => for sink in found { print(report.sink(sink, placement)) })
 }
 
-fn describe_cell(terrain: Store, cell: Cell) -> Text {
-  if terrain.catalog.layout.refusal(cell) is some(reason) { fail Refused { reason } }
-  report.cell(cell, terrain.ground(cell), terrain.catalog.placement)
+fn describe_cell(store: Store, cell: Cell) -> Text {
+  if store.catalog.layout.refusal(cell) is some(reason) { fail Refused { reason } }
+  report.cell(cell, store.ground(cell), store.catalog.placement)
 }
 
-fn check(terrain: Store) -> Text {
-  report.checked(audit.check(terrain), terrain.catalog.placement)
-}
+fn check(store: Store) -> Text { report.checked(audit.check(store), store.catalog.placement) }
 
 // This keeps the store while it prints, so that the grid needn't fit in memory, unless that would
 // hold up an edit that's already waiting.
 fn export(path: Path, layer: Layer) {
   var grid = List<u8>()
   {
-    terrain = store.open(path)
-    if terrain.turn.try_to_linger() { return io.with_stdout(print => layer.write(terrain, print)) }
-    layer.write(terrain, piece => grid.extend(piece))
+    store = store.open(path)
+    if store.turn.try_to_linger() { return io.with_stdout(print => layer.write(store, print)) }
+    layer.write(store, piece => grid.extend(piece))
   }
 
   io.with_stdout(print => print(grid))
 }
 
-fn Layer.write<E>(self, terrain: Store, print: fn([u8]) fails E) {
-  Catalog { layout, placement, .. } = terrain.catalog
+fn Layer.write<E>(self, store: Store, print: fn([u8]) fails E) {
+  Catalog { layout, placement, .. } = store.catalog
   print(Header { columns: layout.columns, rows: layout.rows, placement }.text())
-  terrain.each_row(cells => print(cells.map(ground => @text_of(ground)).join(" ") + "\n"))
+  store.each_row(cells => print(cells.map(ground => @text_of(ground)).join(" ") + "\n"))
 }
 
 fn Layer.text_of(self, ground: Ground) -> Text {
@@ -206,11 +204,11 @@ fn run(command: Command) {
     :create(folder, grid, options) => create(folder.path(), grid?.path(), options.tile)
     :apply(folder, steps) => apply(folder.path(), steps?.path())
     :fill(folder, depth) => edit_and_report(folder.path(), :fill(depth.millimeters))
-    :last(folder) => show(folder.path(), terrain => report.last_edit(terrain.catalog))
+    :last(folder) => show(folder.path(), store => report.last_edit(store.catalog))
     :culverts(folder, options) if options.total => show_culverts_with_total(folder.path())
-    :culverts(folder, _) => show(folder.path(), terrain => report.all_culverts(terrain.catalog))
+    :culverts(folder, _) => show(folder.path(), store => report.all_culverts(store.catalog))
     :sinks(folder, options) => show_sinks(folder.path(), options.min)
-    :cell(folder, cell) => show(folder.path(), terrain => describe_cell(terrain, cell))
+    :cell(folder, cell) => show(folder.path(), store => describe_cell(store, cell))
     :export(folder, layer) => export(folder.path(), layer)
     :check(folder) => show(folder.path(), check)
   }

@@ -9,10 +9,10 @@ pub data Sink { cell: Cell, height: Height, depth: Depth?, area: Int }
 
 // Returns those that drain at least `min_area` cells. The largest comes first, and ties go by row
 // and then by column.
-pub fn list(terrain: Store, min_area: Int) -> List<Sink> {
-  measured = depths.measure(terrain.heights())
+pub fn list(store: Store, min_area: Int) -> List<Sink> {
+  measured = depths.measure(store.heights())
   var found = List<Sink>(), row = 0
-  terrain.each_row(cells => {
+  store.each_row(cells => {
     for column, ground in cells {
       if ground.direction != :sink or ground.area < min_area { continue }
       cell = Cell { column, row }

@@ -75,7 +75,7 @@ fn discard_unfinished(folder: io.Folder) {
   folder.remove(unfinished_name)
 }
 
-// The terrain as of its last committed edit. Nobody can edit it while this is open. `logged` has
+// A store as of its last committed edit. Nobody can edit it while this is open. `logged` has
 // the pages of an edit that's committed, but may not have reached `pages`.
 pub type Store {
   pub readonly catalog: Catalog,
@@ -215,10 +215,10 @@ fn read_log(folder: io.Folder, saved: Catalog) -> redo.Record? {
   record
 }
 
-// Whether every tile that has been read so far is the one in `stored`. A proof can't see the files,
-// so this is the condition of each claim about what a store holds.
-pub spec fn reads_match(stored: Terrain) -> Bool {
-  every Store.tile(_, id) returned tile { stored.tiles.get(id) == tile }
+// Whether every tile that has been read so far is the one in `terrain`. A proof can't see the
+// files, so this is the condition of each claim about what a store holds.
+pub spec fn reads_match(terrain: Terrain) -> Bool {
+  every Store.tile(_, id) returned tile { terrain.tiles.get(id) == tile }
 }
 
 pub fn Store.tile(self, id: TileId) -> Tile {
@@ -259,9 +259,9 @@ pub fn Store.band(self, number: Size) -> List<List<Ground>> {
   spec top = number * grid.tile_side
   require number < @catalog.layout.tiles_down()
   claim if succeeds { result.size == min(grid.tile_side, grid.rows - top) }
-  claim every stored: Terrain {
-    if succeeds and reads_match(stored) and stored.is_whole() and stored.layout == grid {
-      every at, row in result { stored.has_row(top + at, row) }
+  claim every terrain: Terrain {
+    if succeeds and reads_match(terrain) and terrain.is_whole() and terrain.layout == grid {
+      every at, row in result { terrain.has_row(top + at, row) }
     }
   }
 
@@ -270,10 +270,10 @@ pub fn Store.band(self, number: Size) -> List<List<Ground>> {
     List.filled(min(layout.tile_side, layout.rows - number * layout.tile_side), List<Ground>())
   for index in 0..layout.tiles_across() {
     invariant every row in rows { row.size == min(index * grid.tile_side, grid.columns) }
-    invariant every stored: Terrain {
-      if reads_match(stored) and stored.is_whole() and stored.layout == grid {
+    invariant every terrain: Terrain {
+      if reads_match(terrain) and terrain.is_whole() and terrain.layout == grid {
         every at, row in rows {
-          every column, ground in row { stored.at(Cell { column, row: top + at }) == ground }
+          every column, ground in row { terrain.at(Cell { column, row: top + at }) == ground }
         }
       }
     }
@@ -281,15 +281,15 @@ pub fn Store.band(self, number: Size) -> List<List<Ground>> {
     id = number * layout.tiles_across() + index
     proof layout.tile_in_band(number, index)
     tile = @tile(id)
-    prove every stored: Terrain, cell: Cell {
-      if reads_match(stored)
-          and stored.is_whole()
-          and stored.layout == grid
+    prove every terrain: Terrain, cell: Cell {
+      if reads_match(terrain)
+          and terrain.is_whole()
+          and terrain.layout == grid
           and tile.extent.has(cell) {
-        stored.at(cell) == tile.get(cell)
+        terrain.at(cell) == tile.get(cell)
       }
     } by {
-      rules.tile_has_its_cells(stored, id, cell)
+      rules.tile_has_its_cells(terrain, id, cell)
     }
 
     tile.add_to_rows(edit rows)
@@ -307,24 +307,24 @@ pub fn Store.each_row<E>(self, handle: fn([Ground]) fails E) {
 
 pub fn Store.heights(self) -> Grid<Height> {
   spec grid = @catalog.layout
-  claim every stored: Terrain {
-    if succeeds and reads_match(stored) and stored.is_whole() and stored.layout == grid {
-      stored.has_grid(result)
+  claim every terrain: Terrain {
+    if succeeds and reads_match(terrain) and terrain.is_whole() and terrain.layout == grid {
+      terrain.has_grid(result)
     }
   }
 
   var values = List<Height>()
   for number in 0..@catalog.layout.tiles_down() {
-    invariant every stored: Terrain {
-      if reads_match(stored) and stored.is_whole() and stored.layout == grid {
-        stored.starts_with(min(number * grid.tile_side, grid.rows), values)
+    invariant every terrain: Terrain {
+      if reads_match(terrain) and terrain.is_whole() and terrain.layout == grid {
+        terrain.starts_with(min(number * grid.tile_side, grid.rows), values)
       }
     }
 
     for at, row in @band(number) {
-      invariant every stored: Terrain {
-        if reads_match(stored) and stored.is_whole() and stored.layout == grid {
-          stored.starts_with(number * grid.tile_side + at, values)
+      invariant every terrain: Terrain {
+        if reads_match(terrain) and terrain.is_whole() and terrain.layout == grid {
+          terrain.starts_with(number * grid.tile_side + at, values)
         }
       }
 
@@ -336,7 +336,7 @@ pub fn Store.heights(self) -> Grid<Height> {
 }
 
 // The right to commit one edit. Everyone else waits until it's dropped.
-pub type Editor { pub readonly terrain: Store, folder: io.Folder }
+pub type Editor { pub readonly store: Store, folder: io.Folder }
 
 // Finishes any edit that a crash left in the log.
 pub fn open_to_edit(path: Path) -> Editor {
@@ -359,8 +359,8 @@ pub fn open_to_edit(path: Path) -> Editor {
   claim if succeeds {
     any read_log returned found {
       match found {
-        some(record) => checkpoint returned _ and identical(result.terrain.catalog, record.catalog)
-        none => found_catalog(result.terrain.catalog)
+        some(record) => checkpoint returned _ and identical(result.store.catalog, record.catalog)
+        none => found_catalog(result.store.catalog)
       }
     }
   }
@@ -381,18 +381,16 @@ pub fn open_to_edit(path: Path) -> Editor {
     compare_pages(pages, current, Map())
   }
 
-  Editor { terrain: Store { catalog: current, pages, logged: Map(), turn }, folder }
+  Editor { store: Store { catalog: current, pages, logged: Map(), turn }, folder }
 }
 
 // Commits the next catalog along with the tiles that changed. A failed checkpoint doesn't undo
 // that, so its error is returned, and isn't a failure.
 pub fn Editor.commit(take self, take next: Catalog, tiles: Map<TileId, Tile>) -> io.Error? {
-  require next.edits == @terrain.catalog.edits + 1 and next.layout == @terrain.catalog.layout
+  require next.edits == @store.catalog.edits + 1 and next.layout == @store.catalog.layout
 
   // The log holds just this edit, and the checkpoint is made from the record that's in it.
-  claim before save_log(_, record) {
-    record.holds(next, tiles) and record.follows(@terrain.catalog)
-  }
+  claim before save_log(_, record) { record.holds(next, tiles) and record.follows(@store.catalog) }
 
   claim before save_log(_, _) { has_seen_one_link() }
   claim before checkpoint(_, _, record) { is_logged(record) }
@@ -403,10 +401,10 @@ pub fn Editor.commit(take self, take next: Catalog, tiles: Map<TileId, Tile>) ->
   claim before io.File.write_at(_, _, _) { io.Folder.save(path: log_name) returned _ }
   claim if succeeds { io.Folder.save(path: log_name) returned _ }
 
-  record = redo.Record(@terrain.catalog, next, tiles)
-  refuse_if_linked(@terrain.pages.file)  // A backup may have linked it during a long edit.
+  record = redo.Record(@store.catalog, next, tiles)
+  refuse_if_linked(@store.pages.file)  // A backup may have linked it during a long edit.
   save_log(@folder, record) catch cause { fail InDoubt { cause } }
-  checkpoint(@folder, @terrain.pages, record) catch error { return error }
+  checkpoint(@folder, @store.pages, record) catch error { return error }
   none
 }
 

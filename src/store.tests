@@ -27,19 +27,19 @@ fn divert() -> io.Error? {
   editor = open_to_edit("s")
   var tiles = Map<TileId, Tile>()
   for (id, amount) in [(0, -7), (2, 7)] {
-    tiles[id] = filled_tile(id, editor.terrain.tile(id).cells[0].area + amount)
+    tiles[id] = filled_tile(id, editor.store.tile(id).cells[0].area + amount)
   }
 
-  next = Catalog { ..editor.terrain.catalog, edits: editor.terrain.catalog.edits + 1 }
+  next = Catalog { ..editor.store.catalog, edits: editor.store.catalog.edits + 1 }
   editor.commit(next, tiles)
 }
 
 // Returns how many edits the store has, and expects its tiles to show just that many.
 fn edits_applied() -> Int {
-  terrain = open("s")
-  edits = terrain.catalog.edits
+  store = open("s")
+  edits = store.catalog.edits
   for id, area in [100 - 7 * edits, 100, 100 + 7 * edits] {
-    expect terrain.tile(id) == filled_tile(id, area)
+    expect store.tile(id) == filled_tile(id, area)
   }
 
   edits

@@ -43,7 +43,7 @@ fn expect_turn(
 }
 
 fn read_for(time: Tenths) {
-  _terrain = store.open("s")
+  _reader = store.open("s")
   pause(time)
 }
 
@@ -56,9 +56,9 @@ test "an edit waits only for the readers that came before it" (crowd: [Regular; 
 // Does what a script does that runs another command halfway through reading an export.
 fn read_export(time: Tenths, meanwhile: fn()) {
   {
-    terrain = store.open("s")
+    reader = store.open("s")
     pause(1)
-    if terrain.turn.try_to_linger() {
+    if reader.turn.try_to_linger() {
       pause(time)
       return meanwhile()
     }

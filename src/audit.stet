@@ -2,6 +2,7 @@
 //
 // Water only runs downhill, so no course loops. If every total is 1 more than all that flows into
 // its cell, then every total is the true count.
+import ./bands
 import ./failures { Damaged }
 import ./layout { Cell }
 import ./rules { Terrain }
@@ -27,7 +28,7 @@ pub fn check(store: Store) -> SinkTally {
       if holds_whole_terrain(store, terrain) { is_checked(terrain, rows_read - 1, above, cells) }
     }
 
-    band = store.band(number)
+    band = bands.rows_of(store, number)
     for at, below in band {
       invariant rows_read == number * layout.tile_side + at
 

@@ -1,6 +1,7 @@
 // Carries out an edit, from its request to its commit.
 import io
 import ./audit
+import ./bands
 import ./catalog { Catalog, Summary }
 import ./culverts { Culvert, Culverts }
 import ./depths { Depth }
@@ -166,7 +167,7 @@ fn plan_fill(store: Store, max_depth: Depth) -> Plan {
     }
   }
 
-  before = store.heights()
+  before = bands.heights(store)
   Plan {
     layout: store.catalog.layout,
     culverts: store.catalog.culverts,

@@ -1,6 +1,7 @@
 // Helpers for tests that call the engine directly. They make and edit stores, compare them with a
 // model, and rewrite their files in an earlier format.
 import ./ascii_grid { Origin, Placement }
+import ./bands
 import ./catalog { Catalog }
 import ./editing
 import ./grid { Grid }
@@ -39,7 +40,7 @@ pub fn grid_of(terrain: Model) -> Grid<Height> {
 
 pub fn expect_agreement(path: Path, terrain: Model) {
   var cells = List<Ground>()
-  store.open(path).each_row(row => cells.extend(row))
+  bands.each_row(store.open(path), row => cells.extend(row))
   expect cells.map(ground => Int(ground.height)) == terrain.heights
   expect cells.map(ground => Int(ground.direction.code)) == terrain.codes()
   expect cells.map(ground => ground.area) == terrain.areas()

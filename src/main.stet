@@ -5,6 +5,7 @@ import io
 import system
 import ./ascii_grid { Header }
 import ./audit
+import ./bands
 import ./catalog { Catalog }
 import ./catchment
 import ./depths { Depth }
@@ -188,7 +189,7 @@ fn export(path: Path, layer: Layer) {
 fn Layer.write<E>(self, store: Store, print: fn([u8]) fails E) {
   Catalog { layout, placement, .. } = store.catalog
   print(Header { columns: layout.columns, rows: layout.rows, placement }.text())
-  store.each_row(cells => print(cells.map(ground => @text_of(ground)).join(" ") + "\n"))
+  bands.each_row(store, cells => print(cells.map(ground => @text_of(ground)).join(" ") + "\n"))
 }
 
 fn Layer.text_of(self, ground: Ground) -> Text {

@@ -1,4 +1,5 @@
 // Lists a store's sinks.
+import ./bands
 import ./depths { Depth }
 import ./layout { Cell }
 import ./slope { Height }
@@ -10,9 +11,9 @@ pub data Sink { cell: Cell, height: Height, depth: Depth?, area: Int }
 // Returns those that drain at least `min_area` cells. The largest comes first, and ties go by row
 // and then by column.
 pub fn list(store: Store, min_area: Int) -> List<Sink> {
-  measured = depths.measure(store.heights())
+  measured = depths.measure(bands.heights(store))
   var found = List<Sink>(), row = 0
-  store.each_row(cells => {
+  bands.each_row(store, cells => {
     for column, ground in cells {
       if ground.direction != :sink or ground.area < min_area { continue }
       cell = Cell { column, row }

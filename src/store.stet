@@ -11,14 +11,12 @@ import ./catalog { Catalog }
 import ./checksum
 import ./failures { Damaged, InDoubt, Refused }
 import ./formats
-import ./grid { Grid }
 import ./layout { Cell, TileId }
 import ./new_pages { NewPages }
 import ./page
 import ./page_file { PageFile }
 import ./redo
 import ./rules { Terrain }
-import ./slope { Height }
 import ./tile { Ground, Tile }
 import ./turns { Turn }
 
@@ -252,88 +250,6 @@ pub fn Store.read_page_checksums(self) -> List<u32> {
 }
 
 pub fn Store.ground(self, cell: Cell) -> Ground { @tile(@catalog.layout.tile_of(cell)).at(cell) }
-
-// Returns the rows of cells in one row of tiles.
-pub fn Store.band(self, number: Size) -> List<List<Ground>> {
-  spec grid = @catalog.layout
-  spec top = number * grid.tile_side
-  require number < @catalog.layout.tiles_down()
-  claim if succeeds { result.size == min(grid.tile_side, grid.rows - top) }
-  claim every terrain: Terrain {
-    if succeeds and reads_match(terrain) and terrain.is_whole() and terrain.layout == grid {
-      every at, row in result { terrain.has_row(top + at, row) }
-    }
-  }
-
-  layout = @catalog.layout
-  var rows =
-    List.filled(min(layout.tile_side, layout.rows - number * layout.tile_side), List<Ground>())
-  for index in 0..layout.tiles_across() {
-    invariant every row in rows { row.size == min(index * grid.tile_side, grid.columns) }
-    invariant every terrain: Terrain {
-      if reads_match(terrain) and terrain.is_whole() and terrain.layout == grid {
-        every at, row in rows {
-          every column, ground in row { terrain.at(Cell { column, row: top + at }) == ground }
-        }
-      }
-    }
-
-    id = number * layout.tiles_across() + index
-    proof layout.tile_in_band(number, index)
-    tile = @tile(id)
-    prove every terrain: Terrain, cell: Cell {
-      if reads_match(terrain)
-          and terrain.is_whole()
-          and terrain.layout == grid
-          and tile.extent.has(cell) {
-        terrain.at(cell) == tile.get(cell)
-      }
-    } by {
-      rules.tile_has_its_cells(terrain, id, cell)
-    }
-
-    tile.add_to_rows(edit rows)
-  }
-
-  rows
-}
-
-// Passes on each row of cells, from the north. It holds one row of tiles at a time.
-pub fn Store.each_row<E>(self, handle: fn([Ground]) fails E) {
-  for number in 0..@catalog.layout.tiles_down() {
-    for row in @band(number) { handle(row) }
-  }
-}
-
-pub fn Store.heights(self) -> Grid<Height> {
-  spec grid = @catalog.layout
-  claim every terrain: Terrain {
-    if succeeds and reads_match(terrain) and terrain.is_whole() and terrain.layout == grid {
-      terrain.has_grid(result)
-    }
-  }
-
-  var values = List<Height>()
-  for number in 0..@catalog.layout.tiles_down() {
-    invariant every terrain: Terrain {
-      if reads_match(terrain) and terrain.is_whole() and terrain.layout == grid {
-        terrain.starts_with(min(number * grid.tile_side, grid.rows), values)
-      }
-    }
-
-    for at, row in @band(number) {
-      invariant every terrain: Terrain {
-        if reads_match(terrain) and terrain.is_whole() and terrain.layout == grid {
-          terrain.starts_with(number * grid.tile_side + at, values)
-        }
-      }
-
-      values.append(row.map(ground => ground.height))
-    }
-  }
-
-  Grid { extent: @catalog.layout.whole(), values }
-}
 
 // The right to commit one edit. Everyone else waits until it's dropped.
 pub type Editor { pub readonly store: Store, folder: io.Folder }

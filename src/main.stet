@@ -114,7 +114,7 @@ fn create(path: Path, grid: Path?, tile_side: TileSide) {
 fn apply(path: Path, steps: Path?) {
   // The input is read before the store is locked, since it may be piped from a reader of the store.
   claim before io.Folder.lock(_, _, _) { io.Reader.read_all returned _ }
-  claim before turns.to_edit(_, _, _) { io.Reader.read_all returned _ }
+  claim before turns.to_edit(_, _) { io.Reader.read_all returned _ }
 
   edit_and_report(path, :steps(script.parse(io.reader_or_stdin(steps).read_all())))
 }

@@ -10,6 +10,7 @@ import system
 import ./catalog { Catalog }
 import ./checksum
 import ./failures { Damaged, InDoubt, Refused }
+import ./folders { catalog_name, log_name, tiles_name, unfinished_name }
 import ./formats
 import ./layout { Cell, TileId }
 import ./new_pages { NewPages }
@@ -20,22 +21,15 @@ import ./rules { Terrain }
 import ./tile { Ground, Tile }
 import ./turns { Turn }
 
-const tiles_name = "tiles"
-const catalog_name = "catalog"
-const log_name = "log"
-
-// An import writes its pages under this name. The store exists once they're renamed.
-const unfinished_name = "tiles.unfinished"
-
 // Makes a store, whose pages `write_pages` writes. A crash leaves a whole store or none.
 pub fn create<E>(path: Path, contents: Catalog, write_pages: fn(edit NewPages) fails E) {
   // It never waits for a store's readers, since `write_pages` may be reading from one of them.
-  claim before io.Folder.lock(_, _, _) { io.Folder.exists(path: tiles_name) returned false }
+  claim before io.Folder.lock(_, _, _) { io.exists(folders.tiles_in(path)) returned false }
 
   folder = io.Folder.open_or_create(path)
-  refuse_if_store(folder)
+  folders.refuse_if_store(path)
   _lock = turns.lock(path, folder, shared: false)
-  refuse_if_store(folder)  // Another import may have finished while this one waited.
+  folders.refuse_if_store(path)  // Another import may have finished while this one waited.
   names = folder.list_names()
   if names.has(unfinished_name) {
     discard_unfinished(folder)
@@ -51,12 +45,6 @@ pub fn create<E>(path: Path, contents: Catalog, write_pages: fn(edit NewPages) f
   }
 
   publish(folder, contents, pages)
-}
-
-fn refuse_if_store(folder: io.Folder) {
-  if folder.exists(tiles_name) {
-    fail Refused { reason: "{folder.name} already holds a store" }
-  }
 }
 
 fn publish(folder: io.Folder, contents: Catalog, pages: NewPages) {
@@ -98,10 +86,10 @@ pub fn open(path: Path) -> Store {
     }
   }
 
-  refuse_unless_store(path)
+  folders.refuse_unless_store(path)
   folder = io.Folder.open_to_read(path)
-  turn = turns.to_read(path, folder, find_tiles(folder))
-  report_lost_tiles(path, folder)
+  turn = turns.to_read(path, folder)
+  folders.require_tiles(path)
   saved = read_catalog(folder)
   pages = PageFile { file: folder.open(tiles_name), layout: saved.layout }
   record = unfinished_edit(folder, saved, pages)
@@ -118,29 +106,6 @@ spec fn found_catalog(contents: Catalog) -> Bool {
 
 spec fn found_log(record: redo.Record) -> Bool {
   any read_log returned some(found) { identical(found, record) }
-}
-
-// A catalog with no tiles is what's left of a store, unless an import has yet to rename them.
-fn refuse_unless_store(path: Path) {
-  is_store = io.exists("{path}/{tiles_name}")
-    or (file_details.metadata("{path}/{catalog_name}", follow: false)?.kind == :file
-      and not io.exists("{path}/{unfinished_name}"))
-  if not is_store { fail Refused { reason: "{path.display()} holds no store" } }
-}
-
-// This needs the folder's lock. Without it, an import that ends between two looks passes for
-// damage.
-fn report_lost_tiles(path: Path, folder: io.Folder) {
-  if folder.exists(tiles_name) { return }
-  refuse_unless_store(path)
-  fail Damaged { reason: "the tiles are missing" }
-}
-
-// This is only for taking turns. What's wrong with the store is reported once the turn comes.
-fn find_tiles(folder: io.Folder) -> io.File? {
-  folder.open(tiles_name) catch io.Error { reason: :missing | :is_folder | :not_file | :link, .. } {
-    return none
-  }
 }
 
 fn read_catalog(folder: io.Folder) -> Catalog {
@@ -281,10 +246,10 @@ pub fn open_to_edit(path: Path) -> Editor {
     }
   }
 
-  refuse_unless_store(path)
+  folders.refuse_unless_store(path)
   folder = io.Folder.open_to_edit(path)
-  turn = turns.to_edit(path, folder, find_tiles(folder))
-  report_lost_tiles(path, folder)
+  turn = turns.to_edit(path, folder)
+  folders.require_tiles(path)
   var current = read_catalog(folder)
   pages = PageFile { file: folder.open_to_write(tiles_name, create: false), layout: current.layout }
   refuse_if_linked(pages.file)

@@ -1,4 +1,4 @@
-// Waits for a turn at a store's folder. Readers share one, and an edit or an import has it alone.
+// Waits for a turn at a store's folder. Readers share one, and an edit or a `create` has it alone.
 //
 // The folder's lock is what keeps them apart, but it would let readers go ahead of an edit for as
 // long as they overlap. So flags set the order:
@@ -12,6 +12,7 @@ import io
 import system { Disk }
 import tasks
 import ./failures { Refused }
+import ./folders { tiles_name }
 
 // A flag is a shared lock on one byte of the file of pages, far past its end. So it writes nothing,
 // and comes down when its process ends, however that happens.
@@ -36,7 +37,15 @@ fn Flag.is_up(self, tiles: io.File) -> Bool {
 // This lasts until it's dropped. A damaged store may have no `tiles` to put flags on.
 pub type Turn { lock: io.Lock, tiles: io.File? }
 
-pub fn to_read(path: Path, folder: io.Folder, take tiles: io.File?) -> Turn {
+// If there's no such file, what's wrong with the store is reported once the turn comes.
+fn open_for_flags(folder: io.Folder) -> io.File? {
+  folder.open(tiles_name) catch io.Error { reason: :missing | :is_folder | :not_file | :link, .. } {
+    return none
+  }
+}
+
+pub fn to_read(path: Path, folder: io.Folder) -> Turn {
+  tiles = open_for_flags(folder)
   if tiles is some(file) and is_edit_ahead(file) {
     Flag.reader_next.set(file, is_up: true)
     wait_while(folder, () => is_edit_ahead(file))
@@ -52,7 +61,8 @@ fn is_edit_ahead(tiles: io.File) -> Bool {
   Flag.edit_next.is_up(tiles) and not Flag.lingering.is_up(tiles)
 }
 
-pub fn to_edit(path: Path, folder: io.Folder, take tiles: io.File?) -> Turn {
+pub fn to_edit(path: Path, folder: io.Folder) -> Turn {
+  tiles = open_for_flags(folder)
   if tiles is some(file) {
     // Two edits may both get past this, which is harmless, since the lock keeps them apart.
     wait_while(folder, () => Flag.edit_next.is_up(file) or Flag.reader_next.is_up(file))

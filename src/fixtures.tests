@@ -7,6 +7,7 @@ import ./editing
 import ./grid { Grid }
 import ./layout { Extent, Layout }
 import ./model { Model }
+import ./new_store
 import ./page_file
 import ./script
 import ./slope { Height }
@@ -22,7 +23,7 @@ pub fn empty_catalog(layout: Layout) -> Catalog {
 pub fn create_store(path: Path, terrain: Model, tile_side: Int) {
   layout = Layout { columns: terrain.columns, rows: terrain.rows, tile_side }
   var rest = terrain.heights[..]
-  store.create(path, empty_catalog(layout), (edit pages) => survey.build(edit pages, () => {
+  new_store.create(path, empty_catalog(layout), (edit pages) => survey.build(edit pages, () => {
     row = rest[..layout.columns].map(height => Height(height))
     rest = rest[layout.columns..]
     row

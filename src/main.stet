@@ -14,6 +14,7 @@ import ./failures { Damaged, InDoubt, Refused, ReportLost }
 import ./layout { Cell, Layout, TileSide }
 import ./meters
 import ./new_pages
+import ./new_store
 import ./report
 import ./script
 import ./sinks
@@ -74,7 +75,7 @@ type Layer = heights | directions | areas
 Command is cli.Cli
 
 // Only these two change a store, and each claims that it leaves it right.
-claim never uses store.create except [create]
+claim never uses new_store.create except [create]
 claim never uses store.Editor.commit except [editing.apply]
 
 // No lock is taken without seeing that the folder is still the one at its path.
@@ -84,7 +85,7 @@ claim never uses io.Folder.lock except [turns.lock]
 claim never uses files except [
   files.read,
   system.Disk.lock,
-  store.create,
+  new_store.create,
   new_pages.NewPages.write,
   store.open,
   store.open_to_edit,
@@ -93,19 +94,19 @@ claim never uses files except [
 
 fn create(path: Path, grid: Path?, tile_side: TileSide) {
   // A new store is right.
-  claim before store.publish(_, contents, pages) {
+  claim before new_store.publish(_, contents, pages) {
     if pages.reads_agree { contents.is_right_with(pages.written) }
   }
 
-  claim if succeeds { store.publish returned _ }
+  claim if succeeds { new_store.publish returned _ }
 
   // No store is begun with cells under a centimeter wide, which is how degrees read as meters.
-  claim before store.create(_, contents, _) { contents.placement.cell_size >= 0.01 }
+  claim before new_store.create(_, contents, _) { contents.placement.cell_size >= 0.01 }
 
   var reader = ascii_grid.Reader(io.reader_or_stdin(grid))
   Header { columns, rows, placement } = reader.header
   layout = Layout { columns, rows, tile_side }
-  store.create(path, Catalog { layout, placement }, (edit pages) => {
+  new_store.create(path, Catalog { layout, placement }, (edit pages) => {
     survey.build(edit pages, () => reader.read_row())
     reader.finish()
   })

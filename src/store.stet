@@ -4,62 +4,20 @@
 // files, and removes it. If a crash leaves the log behind, readers look there first, and the next
 // editor makes the checkpoint again.
 import file_details
-import file_trees
 import io
 import system
 import ./catalog { Catalog }
 import ./checksum
 import ./failures { Damaged, InDoubt, Refused }
-import ./folders { catalog_name, log_name, tiles_name, unfinished_name }
+import ./folders { catalog_name, log_name, tiles_name }
 import ./formats
 import ./layout { Cell, TileId }
-import ./new_pages { NewPages }
 import ./page
 import ./page_file { PageFile }
 import ./redo
 import ./rules { Terrain }
 import ./tile { Ground, Tile }
 import ./turns { Turn }
-
-// Makes a store, whose pages `write_pages` writes. A crash leaves a whole store or none.
-pub fn create<E>(path: Path, contents: Catalog, write_pages: fn(edit NewPages) fails E) {
-  // It never waits for a store's readers, since `write_pages` may be reading from one of them.
-  claim before io.Folder.lock(_, _, _) { io.exists(folders.tiles_in(path)) returned false }
-
-  folder = io.Folder.open_or_create(path)
-  folders.refuse_if_store(path)
-  _lock = turns.lock(path, folder, shared: false)
-  folders.refuse_if_store(path)  // Another import may have finished while this one waited.
-  names = folder.list_names()
-  if names.has(unfinished_name) {
-    discard_unfinished(folder)
-  } else if not names.all(name => file_trees.is_unfinished(name)) {
-    fail Refused { reason: "{folder.name} isn't empty" }
-  }
-
-  var pages =
-    NewPages(PageFile { file: folder.open_to_write(unfinished_name), layout: contents.layout })
-  write_pages(edit pages) catch e {
-    discard_unfinished(folder)
-    fail e
-  }
-
-  publish(folder, contents, pages)
-}
-
-fn publish(folder: io.Folder, contents: Catalog, pages: NewPages) {
-  finished = Catalog { ..contents, page_checksums: pages.checksums }.fingerprinted()
-  pages.file.write_stamp(finished)
-  pages.file.sync()
-  folder.save(catalog_name, catalog.encode(finished))
-  folder.rename(unfinished_name, tiles_name)
-}
-
-// The pages go last, since they're what shows that the rest is an import's to remove.
-fn discard_unfinished(folder: io.Folder) {
-  folder.remove(catalog_name)
-  folder.remove(unfinished_name)
-}
 
 // A store as of its last committed edit. Nobody can edit it while this is open. `logged` has
 // the pages of an edit that's committed, but may not have reached `pages`.

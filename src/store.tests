@@ -1,6 +1,7 @@
 import system { FakeDisk }
 import ./fixtures { empty_catalog }
 import ./layout { Layout }
+import ./new_store
 
 with Fs, Disk, FileInfo, FileControl = FakeDisk.new()
 
@@ -17,7 +18,7 @@ fn filled_tile(id: TileId, area: Int) -> Tile {
 }
 
 fn create_store() {
-  create("s", empty_catalog(three_tiles), (edit pages) => {
+  new_store.create("s", empty_catalog(three_tiles), (edit pages) => {
     for id in 0..3 { pages.write(id, filled_tile(id, 100)) }
   })
 }
@@ -166,7 +167,7 @@ test "a page from an edit whose log was lost is refused, even if the stamp was l
 }
 
 test "a write that's lost while a store is created is noticed when the page is read back" {
-  expect create("s", empty_catalog(three_tiles), (edit pages) => {
+  expect new_store.create("s", empty_catalog(three_tiles), (edit pages) => {
     pages.write(0, filled_tile(0, 1))
     older = pages.file.read(0)
     pages.write(0, filled_tile(0, 2))

@@ -93,7 +93,7 @@ test "the smallest cell is exactly a centimeter" with scenarios {
   })
 }
 
-test "of two imports into one folder, the second is refused" with scenarios {
+test "of two creates into one folder, the second is refused" with scenarios {
   with_tool(
     () => check_concurrent(
       "create s valleys.asc --tile 2",

@@ -20,7 +20,7 @@ test "a store that has lost its tiles is damaged, until they're put back" with s
   })
 }
 
-test "any catalog with no tiles is damage, unless an import left it" with scenarios {
+test "any catalog with no tiles is damage, unless a create left it" with scenarios {
   with_tool(() => {
     write_file("site/catalog", "all that is left\n")
     expect run_command("check site") == damaged("the tiles are missing")
@@ -34,12 +34,13 @@ test "whichever files a folder has, it's a store, a damaged one or none" with sc
   with_two_culverts(() => {
     write_file("steps", ditch)
     if each(false, true) { leave_in_log("set 1,1 11.5") }
-    (has_tiles, has_catalog, is_import) = (each(false, true), each(false, true), each(false, true))
+    (has_tiles, has_catalog, is_unfinished) =
+      (each(false, true), each(false, true), each(false, true))
     if not has_tiles { remove_file("s/tiles") }
     if not has_catalog { remove_file("s/catalog") }
-    if is_import { write_file("s/tiles.unfinished", "") }
+    if is_unfinished { write_file("s/tiles.unfinished", "") }
 
-    exit_code = match (has_tiles, has_catalog, is_import) {
+    exit_code = match (has_tiles, has_catalog, is_unfinished) {
       (true, true, _) => 0
       (true, false, _) | (false, true, false) => 3
       (false, true, true) | (false, false, _) => 1
@@ -74,7 +75,7 @@ test "every reader works on a read-only copy" with scenarios {
   })
 }
 
-test "a command that overlaps an import never finds damage" with scenarios {
+test "a command that overlaps a create never finds damage" with scenarios {
   with_tool(() => {
     for name in ["catalog", "tiles.unfinished"] { write_file("s/{name}", "unfinished") }
     write_file("short.asc", header)

@@ -8,10 +8,11 @@ import io
 import system
 import ./catalog { Catalog }
 import ./checksum
-import ./failures { Damaged, InDoubt, Refused }
+import ./failures { InDoubt, Refused }
 import ./folders { catalog_name, log_name, tiles_name }
 import ./formats
 import ./layout { Cell, TileId }
+import ./matching { found_catalog, found_log, read_log }
 import ./page
 import ./page_file { PageFile }
 import ./redo
@@ -29,6 +30,29 @@ pub type Store {
 }
   claim @pages.layout == @catalog.layout
 
+// A store's files, which have been seen to belong together. `saved` is the catalog from its own
+// file.
+data Files { folder: io.Folder, turn: Turn, saved: Catalog, pages: PageFile, log: redo.Record? }
+
+// How readers and edits both begin. The steps in which they differ are passed in, so that a reader
+// can claim that it has no way to write.
+fn open_files<E>(
+  path: Path,
+  open_folder: fn(Path) -> io.Folder fails E,
+  take_turn: fn(Path, io.Folder) -> Turn fails E,
+  open_tiles: fn(io.Folder) -> io.File fails E,
+) -> Files {
+  folders.refuse_unless_store(path)
+  folder = open_folder(path)
+  turn = take_turn(path, folder)
+  folders.require_tiles(path)
+  saved = matching.read_catalog(folder)
+  pages = PageFile { file: open_tiles(folder), layout: saved.layout }
+  log = read_log(folder, saved)
+  matching.check_tiles(pages, saved, log)
+  Files { folder, turn, saved, pages, log }
+}
+
 // This writes nothing, even after a crash, so it works on a full disk or a read-only copy.
 pub fn open(path: Path) -> Store {
   claim never uses files except [files.read, io.Folder.lock, system.Disk.lock, io.Folder.sync]
@@ -44,96 +68,13 @@ pub fn open(path: Path) -> Store {
     }
   }
 
-  folders.refuse_unless_store(path)
-  folder = io.Folder.open_to_read(path)
-  turn = turns.to_read(path, folder)
-  folders.require_tiles(path)
-  saved = read_catalog(folder)
-  pages = PageFile { file: folder.open(tiles_name), layout: saved.layout }
-  record = unfinished_edit(folder, saved, pages)
-    else return Store { catalog: saved, pages, logged: Map(), turn }
+  Files { folder, turn, saved, pages, log } =
+    open_files(path, io.Folder.open_to_read, turns.to_read, opened => opened.open(tiles_name))
+  record = log else return Store { catalog: saved, pages, logged: Map(), turn }
 
   // The log's writer may have been killed before it made the log's name durable.
   folder.sync()
   Store { catalog: record.catalog, pages, logged: record.pages, turn }
-}
-
-spec fn found_catalog(contents: Catalog) -> Bool {
-  any read_catalog returned found { identical(found, contents) }
-}
-
-spec fn found_log(record: redo.Record) -> Bool {
-  any read_log returned some(found) { identical(found, record) }
-}
-
-fn read_catalog(folder: io.Folder) -> Catalog {
-  claim if succeeds {
-    any io.Folder.read(_, name, _) returned saved {
-      name == catalog_name and catalog.decode(saved) is some(found) and identical(found, result)
-    }
-  }
-
-  saved = folder.read(catalog_name) catch io.Error { reason: :missing, .. } {
-    fail Damaged { reason: "the catalog is missing" }
-  }
-
-  catalog.decode(saved) else fail Damaged { reason: "the catalog fails its checksum" }
-}
-
-const out_of_step = "the tiles are out of step with the catalog"
-
-// Returns the edit that's in the log, if there is one, once the three files are seen to belong
-// together.
-fn unfinished_edit(folder: io.Folder, saved: Catalog, pages: PageFile) -> redo.Record? {
-  record = read_log(folder, saved)
-  stamp = pages.stamp()
-  if stamp is none {
-    // A checkpoint may have torn it, and will write it again.
-    if record is none {
-      fail Damaged { reason: "the tiles' stamp fails its checksum" }
-    }
-  } else if stamp != formats.stamp(saved)
-      and stamp != record.map(logged => formats.stamp(logged.catalog)) {
-    fail Damaged { reason: out_of_step }
-  }
-
-  if record is some(logged) and (stamp is none or formats.needs_page_comparison(saved)) {
-    compare_pages(pages, logged.catalog, logged.pages)
-  }
-
-  record
-}
-
-// Each page that the log doesn't replace has to end in the checksum that the catalog lists. This
-// takes a read for each tile, so it's only for a stamp that's torn, or has just an edit's number.
-fn compare_pages(pages: PageFile, contents: Catalog, logged: Map<TileId, List<u8>>) {
-  for id, listed in contents.page_checksums {
-    if not logged.has(id) and pages.read_checksum(id) != listed {
-      fail Damaged { reason: out_of_step }
-    }
-  }
-}
-
-fn read_log(folder: io.Folder, saved: Catalog) -> redo.Record? {
-  // Only a missing log counts as no edit, and one that's there has to be sound.
-  claim if succeeds {
-    match result {
-      none => io.Folder.read(path: log_name) failed io.Error { reason: :missing, .. }
-      some(record) => record.belongs_with(saved) and any io.Folder.read(_, name, _) returned log {
-        name == log_name and redo.decode(log) is some(found) and identical(found, record)
-      }
-    }
-  }
-
-  log = folder.read(log_name) catch io.Error { reason: :missing, .. } { return none }
-
-  // A log appears whole or not at all, so a bad one is damage, and never an edit to forget.
-  record = redo.decode(log) else fail Damaged { reason: "the log fails its checksum" }
-  if not record.belongs_with(saved) {
-    fail Damaged { reason: "the log is out of step with the catalog" }
-  }
-
-  record
 }
 
 // Whether every tile that has been read so far is the one in `terrain`. A proof can't see the
@@ -204,20 +145,16 @@ pub fn open_to_edit(path: Path) -> Editor {
     }
   }
 
-  folders.refuse_unless_store(path)
-  folder = io.Folder.open_to_edit(path)
-  turn = turns.to_edit(path, folder)
-  folders.require_tiles(path)
-  var current = read_catalog(folder)
-  pages = PageFile { file: folder.open_to_write(tiles_name, create: false), layout: current.layout }
-  refuse_if_linked(pages.file)
-  if unfinished_edit(folder, current, pages) is some(record) {
+  Files { folder, turn, saved, pages, log } =
+    open_files(path, io.Folder.open_to_edit, turns.to_edit, open_tiles_to_write)
+  var current = saved
+  if log is some(record) {
     // If this log's own sync failed, only a new copy is sure to be on the disk.
     save_log(folder, record)
     checkpoint(folder, pages, record)
     current = record.catalog
   } else if formats.needs_page_comparison(current) {
-    compare_pages(pages, current, Map())
+    matching.compare_pages(pages, current, Map())
   }
 
   Editor { store: Store { catalog: current, pages, logged: Map(), turn }, folder }
@@ -245,6 +182,12 @@ pub fn Editor.commit(take self, take next: Catalog, tiles: Map<TileId, Tile>) ->
   save_log(@folder, record) catch cause { fail InDoubt { cause } }
   checkpoint(@folder, @store.pages, record) catch error { return error }
   none
+}
+
+fn open_tiles_to_write(folder: io.Folder) -> io.File {
+  tiles = folder.open_to_write(tiles_name, create: false)
+  refuse_if_linked(tiles)
+  tiles
 }
 
 // Pages are written in place, so every other name for their file would get them too, with no

@@ -1,4 +1,5 @@
 import system { FakeDisk }
+import ./failures { Damaged }
 import ./fixtures { empty_catalog }
 import ./layout { Layout }
 import ./new_store

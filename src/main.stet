@@ -5,12 +5,12 @@ import io
 import system
 import ./ascii_grid { Header }
 import ./audit
-import ./bands
 import ./catalog { Catalog }
 import ./catchment
 import ./depths { Depth }
 import ./editing { Request }
 import ./failures { Damaged, InDoubt, Refused, ReportLost }
+import ./layers { Layer }
 import ./layout { Cell, Layout, TileSide }
 import ./meters
 import ./new_pages
@@ -18,9 +18,8 @@ import ./new_store
 import ./report
 import ./script
 import ./sinks
-import ./store { Store }
+import ./store { Store, consult }
 import ./survey
-import ./tile { Ground }
 import ./turns
 
 // Keeps a terrain's downhill directions and upstream areas current as its ground changes.
@@ -70,13 +69,14 @@ data SinksOptions {
   min: Int = 1,  // list only those that drain at least N cells
 }
 
-type Layer = heights | directions | areas
-
 Command is cli.Cli
 
 // Only these two change a store, and each claims that it leaves it right.
 claim never uses new_store.create except [create]
 claim never uses store.Editor.commit except [editing.apply]
+
+// A reader has the store only inside `consult`, so none keeps it by mistake while it prints.
+claim never uses store.open except [consult]
 
 // No lock is taken without seeing that the folder is still the one at its path.
 claim never uses io.Folder.lock except [turns.lock]
@@ -133,10 +133,8 @@ fn edit_and_report(path: Path, request: Request) {
   }
 }
 
-// The store is closed before anything is printed, so that a slow reader doesn't hold up an edit.
 fn show<E>(path: Path, describe: fn(Store) -> Text fails E) {
-  text = describe(store.open(path))
-  io.write_stdout(text)
+  io.write_stdout(consult(path, describe))
 }
 
 // The list and its total come from one opening of the store, so no edit can come between them.
@@ -149,21 +147,16 @@ fn show_culverts_with_total(path: Path) {
   // It writes no file.
   claim never uses files except [files.read, io.Folder.lock, system.Disk.lock, io.Folder.sync]
 
-  (contents, totals) = {
-    store = store.open(path)
-    (store.catalog, catchment.measure(store))
-  }
-
-  io.write_stdout(report.all_culverts(contents) + report.totals(totals, contents.placement))
+  show(path, store => {
+    totals = catchment.measure(store)
+    report.all_culverts(store.catalog) + report.totals(totals, store.catalog.placement)
+  })
 }
 
-// This closes the store first too, but prints a line at a time, since there can be millions.
+// This prints a line at a time, since there can be millions.
 fn show_sinks(path: Path, min_area: Int) {
-  (found, placement) = {
-    store = store.open(path)
-    (sinks.list(store, min_area), store.catalog.placement)
-  }
-
+  (found, placement) =
+    consult(path, store => (sinks.list(store, min_area), store.catalog.placement))
   io.with_stdout(print => for sink in found { print(report.sink(sink, placement)) })
 }
 
@@ -173,33 +166,6 @@ fn describe_cell(store: Store, cell: Cell) -> Text {
 }
 
 fn check(store: Store) -> Text { report.checked(audit.check(store), store.catalog.placement) }
-
-// This keeps the store while it prints, so that the grid needn't fit in memory, unless that would
-// hold up an edit that's already waiting.
-fn export(path: Path, layer: Layer) {
-  var grid = List<u8>()
-  {
-    store = store.open(path)
-    if store.turn.try_to_linger() { return io.with_stdout(print => layer.write(store, print)) }
-    layer.write(store, piece => grid.extend(piece))
-  }
-
-  io.with_stdout(print => print(grid))
-}
-
-fn Layer.write<E>(self, store: Store, print: fn([u8]) fails E) {
-  Catalog { layout, placement, .. } = store.catalog
-  print(Header { columns: layout.columns, rows: layout.rows, placement }.text())
-  bands.each_row(store, cells => print(cells.map(ground => @text_of(ground)).join(" ") + "\n"))
-}
-
-fn Layer.text_of(self, ground: Ground) -> Text {
-  match self {
-    :heights => meters.text(ground.height)
-    :directions => "{ground.direction.code}"
-    :areas => "{ground.area}"
-  }
-}
 
 fn run(command: Command) {
   match command {
@@ -211,7 +177,7 @@ fn run(command: Command) {
     :culverts(folder, _) => show(folder.path(), store => report.all_culverts(store.catalog))
     :sinks(folder, options) => show_sinks(folder.path(), options.min)
     :cell(folder, cell) => show(folder.path(), store => describe_cell(store, cell))
-    :export(folder, layer) => export(folder.path(), layer)
+    :export(folder, layer) => layers.export(folder.path(), layer)
     :check(folder) => show(folder.path(), check)
   }
 }

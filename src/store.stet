@@ -76,6 +76,10 @@ pub fn open(path: Path) -> Store {
   Store { catalog: record.catalog, pages, logged: record.pages, turn }
 }
 
+// Opens the store, works out an answer from it, and closes it again. Commands print the answer only
+// after that, since a slow reader of their output would otherwise hold up an edit.
+pub fn consult<T: Owned, E>(path: Path, answer: fn(Store) -> T fails E) -> T { answer(open(path)) }
+
 // Whether every tile that has been read so far is the one in `terrain`. A proof can't see the
 // files, so this is the condition of each claim about what a store holds.
 pub spec fn reads_match(terrain: Terrain) -> Bool {

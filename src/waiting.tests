@@ -55,15 +55,15 @@ test "an edit waits only for the readers that came before it" (crowd: [Regular; 
 
 // Does what a script does that runs another command halfway through reading an export.
 fn read_export(time: Tenths, meanwhile: fn()) {
-  {
-    reader = store.open("s")
+  has_lingered = store.consult("s", reader => {
     pause(1)
-    if reader.turn.try_to_linger() {
-      pause(time)
-      return meanwhile()
-    }
-  }
+    if not reader.turn.try_to_linger() { return false }
+    pause(time)
+    meanwhile()
+    true
+  })
 
+  if has_lingered { return }
   pause(time)
   meanwhile()
 }

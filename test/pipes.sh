@@ -32,3 +32,15 @@ awk 'BEGIN {
   [ "$(wc -l)" -eq 89999 ]
 }
 grep -q '^first at 0,0 drains 1 cell' out
+
+# Nor does a long list of culverts, with or without its total.
+awk 'BEGIN { for (at = 0; at < 90000; at++) print "culvert c" at, at % 300 "," int(at / 300) }' |
+  "$PROGRAM" apply flat > out
+for option in '' --total; do
+  "$PROGRAM" culverts flat $option | {
+    read -r name _
+    echo "remove $name" | timeout 20 "$PROGRAM" apply flat > out
+    [ "$(wc -l)" -ge 90000 ]
+  }
+  grep -q 'is removed$' out
+done

@@ -28,7 +28,7 @@ None.
 ## Other rules that a user would notice
 **Ground and grids**
 - A diagonal neighbor counts as √2 times as far away.
-- Heights are rounded to the nearest millimeter, and exactly half goes away from zero.
+- Heights and DEPTH are rounded to the nearest millimeter, and exactly half goes away from zero.
 - Once rounded, a height lies within 1,000 km of the datum. A grid has at most 16,777,216 columns and
   as many rows. Both limits keep the arithmetic exact in 64 bits.
 - A grid with a NODATA cell is refused. A cell is NODATA if it equals the header's `NODATA_value` as a
@@ -37,8 +37,6 @@ None.
 
 **Edits**
 - An edit's lines may end in LF, CR LF or CR.
-- Input needs no final line break. So an edit that's cut short in `set 3,1 105.3` can commit
-  `set 3,1 10`, and so can a grid's last cell.
 - Steps apply in order, each to the ground that the earlier ones left. One bad step refuses them all.
 - A ditch or a bank is one cell wide, and two points in a row can't be in the same cell. Where its line
   goes just through a corner, it steps east or west first, so drawing it from the other end can take
@@ -49,8 +47,6 @@ None.
 - An edit whose checkpoint fails is still committed. It exits with 0, and warns on standard error.
 
 **Culverts and sinks**
-- A culvert is a named cell, whose total is the land that drains through it. It doesn't move water by
-  itself, so a pipe under a bank is modeled by a ditch through the bank.
 - A culvert's name is one word, with no control characters, and case matters. Lists are in the byte
   order of the names.
 - An edit affects the culverts whose total changed, and those that it placed, moved or removed. One
@@ -66,7 +62,7 @@ None.
   themselves. A command that's suspended as it waits, as by Ctrl-Z, keeps its place, and so holds up
   others.
 - Readers don't go ahead of an edit that waits behind an earlier program's `export`, or `flock`.
-- A command that waited is refused if its path now leads to another folder or none, even through a
+- A command that waited exits with 1 if its path now leads to another folder or none, even through a
   symbolic link, and even if it's `create`. A relative path still leads there if the working folder
   moved along with the store.
 
@@ -81,10 +77,11 @@ None.
   put back or the log is taken away. That's so even if the ground is the same, unless the two stores
   were made and edited in just the same way. Two earlier formats are matched more loosely, until an
   edit brings them up to date and the earlier program can no longer open them:
-  - A *pre-fingerprint* store's files, and the earliest logs beside them, are matched by edit number.
-    An edit, or any command that finds a log, also compares each page with the checksum that the
-    catalog lists. That refuses other heights or a stale page. But it takes the catalog of the same
-    heights at another `cellsize`, or with other culverts, and an edit then keeps that for good.
+  - A *pre-fingerprint* store is stamped with its edit number, and not a hash of its catalog. So
+    readers take any catalog with that number, and the earliest logs are matched by number too. An
+    edit, or any command that finds a log, also compares each page with the checksum that the catalog
+    lists. That refuses other heights or a stale page. But it takes the catalog of the same heights at
+    another `cellsize`, or with other culverts, and an edit then keeps that for good.
   - A *pre-list* store doesn't have those checksums either, so an edit and `culverts --total` first do
     what `check` does. That notices a stale page or another store's catalog only where it disagrees
     with a neighboring tile or a culvert's total. An edit keeps any other as true.
